@@ -1,0 +1,63 @@
+// Chains whose states can all be listed. Every state is tracked, so the update needs no order.
+
+import random { Rng }
+import ./search { Coupling, Search }
+import ./steps { Move, Step }
+
+pub type ListedChain<State: Owned + Copy + Key> {
+  states: Set<State>,
+  update: fn(State, edit Rng) -> State,
+} where states.size > 0
+
+pub data NoStates {}
+
+NoStates is Shown {
+  fn text(self) -> Text { "a chain needs at least one state" }
+}
+
+// The update reached a state that isn't in the list. No start stands for that state, so agreement
+// among the others would show nothing.
+pub data UnlistedState<State: Owned> { step: Step, move: Move<State> }
+
+// Makes a chain from all of its states, and an update that returns the state after the one that
+// it's given. The order of the states doesn't matter, and nor do repeats.
+pub fn ListedChain.new(
+  states: [State],
+  take update: fn(State, edit Rng) -> State,
+) -> ListedChain<State> fails NoStates {
+  if states.is_empty() { fail NoStates {} }
+  ListedChain { states: Set.of(states), update }
+}
+
+// Returns an exact sample. The same seed gives the same sample, so use a new one for each draw.
+pub fn ListedChain.draw(self, seed: i128) -> State fails UnlistedState<State> {
+  var search = Search.new(self, seed)
+  search.finish(self)
+}
+
+pub ListedChain<State> is Coupling {
+  State = State
+
+  // Positions in `states`, with no repeats. Starts that have met stay together, so one position
+  // stands for them all, and the steps get cheaper as a pass goes on.
+  Tracked = List<Int>
+
+  fn every_start(self) -> List<Int> { List.filled_by(@states.size, position => position) }
+
+  fn after_step(self, tracked: List<Int>, step: Step) -> List<Int> fails UnlistedState<State> {
+    var positions = tracked.map(position => @position_after(position, step))
+    positions.sort()
+    positions.dedup()
+    positions
+  }
+
+  fn agreed_state(self, tracked: List<Int>) -> State? {
+    if tracked.size == 1 { @states.key_at(tracked[0]) } else { none }
+  }
+}
+
+fn ListedChain.position_after(self, position: Int, step: Step) -> Int fails UnlistedState<State> {
+  from = @states.key_at(position)
+  to = step.apply(@update, from)
+  @states.position(to) else fail UnlistedState { step, move: Move { from, to } }
+}

@@ -1,0 +1,98 @@
+import perfectsample { ListedChain, Move, NoStates, UnlistedState }
+import random { Rng }
+import ./model { Rule, by_rules, chi_squared, plain_draw, present_state, states_below }
+
+test "a draw agrees with the plain version" (rules: List<Rule>, seed: i128) {
+  chain = ListedChain(states_below(5), by_rules(_, _, rules))
+  expect chain.draw(seed) == plain_draw(states_below(5), by_rules(_, _, rules), seed)
+}
+
+test "any start much further back ends in the sample" (rules: List<Rule>, seed: i128) {
+  sample = ListedChain(states_below(5), by_rules(_, _, rules)).draw(seed)
+  for start in 0..5 {
+    expect present_state(by_rules(_, _, rules), seed, start, 777) == sample
+  }
+}
+
+test "the order of the states, and repeats, make no difference" (rules: List<Rule>, seed: i128) {
+  shuffled = ListedChain([3, 0, 4, 3, 1, 2, 0], by_rules(_, _, rules))
+  expect shuffled.draw(seed) == ListedChain(states_below(5), by_rules(_, _, rules)).draw(seed)
+}
+
+// State 1 always goes to 0, so starts can only meet in 0, though the chain spends a third of its
+// time in 1. Stopping when they meet, or replaying with fresh numbers, gets this visibly wrong.
+fn lopsided(state: Int, edit numbers: Rng) -> Int {
+  if state == 0 { numbers.below(2) } else { 0 }
+}
+
+test "samples aren't biased toward the state where starts meet" {
+  chain = ListedChain([0, 1], lopsided)
+  var counts = [0; 2]
+  for seed in 0..20_000 { counts[chain.draw(seed)] += 1 }
+  expect chi_squared(counts, [2.0, 1.0]) < 10.83  // An exact sampler passes 999 times in 1,000.
+}
+
+test "samples from consecutive seeds are independent" {
+  chain = ListedChain([0, 1], lopsided)
+  var counts = [0; 4]
+  for pair in 0..10_000 {
+    counts[2 * chain.draw(2 * pair) + chain.draw(2 * pair + 1)] += 1
+  }
+
+  expect chi_squared(counts, [4.0, 2.0, 2.0, 1.0]) < 16.27
+}
+
+// Each state uses a different count of random numbers.
+fn greedy(state: Int, edit numbers: Rng) -> Int {
+  for _ in 0..state { _ = numbers.next() }
+  numbers.below(4)
+}
+
+test "the numbers that one start uses don't shift those of another" (seed: i128) {
+  expect ListedChain(states_below(4), greedy).draw(seed)
+    == plain_draw(states_below(4), greedy, seed)
+}
+
+fn fade(word: Text, edit numbers: Rng) -> Text {
+  if numbers.chance(0.5) { "gone" } else { word }
+}
+
+test "a state that the chain leaves for good is never drawn" (seed: i128) {
+  expect ListedChain<Text>(["here", "there", "gone"], fade).draw(seed) == "gone"
+}
+
+test "a chain with one state gives that state" {
+  expect ListedChain<Text>(["gone"], fade).draw(1) == "gone"
+}
+
+test "a chain needs a state" { expect ListedChain<Int>([], lopsided) fails NoStates {} }
+
+fn count_up(state: Int, edit _numbers: Rng) -> Int { state + 1 }
+
+test "a state that's missing from the list is reported" (seed: i128) {
+  expect ListedChain([0, 1, 2], count_up).draw(seed) fails UnlistedState {
+    move: Move { from: 2, to: 3 },
+    ..,
+  }
+
+  // A lone start agrees with itself, but that's no reason to skip the update.
+  expect ListedChain([7], count_up).draw(seed) fails UnlistedState {
+    move: Move { from: 7, to: 8 },
+    ..,
+  }
+}
+
+fn leaky(state: Int, edit numbers: Rng) -> Int {
+  if numbers.below(9) == 0 { -1 } else { 1 - state }
+}
+
+test "a report's step reproduces its move" (seed: i128) {
+  chain = ListedChain([0, 1], leaky)
+  _ = chain.draw(seed) catch report {
+    var numbers = report.step.numbers()
+    expect report.move.to == -1 and leaky(report.move.from, edit numbers) == -1
+    return
+  }
+
+  expect false
+}

@@ -1,0 +1,52 @@
+// A slow, plain version of coupling from the past, and chains to try it on. It calls nothing of the
+// package's.
+
+import random { Rng }
+
+pub type Update = fn(Int, edit Rng) -> Int
+
+// Runs one start from `depth` steps ago to the present.
+pub fn present_state(take update: Update, seed: i128, start: Int, depth: Int) -> Int {
+  var state = start
+  for steps_ago in reverse 1..depth + 1 {
+    var numbers = random.stream(seed, steps_ago)
+    state = update(state, edit numbers)
+  }
+
+  state
+}
+
+// Goes back one step at a time, and runs every state separately.
+pub fn plain_draw(states: [Int], take update: Update, seed: i128) -> Int {
+  var depth = 1
+  loop {
+    ends = states.map(start => present_state(update, seed, start, depth))
+    if ends.all(end => end == ends[0]) { return ends[0] }
+    depth += 1
+  }
+}
+
+pub fn states_below(count: Size) -> List<Int> { List.filled_by(count, state => state) }
+
+// A generated chain has five states. At each step, a die picks which of its rules moves them.
+pub type Small = Int where 0 <= it < 5
+pub type Rule = [Small; 5]
+
+// One side of the die sends every state to the same place, so that any rules end in a sample.
+pub fn by_rules(state: Int, edit numbers: Rng, rules: [Rule]) -> Int {
+  side = numbers.below(8)
+  if side == 0 { return numbers.below(5) }
+  if rules.is_empty() { state } else { rules[side % rules.size][state] }
+}
+
+// Pearson's chi-squared statistic, for counts that should be in proportion to the weights.
+pub fn chi_squared(counts: [Int], weights: [F64]) -> F64 {
+  var total_weight = 0.0, statistic = 0.0
+  for weight in weights { total_weight += weight }
+  for state, weight in weights {
+    expected = F64(counts.sum()) * weight / total_weight
+    statistic += (F64(counts[state]) - expected).powi(2) / expected
+  }
+
+  statistic
+}
