@@ -10,6 +10,7 @@
 pub module
 
 import ./listed
+import ./ordered
 import ./steps
 
 pub type Step = steps.Step
@@ -18,3 +19,22 @@ pub type Move<State: Owned> = steps.Move<State>
 pub type ListedChain<State: Owned + Copy + Key> = listed.ListedChain<State>
 pub type NoStates = listed.NoStates
 pub type UnlistedState<State: Owned> = listed.UnlistedState<State>
+
+pub type OrderedChain<State: Owned + Copy + Equal> = ordered.OrderedChain<State>
+pub type InvalidOrder = ordered.InvalidOrder
+pub type OrderBroken<State: Owned> = ordered.OrderBroken<State>
+pub type Breach<State: Owned> = ordered.Breach<State>
+
+// The usual order of numbers, for `is_at_most`.
+pub fn at_most<T: Ordered>(lower: T, upper: T) -> Bool { lower <= upper }
+
+// The order of lists in which every item is at most the one in the same place, as for the sites of
+// a lattice. It differs from `<=`, which stops at the first items that differ.
+pub fn each_at_most<T: Ordered>(lower: List<T>, upper: List<T>) -> Bool {
+  if lower.size != upper.size { return false }
+  for at, item in lower {
+    if not (item <= upper[at]) { return false }
+  }
+
+  true
+}

@@ -39,6 +39,12 @@ pub fn by_rules(state: Int, edit numbers: Rng, rules: [Rule]) -> Int {
   if rules.is_empty() { state } else { rules[side % rules.size][state] }
 }
 
+// A queue that gains a customer one time in three, and otherwise loses one. In the long run, each
+// length is half as likely as the one before.
+pub fn queue(waiting: Int, edit numbers: Rng, capacity: Int) -> Int {
+  if numbers.below(3) == 0 { min(waiting + 1, capacity) } else { max(waiting - 1, 0) }
+}
+
 // Pearson's chi-squared statistic, for counts that should be in proportion to the weights.
 pub fn chi_squared(counts: [Int], weights: [F64]) -> F64 {
   var total_weight = 0.0, statistic = 0.0

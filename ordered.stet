@@ -1,0 +1,107 @@
+// Chains whose update preserves an order that has a bottom and a top. Every other start stays
+// between those two, so only they are tracked, however many states there are.
+
+import random { Rng }
+import ./search { Coupling, Search }
+import ./steps { Move, Step }
+
+pub type OrderedChain<State: Owned + Copy + Equal> {
+  bottom: State,
+  top: State,
+  is_at_most: fn(State, State) -> Bool,
+  update: fn(State, edit Rng) -> State,
+}
+
+// What's wrong with a declared order, as far as its bottom and top show.
+pub type InvalidOrder = strict | bottom_not_below_top | top_ties_with_bottom
+
+InvalidOrder is Shown {
+  fn text(self) -> Text {
+    match self {
+      :strict => "is_at_most has to be true of a state and itself"
+      :bottom_not_below_top => "is_at_most has to be true of the bottom and the top"
+      :top_ties_with_bottom => "is_at_most can't be true both ways of a different bottom and top"
+    }
+  }
+}
+
+// The update broke the declared order at this step, so the bottom and the top can't be trusted to
+// stand for the other starts.
+pub data OrderBroken<State: Owned> { step: Step, breach: Breach<State> }
+
+pub type Breach<State: Owned> =
+  // `lower.from` was at most `upper.from`, but `lower.to` isn't at most `upper.to`.
+  | crossed(lower: Move<State>, upper: Move<State>)
+  // The bottom isn't at most `move.to`.
+  | escaped_bottom(move: Move<State>, bottom: State)
+  // `move.to` isn't at most the top.
+  | escaped_top(move: Move<State>, top: State)
+
+// Makes a chain from a partial order, its least and greatest states, and an update that returns the
+// state after the one that it's given. Given the same numbers, the update has to keep any two
+// states in order.
+pub fn OrderedChain.new(
+  take bottom: State,
+  take top: State,
+  take is_at_most: fn(State, State) -> Bool,
+  take update: fn(State, edit Rng) -> State,
+) -> OrderedChain<State> fails InvalidOrder {
+  if not (is_at_most(bottom, bottom) and is_at_most(top, top)) { fail :strict }
+  if not is_at_most(bottom, top) { fail :bottom_not_below_top }
+  if is_at_most(top, bottom) and top != bottom { fail :top_ties_with_bottom }
+  OrderedChain { bottom, top, is_at_most, update }
+}
+
+// Returns an exact sample. The same seed gives the same sample, so use a new one for each draw.
+pub fn OrderedChain.draw(self, seed: i128) -> State fails OrderBroken<State> {
+  var search = Search.new(self, seed)
+  search.finish(self)
+}
+
+// Where the bottom and the top have got to. Once they've met, each step takes only one update.
+pub type Bounds<State: Owned> = apart(lower: State, upper: State) | met(State)
+
+pub OrderedChain<State> is Coupling {
+  State = State
+  Tracked = Bounds<State>
+
+  fn every_start(self) -> Bounds<State> { :apart(@bottom, @top) }
+
+  fn after_step(self, tracked: Bounds<State>, step: Step) -> Bounds<State>
+      fails OrderBroken<State> {
+    match tracked {
+      :apart(lower, upper) => {
+        next_lower = @checked_update(lower, step)
+        next_upper = @checked_update(upper, step)
+        if next_lower == next_upper { return :met(next_lower) }
+        if @is_at_most(next_lower, next_upper) { return :apart(next_lower, next_upper) }
+
+        breach = Breach.crossed(lower: Move { from: lower, to: next_lower }, upper: Move {
+          from: upper,
+          to: next_upper,
+        })
+
+        fail OrderBroken { step, breach }
+      }
+      :met(state) => :met(@checked_update(state, step))
+    }
+  }
+
+  fn agreed_state(self, tracked: Bounds<State>) -> State? {
+    if tracked is :met(state) { state } else { none }
+  }
+}
+
+// Takes a step from one state, and checks that it ends between the bottom and the top.
+fn OrderedChain.checked_update(self, from: State, step: Step) -> State fails OrderBroken<State> {
+  to = step.apply(@update, from)
+  if not @is_at_most(@bottom, to) {
+    fail OrderBroken { step, breach: :escaped_bottom(Move { from, to }, @bottom) }
+  }
+
+  if not @is_at_most(to, @top) {
+    fail OrderBroken { step, breach: :escaped_top(Move { from, to }, @top) }
+  }
+
+  to
+}

@@ -1,0 +1,162 @@
+import perfectsample { ListedChain, Move, OrderBroken, OrderedChain, at_most, each_at_most }
+import random { Rng }
+import ./model { Rule, by_rules, chi_squared, plain_draw, queue, states_below }
+
+fn order_preserving(rules: [Rule]) -> List<Rule> {
+  var sorted = copy rules
+  for edit rule in sorted { rule.sort() }
+  sorted
+}
+
+test "two starts give the sample that all the starts would" (rules: List<Rule>, seed: i128) {
+  update = by_rules(_, _, order_preserving(rules))
+  expect OrderedChain(0, 4, at_most, update).draw(seed) == plain_draw(states_below(5), update, seed)
+}
+
+test "a queue's samples follow its long-run distribution" {
+  chain = OrderedChain(0, 4, at_most, queue(_, _, 4))
+  var counts = [0; 5]
+  for seed in 0..20_000 { counts[chain.draw(seed)] += 1 }
+
+  // An exact sampler passes 999 times in 1,000.
+  expect chi_squared(counts, [16.0, 8.0, 4.0, 2.0, 1.0]) < 18.47
+}
+
+// The Ising model on a ring of four sites, where each pair of neighbors that agree doubles the
+// weight of a state.
+fn ring(spins: List<Int>, edit numbers: Rng) -> List<Int> {
+  site = numbers.below(4)
+  neighbors_up = spins[(site + 1) % 4] + spins[(site + 3) % 4]
+  var next = spins
+  next[site] = Int(numbers.below(10) < [2, 5, 8][neighbors_up])
+  next
+}
+
+const ring_states: List<List<Int>> =
+  List.filled_by(16, bits => { List.filled_by(4, site => (bits >> site) & 1) })
+
+test "a partial order gives the sample that listing its states would" (seed: i128) {
+  chain = OrderedChain(ring_states[0], ring_states[15], each_at_most, ring)
+  expect chain.draw(seed) == ListedChain(ring_states, ring).draw(seed)
+}
+
+test "an Ising ring's samples follow the Boltzmann distribution" {
+  chain = OrderedChain(ring_states[0], ring_states[15], each_at_most, ring)
+  var counts = [0; 16]
+  for seed in 0..10_000 {
+    counts[ring_states.find(chain.draw(seed)) else panic("not a ring")] += 1
+  }
+
+  weights = ring_states.map(spins => {
+    2.0.powi([0, 1, 2, 3].count(site => spins[site] == spins[(site + 1) % 4]))
+  })
+
+  expect chi_squared(counts, weights) < 37.70
+}
+
+// A reservoir whose level is continuous. It's symmetric, so it's as often over half full as under.
+fn reservoir(level: F64, edit numbers: Rng) -> F64 {
+  (level + numbers.float() - 0.5).clamp(0.0, 1.0)
+}
+
+test "states can be floats" {
+  chain = OrderedChain(0.0, 1.0, at_most, reservoir)
+  var counts = [0; 2]
+  for seed in 0..2000 { counts[Int(chain.draw(seed) > 0.5)] += 1 }
+  expect chi_squared(counts, [1.0, 1.0]) < 10.83
+}
+
+test "the bottom can be the top" {
+  expect OrderedChain(0, 0, at_most, queue(_, _, 0)).draw(1) == 0
+}
+
+fn mirror(state: Int, edit _numbers: Rng) -> Int { 9 - state }
+
+test "states that cross are reported" (seed: i128) {
+  expect OrderedChain(0, 9, at_most, mirror).draw(seed) fails OrderBroken {
+    breach: :crossed(Move { from: 0, to: 9 }, Move { from: 9, to: 0 }),
+    ..,
+  }
+}
+
+// Takes 0 and 9 to 1 and 8, then to 7 and 2, and from there both would go on to agree.
+fn detour(state: Int, edit _numbers: Rng) -> Int { [1, 7, 5, 5, 5, 5, 5, 5, 2, 8][state] }
+
+test "a crossing is reported even if the starts would meet afterward" {
+  chain = OrderedChain(0, 9, at_most, detour)
+  expect chain.draw(3) fails OrderBroken {
+    step: perfectsample.Step { seed: 3, steps_ago: 1 },
+    breach: :crossed(Move { from: 1, to: 7 }, Move { from: 8, to: 2 }),
+  }
+}
+
+fn scatter(pair: List<Int>, edit _numbers: Rng) -> List<Int> { [pair[0], 1 - pair[1]] }
+
+test "states that can no longer be compared are reported" {
+  chain = OrderedChain<List<Int>>([0, 0], [1, 1], each_at_most, scatter)
+  expect chain.draw(1) fails OrderBroken {
+    breach: :crossed(Move { from: [0, 0], to: [0, 1] }, Move { from: [1, 1], to: [1, 0] }),
+    ..,
+  }
+}
+
+fn shift(state: Int, edit _numbers: Rng, amount: Int) -> Int { state + amount }
+
+test "a state beyond the bottom or the top is reported" {
+  expect OrderedChain(0, 9, at_most, shift(_, _, -1)).draw(1) fails OrderBroken {
+    breach: :escaped_bottom(Move { from: 0, to: -1 }, 0),
+    ..,
+  }
+
+  expect OrderedChain(0, 9, at_most, shift(_, _, 1)).draw(1) fails OrderBroken {
+    breach: :escaped_top(Move { from: 9, to: 10 }, 9),
+    ..,
+  }
+}
+
+// Takes 0 and 9 to 1 and 8, then to 2 and 7, then both to 5, and then over the top.
+fn late_escape(state: Int, edit _numbers: Rng) -> Int { [1, 2, 5, 0, 0, 10, 0, 5, 7, 8][state] }
+
+test "a state is still checked after the starts have met" {
+  expect OrderedChain(0, 9, at_most, late_escape).draw(1) fails OrderBroken {
+    breach: :escaped_top(Move { from: 5, to: 10 }, 9),
+    ..,
+  }
+}
+
+fn undefined(level: F64, edit _numbers: Rng) -> F64 { 0.0 / (level - level) }
+
+test "a NaN is reported, where it would never agree with itself" {
+  expect OrderedChain(0.0, 1.0, at_most, undefined).draw(1) fails OrderBroken {
+    breach: :escaped_bottom(_, _),
+    ..,
+  }
+}
+
+test "any report is a real breach that its step reproduces" (rules: List<Rule>, seed: i128) {
+  chain = OrderedChain(0, 4, at_most, by_rules(_, _, rules))
+  _ = chain.draw(seed) catch report {
+    :crossed(lower, upper) = report.breach else panic("the rules stay between 0 and 4")
+    expect lower.from <= upper.from and lower.to > upper.to
+    for move in [lower, upper] {
+      var numbers = report.step.numbers()
+      expect by_rules(move.from, edit numbers, rules) == move.to
+    }
+
+    return
+  }
+}
+
+fn less_than(lower: Int, upper: Int) -> Bool { lower < upper }
+fn anything(_lower: Int, _upper: Int) -> Bool { true }
+
+test "an order is refused if its bottom and top show that it's wrong" {
+  expect OrderedChain(0, 4, less_than, queue(_, _, 4)) fails :strict
+  expect OrderedChain(4, 0, at_most, queue(_, _, 4)) fails :bottom_not_below_top
+  expect OrderedChain(0, 4, anything, queue(_, _, 4)) fails :top_ties_with_bottom
+}
+
+test "each_at_most compares every place" {
+  expect each_at_most<Int>([0, 1], [0, 2]) and each_at_most<Int>([], [])
+  expect not each_at_most<Int>([0, 1], [1, 0]) and not each_at_most<Int>([0], [0, 1])
+}
