@@ -1,6 +1,7 @@
 // Chains whose states can all be listed. Every state is tracked, so the update needs no order.
 
 import random { Rng }
+import ./attempt { Attempt }
 import ./search { Coupling, Search }
 import ./steps { Move, Step }
 
@@ -30,9 +31,15 @@ pub fn ListedChain.new(
 }
 
 // Returns an exact sample. The same seed gives the same sample, so use a new one for each draw.
+// This never returns if the starts never meet. To limit the work, use `start`.
 pub fn ListedChain.draw(self, seed: i128) -> State fails UnlistedState<State> {
   var search = Search.new(self, seed)
   search.finish(self)
+}
+
+// Begins a draw that can be run a few steps at a time.
+pub fn ListedChain.start(self, seed: i128) -> Attempt<ListedChain<State>> {
+  Attempt.new(self, seed)
 }
 
 pub ListedChain<State> is Coupling {

@@ -2,6 +2,7 @@
 // between those two, so only they are tracked, however many states there are.
 
 import random { Rng }
+import ./attempt { Attempt }
 import ./search { Coupling, Search }
 import ./steps { Move, Step }
 
@@ -53,13 +54,19 @@ pub fn OrderedChain.new(
 }
 
 // Returns an exact sample. The same seed gives the same sample, so use a new one for each draw.
+// This never returns if the starts never meet. To limit the work, use `start`.
 pub fn OrderedChain.draw(self, seed: i128) -> State fails OrderBroken<State> {
   var search = Search.new(self, seed)
   search.finish(self)
 }
 
+// Begins a draw that can be run a few steps at a time.
+pub fn OrderedChain.start(self, seed: i128) -> Attempt<OrderedChain<State>> {
+  Attempt.new(self, seed)
+}
+
 // Where the bottom and the top have got to. Once they've met, each step takes only one update.
-pub type Bounds<State: Owned> = apart(lower: State, upper: State) | met(State)
+internal type Bounds<State: Owned> = apart(lower: State, upper: State) | met(State)
 
 pub OrderedChain<State> is Coupling {
   State = State

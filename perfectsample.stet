@@ -9,8 +9,10 @@
 
 pub module
 
+import ./attempt
 import ./listed
 import ./ordered
+import ./search
 import ./steps
 
 pub type Step = steps.Step
@@ -24,6 +26,8 @@ pub type OrderedChain<State: Owned + Copy + Equal> = ordered.OrderedChain<State>
 pub type InvalidOrder = ordered.InvalidOrder
 pub type OrderBroken<State: Owned> = ordered.OrderBroken<State>
 pub type Breach<State: Owned> = ordered.Breach<State>
+
+pub type Attempt<Chain: search.Coupling> = attempt.Attempt<Chain>
 
 // The usual order of numbers, for `is_at_most`.
 pub fn at_most<T: Ordered>(lower: T, upper: T) -> Bool { lower <= upper }

@@ -23,7 +23,7 @@ pub trait Coupling: Owned {
 // current pass has `steps_left` to go.
 internal type Search<Chain: Coupling> {
   seed: i128,
-  depth: Int,
+  pub readonly depth: Int,
   steps_left: Int,
   tracked: Chain.Tracked,
 } where 1 <= depth and 0 <= steps_left <= depth
@@ -48,6 +48,16 @@ fn Search.advance(edit self, chain: Chain) fails Chain.Failure {
 
   @tracked = chain.after_step(@tracked, Step { seed: @seed, steps_ago: @steps_left })
   @steps_left -= 1
+}
+
+internal fn Search.run(edit self, chain: Chain, max_steps: Size) -> Chain.State?
+    fails Chain.Failure {
+  for _ in 0..max_steps {
+    if @sample(chain) is some(state) { return state }
+    @advance(chain)
+  }
+
+  @sample(chain)
 }
 
 internal fn Search.finish(edit self, chain: Chain) -> Chain.State fails Chain.Failure {

@@ -39,6 +39,12 @@ pub fn by_rules(state: Int, edit numbers: Rng, rules: [Rule]) -> Int {
   if rules.is_empty() { state } else { rules[side % rules.size][state] }
 }
 
+pub fn order_preserving(rules: [Rule]) -> List<Rule> {
+  var sorted = copy rules
+  for edit rule in sorted { rule.sort() }
+  sorted
+}
+
 // A queue that gains a customer one time in three, and otherwise loses one. In the long run, each
 // length is half as likely as the one before.
 pub fn queue(waiting: Int, edit numbers: Rng, capacity: Int) -> Int {

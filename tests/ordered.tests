@@ -1,12 +1,6 @@
 import perfectsample { ListedChain, Move, OrderBroken, OrderedChain, at_most, each_at_most }
 import random { Rng }
-import ./model { Rule, by_rules, chi_squared, plain_draw, queue, states_below }
-
-fn order_preserving(rules: [Rule]) -> List<Rule> {
-  var sorted = copy rules
-  for edit rule in sorted { rule.sort() }
-  sorted
-}
+import ./model { Rule, by_rules, chi_squared, order_preserving, plain_draw, queue, states_below }
 
 test "two starts give the sample that all the starts would" (rules: List<Rule>, seed: i128) {
   update = by_rules(_, _, order_preserving(rules))

@@ -1,0 +1,29 @@
+// A draw that can be paused and resumed.
+
+import ./search { Coupling, Search }
+
+// An attempt keeps its chain, so that it can't be resumed with another.
+pub type Attempt<Chain: Coupling> { chain: Chain, search: Search<Chain> }
+
+internal fn Attempt.new(take chain: Chain, seed: i128) -> Attempt<Chain> {
+  search = Search.new(chain, seed)
+  Attempt { chain, search }
+}
+
+// Takes at most `max_steps` more steps, and returns the sample if it's been found. It's the one
+// that `draw` gives for the same seed. One step updates every start that's still distinct.
+//
+// If the result is none, call this again. Don't drop a slow attempt for a new seed, since some
+// states take longer to find than others, and you'd get too few of those.
+//
+// An attempt that has found its sample, or has failed, does the same on each later call that's
+// allowed a step.
+pub fn Attempt.run(edit self, max_steps: Size) -> Chain.State? fails Chain.Failure {
+  @search.run(@chain, max_steps)
+}
+
+// Runs for as long as it takes to find the sample.
+pub fn Attempt.finish(edit self) -> Chain.State fails Chain.Failure { @search.finish(@chain) }
+
+// Returns how many steps ago the current pass began.
+pub fn Attempt.depth(self) -> Int { @search.depth }
