@@ -1,5 +1,6 @@
 // A draw that can be paused and resumed.
 
+import ./checkpoint { BadCheckpoint, Checkpoint }
 import ./search { Coupling, Search }
 
 // An attempt keeps its chain, so that it can't be resumed with another.
@@ -7,6 +8,12 @@ pub type Attempt<Chain: Coupling> { chain: Chain, search: Search<Chain> }
 
 internal fn Attempt.new(take chain: Chain, seed: i128) -> Attempt<Chain> {
   search = Search.new(chain, seed)
+  Attempt { chain, search }
+}
+
+internal fn Attempt.restore(take chain: Chain, saved: Checkpoint<Chain.State>) -> Attempt<Chain>
+    fails BadCheckpoint {
+  search = Search.restore(chain, saved)
   Attempt { chain, search }
 }
 
@@ -27,3 +34,7 @@ pub fn Attempt.finish(edit self) -> Chain.State fails Chain.Failure { @search.fi
 
 // Returns how many steps ago the current pass began.
 pub fn Attempt.depth(self) -> Int { @search.depth }
+
+// Returns all that the chain's `resume` needs to carry on from this very step. It can be written as
+// JSON or bytes if the states can.
+pub fn Attempt.checkpoint(self) -> Checkpoint<Chain.State> { @search.checkpoint(@chain) }

@@ -2,6 +2,7 @@
 
 import random { Rng }
 import ./attempt { Attempt }
+import ./checkpoint { BadCheckpoint, Checkpoint }
 import ./search { Coupling, Search }
 import ./steps { Move, Step }
 
@@ -42,6 +43,13 @@ pub fn ListedChain.start(self, seed: i128) -> Attempt<ListedChain<State>> {
   Attempt.new(self, seed)
 }
 
+// Carries on from an attempt's checkpoint. The update has to be the one that the attempt had, which
+// can't be checked, since a checkpoint holds only states.
+pub fn ListedChain.resume(self, saved: Checkpoint<State>) -> Attempt<ListedChain<State>>
+    fails BadCheckpoint {
+  Attempt.restore(self, saved)
+}
+
 pub ListedChain<State> is Coupling {
   State = State
 
@@ -52,19 +60,36 @@ pub ListedChain<State> is Coupling {
   fn every_start(self) -> List<Int> { List.filled_by(@states.size, position => position) }
 
   fn after_step(self, tracked: List<Int>, step: Step) -> List<Int> fails UnlistedState<State> {
-    var positions = tracked.map(position => @position_after(position, step))
-    positions.sort()
-    positions.dedup()
-    positions
+    without_repeats(tracked.map(position => @position_after(position, step)))
   }
 
   fn agreed_state(self, tracked: List<Int>) -> State? {
     if tracked.size == 1 { @states.key_at(tracked[0]) } else { none }
   }
+
+  fn saved_states(self, tracked: List<Int>) -> List<State> {
+    tracked.map(position => @states.key_at(position))
+  }
+
+  fn restored_states(self, states: [State]) -> List<Int>? {
+    if states.is_empty() { return none }
+    var positions = List<Int>()
+    for state in states { positions.push(try @states.position(state)) }
+    without_repeats(positions)
+  }
+
+  fn has_starts(self, starts: [State]) -> Bool { Set.of(starts) == @states }
 }
 
 fn ListedChain.position_after(self, position: Int, step: Step) -> Int fails UnlistedState<State> {
   from = @states.key_at(position)
   to = step.apply(@update, from)
   @states.position(to) else fail UnlistedState { step, move: Move { from, to } }
+}
+
+fn without_repeats(take positions: List<Int>) -> List<Int> {
+  var distinct = positions
+  distinct.sort()
+  distinct.dedup()
+  distinct
 }

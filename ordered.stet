@@ -3,6 +3,7 @@
 
 import random { Rng }
 import ./attempt { Attempt }
+import ./checkpoint { BadCheckpoint, Checkpoint }
 import ./search { Coupling, Search }
 import ./steps { Move, Step }
 
@@ -65,6 +66,13 @@ pub fn OrderedChain.start(self, seed: i128) -> Attempt<OrderedChain<State>> {
   Attempt.new(self, seed)
 }
 
+// Carries on from an attempt's checkpoint. The update has to be the one that the attempt had, which
+// can't be checked, since a checkpoint holds only states.
+pub fn OrderedChain.resume(self, saved: Checkpoint<State>) -> Attempt<OrderedChain<State>>
+    fails BadCheckpoint {
+  Attempt.restore(self, saved)
+}
+
 // Where the bottom and the top have got to. Once they've met, each step takes only one update.
 internal type Bounds<State: Owned> = apart(lower: State, upper: State) | met(State)
 
@@ -96,6 +104,29 @@ pub OrderedChain<State> is Coupling {
 
   fn agreed_state(self, tracked: Bounds<State>) -> State? {
     if tracked is :met(state) { state } else { none }
+  }
+
+  fn saved_states(self, tracked: Bounds<State>) -> List<State> {
+    match tracked {
+      :apart(lower, upper) => [lower, upper]
+      :met(state) => [state]
+    }
+  }
+
+  fn restored_states(self, states: [State]) -> Bounds<State>? {
+    if not states.all(state => @is_at_most(@bottom, state) and @is_at_most(state, @top)) {
+      return none
+    }
+
+    match states {
+      [state] => :met(state)
+      [lower, upper] if @is_at_most(lower, upper) => :apart(lower, upper)
+      else => none
+    }
+  }
+
+  fn has_starts(self, starts: [State]) -> Bool {
+    starts is [bottom, top] and bottom == @bottom and top == @top
   }
 }
 

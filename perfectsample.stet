@@ -10,6 +10,7 @@
 pub module
 
 import ./attempt
+import ./checkpoint
 import ./listed
 import ./ordered
 import ./search
@@ -28,6 +29,8 @@ pub type OrderBroken<State: Owned> = ordered.OrderBroken<State>
 pub type Breach<State: Owned> = ordered.Breach<State>
 
 pub type Attempt<Chain: search.Coupling> = attempt.Attempt<Chain>
+pub type Checkpoint<State: Owned> = checkpoint.Checkpoint<State>
+pub type BadCheckpoint = checkpoint.BadCheckpoint
 
 // The usual order of numbers, for `is_at_most`.
 pub fn at_most<T: Ordered>(lower: T, upper: T) -> Bool { lower <= upper }

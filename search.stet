@@ -1,6 +1,11 @@
 // The search further and further into the past, which is the same for each kind of chain.
 
+import ./checkpoint { BadCheckpoint, Checkpoint }
 import ./steps { Step }
+
+// It would take decades to get this far back, even at a nanosecond a step. A checkpoint from deeper
+// is refused, because steps that are 2^62 apart can have the same random numbers.
+const max_saved_depth = 1 << 60
 
 // How a kind of chain follows all of its starts at once.
 pub trait Coupling: Owned {
@@ -17,6 +22,15 @@ pub trait Coupling: Owned {
 
   // The state that all the starts are in, if they agree.
   agreed_state(self, tracked: Self.Tracked) -> Self.State? uses nothing
+
+  // The tracked states, as a checkpoint holds them.
+  saved_states(self, tracked: Self.Tracked) -> List<Self.State> uses nothing
+
+  // Undoes `saved_states`, or returns none if no pass could be tracking these states.
+  restored_states(self, states: [Self.State]) -> Self.Tracked? uses nothing
+
+  // Whether these are the chain's own starts.
+  has_starts(self, starts: [Self.State]) -> Bool uses nothing
 }
 
 // A search makes passes, each of which runs every start from `depth` steps ago to the present. The
@@ -65,4 +79,25 @@ internal fn Search.finish(edit self, chain: Chain) -> Chain.State fails Chain.Fa
     if @sample(chain) is some(state) { return state }
     @advance(chain)
   }
+}
+
+internal fn Search.checkpoint(self, chain: Chain) -> Checkpoint<Chain.State> {
+  Checkpoint {
+    seed: @seed,
+    depth: @depth,
+    steps_left: @steps_left,
+    starts: chain.saved_states(chain.every_start()),
+    tracked: chain.saved_states(@tracked),
+  }
+}
+
+internal fn Search.restore(chain: Chain, saved: Checkpoint<Chain.State>) -> Search<Chain>
+    fails BadCheckpoint {
+  if not chain.has_starts(saved.starts) { fail :other_starts }
+  if not (1 <= saved.depth <= max_saved_depth and 0 <= saved.steps_left <= saved.depth) {
+    fail :impossible_time
+  }
+
+  tracked = chain.restored_states(saved.tracked) else fail :impossible_states
+  Search { seed: saved.seed, depth: saved.depth, steps_left: saved.steps_left, tracked }
 }

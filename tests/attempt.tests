@@ -2,9 +2,7 @@ import perfectsample {
   Attempt, ListedChain, Move, OrderBroken, OrderedChain, UnlistedState, at_most,
 }
 import random { Rng }
-import ./model { Rule, by_rules, order_preserving, plain_draw, queue, states_below }
-
-type Budget = Int where 0 <= it <= 6
+import ./model { Budget, Rule, by_rules, order_preserving, plain_draw, queue, states_below }
 
 test "pauses don't change a listed chain's sample" (
   rules: List<Rule>,

@@ -51,6 +51,9 @@ pub fn queue(waiting: Int, edit numbers: Rng, capacity: Int) -> Int {
   if numbers.below(3) == 0 { min(waiting + 1, capacity) } else { max(waiting - 1, 0) }
 }
 
+// Small budgets pause an attempt at many points in its passes.
+pub type Budget = Int where 0 <= it <= 6
+
 // Pearson's chi-squared statistic, for counts that should be in proportion to the weights.
 pub fn chi_squared(counts: [Int], weights: [F64]) -> F64 {
   var total_weight = 0.0, statistic = 0.0

@@ -1,0 +1,111 @@
+import bytes
+import json
+import perfectsample { Checkpoint, ListedChain, OrderedChain, at_most }
+import random { Rng }
+import ./model { Budget, Rule, by_rules, order_preserving, plain_draw, queue, states_below }
+
+test "a listed attempt survives being saved as JSON at every pause" (
+  rules: List<Rule>,
+  seed: i128,
+  budgets: List<Budget>,
+) {
+  update = by_rules(_, _, rules)
+  var attempt = ListedChain(states_below(5), update).start(seed)
+  for budget in budgets {
+    _ = attempt.run(budget)
+    text = json.encode(attempt.checkpoint())
+
+    // The next process may list the states in another order.
+    attempt = ListedChain([4, 2, 0, 3, 1], update).resume(json.decode<Checkpoint<Int>>(text))
+  }
+
+  expect attempt.finish() == plain_draw(states_below(5), update, seed)
+}
+
+test "an ordered attempt survives being saved as bytes at every pause" (
+  rules: List<Rule>,
+  seed: i128,
+  budgets: List<Budget>,
+) {
+  update = by_rules(_, _, order_preserving(rules))
+  chain = OrderedChain(0, 4, at_most, update)
+  var attempt = chain.start(seed), unsaved = chain.start(seed)
+  for budget in budgets {
+    saved = bytes.try_decode<Checkpoint<Int>>(bytes.encode(attempt.checkpoint()))
+    attempt = chain.resume(saved else panic("the checkpoint didn't read back"))
+    expect attempt.run(budget) == unsaved.run(budget)
+    expect attempt.checkpoint() == unsaved.checkpoint()
+  }
+
+  expect attempt.finish() == plain_draw(states_below(5), update, seed)
+}
+
+// If this fails, the checkpoints that users have saved no longer mean what they did.
+test "a checkpoint from the first release still resumes" {
+  text = `{"seed":"7","depth":16,"steps_left":11,"starts":[0,20],"tracked":[0,15]}`
+  chain = OrderedChain(0, 20, at_most, queue(_, _, 20))
+  var attempt = chain.start(7)
+  expect attempt.run(20) is none and json.encode(attempt.checkpoint()) == text
+
+  var resumed = chain.resume(json.decode<Checkpoint<Int>>(text))
+  expect resumed.finish() == plain_draw(states_below(21), queue(_, _, 20), 7)
+}
+
+fn seep(level: F64, edit numbers: Rng) -> F64 { max(level - numbers.float() / 99.0, 0.0) }
+
+test "floats are saved exactly" (seed: i128) {
+  var attempt = OrderedChain(0.0, 1.0, at_most, seep).start(seed)
+  _ = attempt.run(20)
+  expect json.decode<Checkpoint<F64>>(json.encode(attempt.checkpoint())) == attempt.checkpoint()
+}
+
+test "another chain's checkpoint is refused" {
+  ordered = OrderedChain(0, 4, at_most, queue(_, _, 4))
+  listed = ListedChain(states_below(5), queue(_, _, 4))
+  longer = OrderedChain(0, 5, at_most, queue(_, _, 5)).start(1).checkpoint()
+  shorter = ListedChain(states_below(4), queue(_, _, 3)).start(1).checkpoint()
+  for saved in [longer, shorter] {
+    expect ordered.resume(saved) fails :other_starts
+    expect listed.resume(saved) fails :other_starts
+  }
+
+  // Two starts don't stand for all of a chain that hasn't declared an order.
+  expect listed.resume(ordered.start(1).checkpoint()) fails :other_starts
+}
+
+test "a checkpoint with an impossible time is refused" {
+  chain = OrderedChain(0, 4, at_most, queue(_, _, 4))
+  (depth, steps_left) = each((0, 0), (-1, -1), (4, 5), (4, -1), (Int.max_value(), 0))
+  saved = Checkpoint { ..chain.start(1).checkpoint(), depth, steps_left }
+  expect chain.resume(saved) fails :impossible_time
+}
+
+test "a checkpoint with impossible states is refused" {
+  ordered = OrderedChain(0, 4, at_most, queue(_, _, 4))
+  out_of_order: List<List<Int>> = [[], [5], [-1, 2], [3, 1], [1, 2, 3]]
+  for tracked in out_of_order {
+    saved = Checkpoint { ..ordered.start(1).checkpoint(), tracked }
+    expect ordered.resume(saved) fails :impossible_states
+  }
+
+  listed = ListedChain(states_below(5), queue(_, _, 4))
+  unlisted: List<List<Int>> = [[], [5], [1, -1]]
+  for tracked in unlisted {
+    saved = Checkpoint { ..listed.start(1).checkpoint(), tracked }
+    expect listed.resume(saved) fails :impossible_states
+  }
+}
+
+test "no checkpoint causes a panic" (saved: Checkpoint<Int>) {
+  ordered = OrderedChain(0, 4, at_most, queue(_, _, 4))
+  listed = ListedChain(states_below(5), queue(_, _, 4))
+  {
+    var attempt = ordered.resume(Checkpoint { ..saved, starts: [0, 4] })
+    expect 0 <= (attempt.run(9) else 0) <= 4
+  } catch perfectsample.BadCheckpoint(_) {}
+
+  {
+    var attempt = listed.resume(Checkpoint { ..saved, starts: states_below(5) })
+    expect 0 <= (attempt.run(9) else 0) <= 4
+  } catch perfectsample.BadCheckpoint(_) {}
+}
