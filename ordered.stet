@@ -91,8 +91,8 @@ pub OrderedChain<State> is Coupling {
         if next_lower == next_upper { return :met(next_lower) }
         if @is_at_most(next_lower, next_upper) { return :apart(next_lower, next_upper) }
 
-        breach = Breach.crossed(lower: Move { from: lower, to: next_lower }, upper: Move {
-          from: upper,
+        breach = Breach.crossed(lower: Move { from: copy lower, to: next_lower }, upper: Move {
+          from: copy upper,
           to: next_upper,
         })
 
@@ -134,11 +134,11 @@ pub OrderedChain<State> is Coupling {
 fn OrderedChain.checked_update(self, from: State, step: Step) -> State fails OrderBroken<State> {
   to = step.apply(@update, from)
   if not @is_at_most(@bottom, to) {
-    fail OrderBroken { step, breach: :escaped_bottom(Move { from, to }, @bottom) }
+    fail OrderBroken { step, breach: :escaped_bottom(Move { from: copy from, to }, @bottom) }
   }
 
   if not @is_at_most(to, @top) {
-    fail OrderBroken { step, breach: :escaped_top(Move { from, to }, @top) }
+    fail OrderBroken { step, breach: :escaped_top(Move { from: copy from, to }, @top) }
   }
 
   to

@@ -1,0 +1,104 @@
+// Draws from chains of a realistic size, and checks each answer against something that's known
+// without the package.
+
+import json
+import perfectsample { Checkpoint, ListedChain, OrderedChain, at_most, each_at_most }
+import random { Rng }
+
+const side = 256
+
+fn site(row: Int, column: Int) -> Int { row.floor_mod(side) * side + column.floor_mod(side) }
+
+fn sweep(spins: List<u8>, edit numbers: Rng, chances: [F64]) -> List<u8> {
+  var next = spins
+  for row in 0..side {
+    for column in 0..side {
+      up = next[site(row - 1, column)]
+        + next[site(row + 1, column)]
+        + next[site(row, column - 1)]
+        + next[site(row, column + 1)]
+      next[site(row, column)] = if numbers.float() < chances[up] { 1 } else { 0 }
+    }
+  }
+
+  next
+}
+
+// By Onsager's solution, the Ising model's energy at temperature 3 is -0.8173 a site. One sample of
+// this size has a standard deviation of about 0.0075.
+fn magnet_has_onsagers_energy() -> Bool {
+  chances = List.filled_by(5, up => 1.0 / (1.0 + (F64(8 - 4 * up) / 3.0).exp()))
+  bottom = List.filled(side * side, u8(0))
+  top = List.filled(side * side, u8(1))
+  chain = OrderedChain(bottom, top, each_at_most, sweep(_, _, chances))
+  spins = chain.draw(1)
+
+  var energy = 0
+  for row in 0..side {
+    for column in 0..side {
+      for neighbor in [site(row + 1, column), site(row, column + 1)] {
+        energy += if spins[site(row, column)] == spins[neighbor] { -1 } else { 1 }
+      }
+    }
+  }
+
+  (F64(energy) / F64(side * side) + 0.8173).abs() < 0.03
+}
+
+const state_count = 1_000_000
+
+// Shifts in a random digit, and so forgets the start after six steps.
+fn shift_digit(number: Int, edit numbers: Rng) -> Int {
+  (number * 10 + numbers.below(10)) % state_count
+}
+
+fn million_states_end_in_the_last_six_digits() -> Bool {
+  chain = ListedChain(List.filled_by(state_count, state => state), shift_digit)
+  var expected = 0
+  for steps_ago in reverse 1..7 {
+    var numbers = random.stream(1, steps_ago)
+    expected = expected * 10 + numbers.below(10)
+  }
+
+  chain.draw(1) == expected
+}
+
+const length = 5000
+
+fn walk(position: Int, edit numbers: Rng) -> Int {
+  (position + 2 * numbers.below(2) - 1).clamp(0, length)
+}
+
+// The ends of this walk take millions of steps to meet.
+fn saved_walk_ends_like_one_from_further_back() -> Bool {
+  chain = OrderedChain(0, length, at_most, walk)
+  var attempt = chain.start(1)
+  while attempt.run(1_000_000) is none {
+    attempt = chain.resume(json.decode<Checkpoint<Int>>(json.encode(attempt.checkpoint())))
+  }
+
+  var position = length / 2
+  for steps_ago in reverse 1..attempt.depth() + 12_345 {
+    var numbers = random.stream(1, steps_ago)
+    position = walk(position, edit numbers)
+  }
+
+  attempt.depth() > 1_000_000 and attempt.finish() == position
+}
+
+fn passes<E>(title: Str, check: fn() -> Bool fails E) -> Bool {
+  began = Clock.monotonic()
+  is_right = check() catch _ { false }
+  Console.print("{title}: {if is_right { "ok" } else { "WRONG" }} in {Clock.monotonic() - began}")
+  is_right
+}
+
+fn main() -> u8 {
+  results = [
+    passes("a 256 by 256 magnet", magnet_has_onsagers_energy),
+    passes("a million listed states", million_states_end_in_the_last_six_digits),
+    passes("a long walk", saved_walk_ends_like_one_from_further_back),
+  ]
+
+  if results.has(false) { 1 } else { 0 }
+}
