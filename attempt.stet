@@ -1,12 +1,14 @@
 // A draw that can be paused and resumed.
 
 import ./checkpoint { BadCheckpoint, Checkpoint }
-import ./search { Coupling, Search }
+import ./search { Coupling, Search, all_end_in }
 
 // An attempt keeps its chain, so that it can't be resumed with another.
 pub type Attempt<Chain: Coupling> { chain: Chain, search: Search<Chain> }
 
 internal fn Attempt.new(take chain: Chain, seed: i128) -> Attempt<Chain> {
+  claim result.is_drawing(old chain, seed)
+
   search = Search.new(chain, seed)
   Attempt { chain, search }
 }
@@ -26,11 +28,19 @@ internal fn Attempt.restore(take chain: Chain, saved: Checkpoint<Chain.State>) -
 // An attempt that has found its sample, or has failed, does the same on each later call that's
 // allowed a step.
 pub fn Attempt.run(edit self, max_steps: Size) -> Chain.State? fails Chain.Failure {
+  claim @continues(old self)
+  claim if (old self).is_on_track() and succeeds and result is some(sample) { @has_found(sample) }
+
   @search.run(@chain, max_steps)
 }
 
 // Runs for as long as it takes to find the sample.
-pub fn Attempt.finish(edit self) -> Chain.State fails Chain.Failure { @search.finish(@chain) }
+pub fn Attempt.finish(edit self) -> Chain.State fails Chain.Failure {
+  claim @continues(old self)
+  claim if (old self).is_on_track() and succeeds { @has_found(result) }
+
+  @search.finish(@chain)
+}
 
 // Returns how many steps ago the current pass began.
 pub fn Attempt.depth(self) -> Int { @search.depth }
@@ -38,3 +48,18 @@ pub fn Attempt.depth(self) -> Int { @search.depth }
 // Returns all that the chain's `resume` needs to carry on from this very step. It can be written as
 // JSON or bytes if the states can.
 pub fn Attempt.checkpoint(self) -> Checkpoint<Chain.State> { @search.checkpoint(@chain) }
+
+// An attempt from `start` is always on track. One from `resume` is only as good as its checkpoint.
+pub spec fn Attempt.is_on_track(self) -> Bool { @search.is_on_track(@chain) }
+
+pub spec fn Attempt.is_drawing(self, chain: Chain, seed: i128) -> Bool {
+  identical(@chain, chain) and @search.seed == seed and @is_on_track()
+}
+
+pub spec fn Attempt.has_found(self, sample: Chain.State) -> Bool {
+  all_end_in(@chain, @search.seed, @search.depth, sample)
+}
+
+spec fn Attempt.continues(self, earlier: Attempt<Chain>) -> Bool {
+  if earlier.is_on_track() { @is_drawing(earlier.chain, earlier.search.seed) } else { true }
+}

@@ -3,13 +3,12 @@
 import random { Rng }
 import ./attempt { Attempt }
 import ./checkpoint { BadCheckpoint, Checkpoint }
-import ./search { Coupling, Search }
-import ./steps { Move, Step }
+import ./past { moved }
+import ./search { Coupling, Search, all_end_in }
+import ./steps { Move, Step, Update }
 
-pub type ListedChain<State: Owned + Copy + Key> {
-  states: Set<State>,
-  update: fn(State, edit Rng) -> State,
-} where states.size > 0
+pub type ListedChain<State: Owned + Copy + Key> { states: Set<State>, update: Update<State> }
+  where states.size > 0
 
 pub data NoStates {}
 
@@ -27,19 +26,32 @@ pub fn ListedChain.new(
   states: [State],
   take update: fn(State, edit Rng) -> State,
 ) -> ListedChain<State> fails NoStates {
+  claim fails == states.is_empty()
+  claim if succeeds {
+    every state: State { result.is_start(state) == states.has(state) }
+  }
+
+  claim if succeeds { identical(result.update.function, old update) }
+
   if states.is_empty() { fail NoStates {} }
-  ListedChain { states: Set.of(states), update }
+  ListedChain { states: Set.of(states), update: Update { function: update } }
 }
 
 // Returns an exact sample. The same seed gives the same sample, so use a new one for each draw.
 // This never returns if the starts never meet. To limit the work, use `start`.
 pub fn ListedChain.draw(self, seed: i128) -> State fails UnlistedState<State> {
+  claim if succeeds {
+    any depth: Int { all_end_in(self, seed, depth, result) }
+  }
+
   var search = Search.new(self, seed)
   search.finish(self)
 }
 
 // Begins a draw that can be run a few steps at a time.
 pub fn ListedChain.start(self, seed: i128) -> Attempt<ListedChain<State>> {
+  claim result.is_drawing(self, seed)
+
   Attempt.new(self, seed)
 }
 
@@ -56,6 +68,16 @@ pub ListedChain<State> is Coupling {
   // Positions in `states`, with no repeats. Starts that have met stay together, so one position
   // stands for them all, and the steps get cheaper as a pass goes on.
   Tracked = List<Int>
+
+  spec fn next_state(self, seed: i128, state: State, steps_ago: Int) -> State {
+    moved(@update, seed, state, steps_ago)
+  }
+
+  spec fn is_start(self, state: State) -> Bool { @states.has(state) }
+
+  spec fn tracks(self, tracked: List<Int>, state: State) -> Bool {
+    @states.position(state) is some(position) and tracked.has(position)
+  }
 
   fn every_start(self) -> List<Int> { List.filled_by(@states.size, position => position) }
 
@@ -82,12 +104,22 @@ pub ListedChain<State> is Coupling {
 }
 
 fn ListedChain.position_after(self, position: Int, step: Step) -> Int fails UnlistedState<State> {
+  claim if succeeds and step.steps_ago >= 1 {
+    every state: State {
+      if @states.position(state) == position {
+        @states.position(moved(@update, step.seed, state, step.steps_ago)) == result
+      }
+    }
+  }
+
   from = @states.key_at(position)
-  to = step.apply(@update, from)
+  to = @update.apply(from, step)
   @states.position(to) else fail UnlistedState { step, move: Move { from, to } }
 }
 
 fn without_repeats(take positions: List<Int>) -> List<Int> {
+  claim every position: Int { result.has(position) == (old positions).has(position) }
+
   var distinct = positions
   distinct.sort()
   distinct.dedup()

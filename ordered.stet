@@ -4,14 +4,15 @@
 import random { Rng }
 import ./attempt { Attempt }
 import ./checkpoint { BadCheckpoint, Checkpoint }
-import ./search { Coupling, Search }
-import ./steps { Move, Step }
+import ./past { moved }
+import ./search { Coupling, Search, all_end_in }
+import ./steps { Move, Step, Update }
 
 pub type OrderedChain<State: Owned + Copy + Equal> {
   bottom: State,
   top: State,
   is_at_most: fn(State, State) -> Bool,
-  update: fn(State, edit Rng) -> State,
+  update: Update<State>,
 }
 
 // What's wrong with a declared order, as far as its bottom and top show.
@@ -48,21 +49,35 @@ pub fn OrderedChain.new(
   take is_at_most: fn(State, State) -> Bool,
   take update: fn(State, edit Rng) -> State,
 ) -> OrderedChain<State> fails InvalidOrder {
+  claim if succeeds {
+    identical(result.bottom, old bottom) and identical(result.top, old top)
+  }
+
+  claim if succeeds {
+    identical(result.is_at_most, old is_at_most) and identical(result.update.function, old update)
+  }
+
   if not (is_at_most(bottom, bottom) and is_at_most(top, top)) { fail :strict }
   if not is_at_most(bottom, top) { fail :bottom_not_below_top }
   if is_at_most(top, bottom) and top != bottom { fail :top_ties_with_bottom }
-  OrderedChain { bottom, top, is_at_most, update }
+  OrderedChain { bottom, top, is_at_most, update: Update { function: update } }
 }
 
 // Returns an exact sample. The same seed gives the same sample, so use a new one for each draw.
 // This never returns if the starts never meet. To limit the work, use `start`.
 pub fn OrderedChain.draw(self, seed: i128) -> State fails OrderBroken<State> {
+  claim if succeeds {
+    any depth: Int { all_end_in(self, seed, depth, result) }
+  }
+
   var search = Search.new(self, seed)
   search.finish(self)
 }
 
 // Begins a draw that can be run a few steps at a time.
 pub fn OrderedChain.start(self, seed: i128) -> Attempt<OrderedChain<State>> {
+  claim result.is_drawing(self, seed)
+
   Attempt.new(self, seed)
 }
 
@@ -79,6 +94,19 @@ internal type Bounds<State: Owned> = apart(lower: State, upper: State) | met(Sta
 pub OrderedChain<State> is Coupling {
   State = State
   Tracked = Bounds<State>
+
+  spec fn next_state(self, seed: i128, state: State, steps_ago: Int) -> State {
+    moved(@update, seed, state, steps_ago)
+  }
+
+  spec fn is_start(self, state: State) -> Bool { state == @bottom or state == @top }
+
+  spec fn tracks(self, tracked: Bounds<State>, state: State) -> Bool {
+    match tracked {
+      :apart(lower, upper) => state == lower or state == upper
+      :met(both) => state == both
+    }
+  }
 
   fn every_start(self) -> Bounds<State> { :apart(@bottom, @top) }
 
@@ -132,7 +160,7 @@ pub OrderedChain<State> is Coupling {
 
 // Takes a step from one state, and checks that it ends between the bottom and the top.
 fn OrderedChain.checked_update(self, from: State, step: Step) -> State fails OrderBroken<State> {
-  to = step.apply(@update, from)
+  to = @update.apply(from, step)
   if not @is_at_most(@bottom, to) {
     fail OrderBroken { step, breach: :escaped_bottom(Move { from: copy from, to }, @bottom) }
   }

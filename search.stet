@@ -1,6 +1,7 @@
 // The search further and further into the past, which is the same for each kind of chain.
 
 import ./checkpoint { BadCheckpoint, Checkpoint }
+import ./past { replayed }
 import ./steps { Step }
 
 // It would take decades to get this far back, even at a nanosecond a step. A checkpoint from deeper
@@ -9,19 +10,40 @@ const max_saved_depth = 1 << 60
 
 // How a kind of chain follows all of its starts at once.
 pub trait Coupling: Owned {
-  type State: Owned + Copy
+  type State: Owned + Copy + Equal
   type Tracked: Owned + Copy
   type Failure
 
+  // For claims: what the user's update does, which states a pass starts from, and which states a
+  // Tracked holds.
+  spec next_state(self, seed: i128, state: Self.State, steps_ago: Int) -> Self.State
+  spec is_start(self, state: Self.State) -> Bool
+  spec tracks(self, tracked: Self.Tracked, state: Self.State) -> Bool
+
   // The starts, before they've taken any step.
   every_start(self) -> Self.Tracked uses nothing
+    claim every start: Self.State {
+      if @is_start(start) { @tracks(result, start) }
+    }
 
   // Where the tracked states are after one more step.
   after_step(self, tracked: Self.Tracked, step: Step) -> Self.Tracked
     fails Self.Failure uses nothing
+    claim if succeeds and step.steps_ago >= 1 {
+      every state: Self.State {
+        if @tracks(tracked, state) {
+          @tracks(result, @next_state(step.seed, state, step.steps_ago))
+        }
+      }
+    }
 
   // The state that all the starts are in, if they agree.
   agreed_state(self, tracked: Self.Tracked) -> Self.State? uses nothing
+    claim if result is some(agreed) {
+      every state: Self.State {
+        if @tracks(tracked, state) { state == agreed }
+      }
+    }
 
   // The tracked states, as a checkpoint holds them.
   saved_states(self, tracked: Self.Tracked) -> List<Self.State> uses nothing
@@ -36,24 +58,31 @@ pub trait Coupling: Owned {
 // A search makes passes, each of which runs every start from `depth` steps ago to the present. The
 // current pass has `steps_left` to go.
 internal type Search<Chain: Coupling> {
-  seed: i128,
+  pub readonly seed: i128,
   pub readonly depth: Int,
   steps_left: Int,
   tracked: Chain.Tracked,
 } where 1 <= depth and 0 <= steps_left <= depth
 
 internal fn Search.new(chain: Chain, seed: i128) -> Search<Chain> {
+  claim result.seed == seed and result.is_on_track(chain)
+
   Search { seed, depth: 1, steps_left: 1, tracked: chain.every_start() }
 }
 
 // Starts that meet early still have to be run on to the present. The state in which they first meet
 // is biased toward the states where meeting is easy.
 fn Search.sample(self, chain: Chain) -> Chain.State? {
+  claim if @is_on_track(chain) and result is some(state) { all_end_in(chain, @seed, @depth, state) }
+
   if @steps_left == 0 { chain.agreed_state(@tracked) } else { none }
 }
 
 // Takes the current pass's next step, or else the first step of a pass from twice as far back.
 fn Search.advance(edit self, chain: Chain) fails Chain.Failure {
+  claim @seed == old @seed
+  claim if (old self).is_on_track(chain) { @is_on_track(chain) }
+
   if @steps_left == 0 {
     @depth *= 2
     @steps_left = @depth
@@ -66,7 +95,16 @@ fn Search.advance(edit self, chain: Chain) fails Chain.Failure {
 
 internal fn Search.run(edit self, chain: Chain, max_steps: Size) -> Chain.State?
     fails Chain.Failure {
+  claim @seed == old @seed
+  claim if (old self).is_on_track(chain) { @is_on_track(chain) }
+  claim if (old self).is_on_track(chain) and succeeds and result is some(state) {
+    all_end_in(chain, @seed, @depth, state)
+  }
+
   for _ in 0..max_steps {
+    invariant @seed == old @seed
+    invariant if (old self).is_on_track(chain) { @is_on_track(chain) }
+
     if @sample(chain) is some(state) { return state }
     @advance(chain)
   }
@@ -75,7 +113,14 @@ internal fn Search.run(edit self, chain: Chain, max_steps: Size) -> Chain.State?
 }
 
 internal fn Search.finish(edit self, chain: Chain) -> Chain.State fails Chain.Failure {
+  claim @seed == old @seed
+  claim if (old self).is_on_track(chain) { @is_on_track(chain) }
+  claim if (old self).is_on_track(chain) and succeeds { all_end_in(chain, @seed, @depth, result) }
+
   loop {
+    invariant @seed == old @seed
+    invariant if (old self).is_on_track(chain) { @is_on_track(chain) }
+
     if @sample(chain) is some(state) { return state }
     @advance(chain)
   }
@@ -100,4 +145,25 @@ internal fn Search.restore(chain: Chain, saved: Checkpoint<Chain.State>) -> Sear
 
   tracked = chain.restored_states(saved.tracked) else fail :impossible_states
   Search { seed: saved.seed, depth: saved.depth, steps_left: saved.steps_left, tracked }
+}
+
+// Whether the search tracks the state that each start really has at this point of the pass.
+pub spec fn Search.is_on_track(self, chain: Chain) -> Bool {
+  every start: Chain.State {
+    if chain.is_start(start) {
+      chain.tracks(@tracked, replayed(chain, @seed, start, @depth, @steps_left))
+    }
+  }
+}
+
+// Whether every start, if it's run from `depth` steps ago, is in `sample` at the present.
+pub spec fn all_end_in<Chain: Coupling>(
+  chain: Chain,
+  seed: i128,
+  depth: Int,
+  sample: Chain.State,
+) -> Bool {
+  every start: Chain.State {
+    if chain.is_start(start) { replayed(chain, seed, start, depth, 0) == sample }
+  }
 }

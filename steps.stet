@@ -1,6 +1,7 @@
 // The steps of the past, and the random numbers that belong to each.
 
 import random { Rng }
+import ./past { moved }
 
 // One step in a seed's past. The step that ends at the present is 1 step ago.
 pub data Step { seed: i128, steps_ago: Int }
@@ -14,8 +15,15 @@ pub data Move<State: Owned> { from: State, to: State }
 // storing any. That holds however many numbers other steps or other starts have used.
 pub fn Step.numbers(self) -> Rng { random.stream(@seed, @steps_ago) }
 
-// Takes this step from one state. Every call of a user's update goes through here.
-internal fn Step.apply<State>(self, update: fn(State, edit Rng) -> State, state: State) -> State {
-  var numbers = @numbers()
-  update(state, edit numbers)
+// A user's update. Like any stored function, it can't reach the clock or another source of chance.
+internal data Update<State: Owned + Copy> { function: fn(State, edit Rng) -> State }
+
+// Takes a step from one state. Every call of a user's update goes through here.
+internal fn Update.apply(self, state: State, step: Step) -> State {
+  claim if step.steps_ago >= 1 {
+    identical(result, moved(self, step.seed, state, step.steps_ago))
+  }
+
+  var numbers = step.numbers()
+  @function(state, edit numbers)
 }
