@@ -104,12 +104,18 @@ pub ListedChain<State> is Coupling {
 }
 
 fn ListedChain.position_after(self, position: Int, step: Step) -> Int fails UnlistedState<State> {
-  claim if succeeds and step.steps_ago >= 1 {
+  claim if succeeds {
     every state: State {
       if @states.position(state) == position {
         @states.position(moved(@update, step.seed, state, step.steps_ago)) == result
       }
     }
+  }
+
+  claim if fails report {
+    report.step == step
+      and @update.makes(report.move, @states.key_at(position), step)
+      and not @states.has(report.move.to)
   }
 
   from = @states.key_at(position)

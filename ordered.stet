@@ -113,19 +113,7 @@ pub OrderedChain<State> is Coupling {
   fn after_step(self, tracked: Bounds<State>, step: Step) -> Bounds<State>
       fails OrderBroken<State> {
     match tracked {
-      :apart(lower, upper) => {
-        next_lower = @checked_update(lower, step)
-        next_upper = @checked_update(upper, step)
-        if next_lower == next_upper { return :met(next_lower) }
-        if @is_at_most(next_lower, next_upper) { return :apart(next_lower, next_upper) }
-
-        breach = Breach.crossed(lower: Move { from: copy lower, to: next_lower }, upper: Move {
-          from: copy upper,
-          to: next_upper,
-        })
-
-        fail OrderBroken { step, breach }
-      }
+      :apart(lower, upper) => @checked_pair(lower, upper, step)
       :met(state) => :met(@checked_update(state, step))
     }
   }
@@ -158,8 +146,41 @@ pub OrderedChain<State> is Coupling {
   }
 }
 
+// Takes a step from two states that are in order, and checks that they still are.
+fn OrderedChain.checked_pair(self, lower: State, upper: State, step: Step) -> Bounds<State>
+    fails OrderBroken<State> {
+  spec lower_to = moved(@update, step.seed, lower, step.steps_ago)
+  spec upper_to = moved(@update, step.seed, upper, step.steps_ago)
+
+  claim succeeds
+    == (@is_within(lower_to)
+      and @is_within(upper_to)
+      and (lower_to == upper_to or @precedes(lower_to, upper_to)))
+  claim if succeeds { @tracks(result, lower_to) and @tracks(result, upper_to) }
+  claim if fails report {
+    @reports_escape(report, lower, step)
+      or @reports_escape(report, upper, step)
+      or @reports_crossing(report, lower, upper, step)
+  }
+
+  next_lower = @checked_update(lower, step)
+  next_upper = @checked_update(upper, step)
+  if next_lower == next_upper { return :met(next_lower) }
+  if @is_at_most(next_lower, next_upper) { return :apart(next_lower, next_upper) }
+
+  lower_move = Move { from: copy lower, to: next_lower }
+  upper_move = Move { from: copy upper, to: next_upper }
+  fail OrderBroken { step, breach: :crossed(lower_move, upper_move) }
+}
+
 // Takes a step from one state, and checks that it ends between the bottom and the top.
 fn OrderedChain.checked_update(self, from: State, step: Step) -> State fails OrderBroken<State> {
+  spec next = moved(@update, step.seed, from, step.steps_ago)
+
+  claim succeeds == @is_within(next)
+  claim if succeeds { identical(result, next) }
+  claim if fails report { @reports_escape(report, from, step) }
+
   to = @update.apply(from, step)
   if not @is_at_most(@bottom, to) {
     fail OrderBroken { step, breach: :escaped_bottom(Move { from: copy from, to }, @bottom) }
@@ -170,4 +191,45 @@ fn OrderedChain.checked_update(self, from: State, step: Step) -> State fails Ord
   }
 
   to
+}
+
+// The declared order, for claims.
+pub spec fn OrderedChain.precedes(self, lower: State, upper: State) -> Bool {
+  @compare(lower, upper) returns _ and @compare(lower, upper)
+}
+
+fn OrderedChain.compare(self, lower: State, upper: State) -> Bool { @is_at_most(lower, upper) }
+
+pub spec fn OrderedChain.is_within(self, state: State) -> Bool {
+  @precedes(@bottom, state) and @precedes(state, @top)
+}
+
+spec fn OrderedChain.reports_escape(
+  self,
+  report: OrderBroken<State>,
+  from: State,
+  step: Step,
+) -> Bool {
+  report.step == step and match report.breach {
+    :escaped_bottom(move, bottom) => @update.makes(move, from, step)
+      and identical(bottom, @bottom)
+      and not @precedes(bottom, move.to)
+    :escaped_top(move, top) =>
+      @update.makes(move, from, step) and identical(top, @top) and not @precedes(move.to, top)
+    :crossed(_, _) => false
+  }
+}
+
+spec fn OrderedChain.reports_crossing(
+  self,
+  report: OrderBroken<State>,
+  lower: State,
+  upper: State,
+  step: Step,
+) -> Bool {
+  report.step == step
+    and report.breach is :crossed(lower_move, upper_move)
+    and @update.makes(lower_move, lower, step)
+    and @update.makes(upper_move, upper, step)
+    and not @precedes(lower_move.to, upper_move.to)
 }

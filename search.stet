@@ -29,7 +29,7 @@ pub trait Coupling: Owned {
   // Where the tracked states are after one more step.
   after_step(self, tracked: Self.Tracked, step: Step) -> Self.Tracked
     fails Self.Failure uses nothing
-    claim if succeeds and step.steps_ago >= 1 {
+    claim if succeeds {
       every state: Self.State {
         if @tracks(tracked, state) {
           @tracks(result, @next_state(step.seed, state, step.steps_ago))

@@ -4,7 +4,7 @@ import random { Rng }
 import ./past { moved }
 
 // One step in a seed's past. The step that ends at the present is 1 step ago.
-pub data Step { seed: i128, steps_ago: Int }
+pub data Step { seed: i128, steps_ago: Int } where steps_ago >= 1
 
 // What an update did to one state.
 pub data Move<State: Owned> { from: State, to: State }
@@ -20,10 +20,13 @@ internal data Update<State: Owned + Copy> { function: fn(State, edit Rng) -> Sta
 
 // Takes a step from one state. Every call of a user's update goes through here.
 internal fn Update.apply(self, state: State, step: Step) -> State {
-  claim if step.steps_ago >= 1 {
-    identical(result, moved(self, step.seed, state, step.steps_ago))
-  }
+  claim identical(result, moved(self, step.seed, state, step.steps_ago))
 
   var numbers = step.numbers()
   @function(state, edit numbers)
+}
+
+// Whether this is the move that the update really makes from `from` at this step.
+internal spec fn Update.makes(self, move: Move<State>, from: State, step: Step) -> Bool {
+  identical(move.from, from) and identical(move.to, moved(self, step.seed, from, step.steps_ago))
 }
