@@ -60,6 +60,6 @@ pub spec fn Attempt.has_found(self, sample: Chain.State) -> Bool {
   all_end_in(@chain, @search.seed, @search.depth, sample)
 }
 
-spec fn Attempt.continues(self, earlier: Attempt<Chain>) -> Bool {
+pub spec fn Attempt.continues(self, earlier: Attempt<Chain>) -> Bool {
   if earlier.is_on_track() { @is_drawing(earlier.chain, earlier.search.seed) } else { true }
 }

@@ -41,7 +41,7 @@ pub fn ListedChain.new(
 // This never returns if the starts never meet. To limit the work, use `start`.
 pub fn ListedChain.draw(self, seed: i128) -> State fails UnlistedState<State> {
   claim if succeeds {
-    any depth: Int { all_end_in(self, seed, depth, result) }
+    any depth: Int { depth >= 1 and all_end_in(self, seed, depth, result) }
   }
 
   var search = Search.new(self, seed)
@@ -130,4 +130,10 @@ fn without_repeats(take positions: List<Int>) -> List<Int> {
   distinct.sort()
   distinct.dedup()
   distinct
+}
+
+internal spec fn ListedChain.any_start(self) -> State {
+  claim @is_start(result)
+
+  @states.key_at(0)
 }

@@ -9,8 +9,8 @@ import ./search { Coupling, Search, all_end_in }
 import ./steps { Move, Step, Update }
 
 pub type OrderedChain<State: Owned + Copy + Equal> {
-  bottom: State,
-  top: State,
+  pub readonly bottom: State,
+  pub readonly top: State,
   is_at_most: fn(State, State) -> Bool,
   update: Update<State>,
 }
@@ -67,7 +67,7 @@ pub fn OrderedChain.new(
 // This never returns if the starts never meet. To limit the work, use `start`.
 pub fn OrderedChain.draw(self, seed: i128) -> State fails OrderBroken<State> {
   claim if succeeds {
-    any depth: Int { all_end_in(self, seed, depth, result) }
+    any depth: Int { depth >= 1 and all_end_in(self, seed, depth, result) }
   }
 
   var search = Search.new(self, seed)
