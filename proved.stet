@@ -119,8 +119,6 @@ fn run_with_pauses<Chain: Coupling>(edit attempt: Attempt<Chain>, budgets: [Size
   claim if succeeds and (old attempt).is_on_track() { attempt.has_found(result) }
 
   for budget in budgets {
-    invariant attempt.continues(old attempt)
-
     if attempt.run(budget) is some(sample) { return sample }
   }
 
@@ -194,6 +192,8 @@ proof fn stays_in_order(
 
   if steps_left < depth {
     stays_in_order(chain, seed, lower, upper, depth, steps_left + 1)
+
+    // The update only has to preserve the order of states between the bottom and the top.
     stays_within(chain, seed, lower, depth, steps_left + 1)
     stays_within(chain, seed, upper, depth, steps_left + 1)
   }

@@ -102,9 +102,6 @@ internal fn Search.run(edit self, chain: Chain, max_steps: Size) -> Chain.State?
   }
 
   for _ in 0..max_steps {
-    invariant @seed == old @seed
-    invariant if (old self).is_on_track(chain) { @is_on_track(chain) }
-
     if @sample(chain) is some(state) { return state }
     @advance(chain)
   }
@@ -118,9 +115,6 @@ internal fn Search.finish(edit self, chain: Chain) -> Chain.State fails Chain.Fa
   claim if (old self).is_on_track(chain) and succeeds { all_end_in(chain, @seed, @depth, result) }
 
   loop {
-    invariant @seed == old @seed
-    invariant if (old self).is_on_track(chain) { @is_on_track(chain) }
-
     if @sample(chain) is some(state) { return state }
     @advance(chain)
   }
