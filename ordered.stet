@@ -112,6 +112,16 @@ pub OrderedChain<State> is Coupling {
 
   fn after_step(self, tracked: Bounds<State>, step: Step) -> Bounds<State>
       fails OrderBroken<State> {
+    spec lowest = tracked.ends().0
+    spec highest = tracked.ends().1
+
+    claim succeeds == @keeps_order(lowest, highest, step)
+    claim if fails report {
+      @reports_escape(report, lowest, step)
+        or @reports_escape(report, highest, step)
+        or @reports_crossing(report, lowest, highest, step)
+    }
+
     match tracked {
       :apart(lower, upper) => @checked_pair(lower, upper, step)
       :met(state) => :met(@checked_update(state, step))
@@ -149,20 +159,6 @@ pub OrderedChain<State> is Coupling {
 // Takes a step from two states that are in order, and checks that they still are.
 fn OrderedChain.checked_pair(self, lower: State, upper: State, step: Step) -> Bounds<State>
     fails OrderBroken<State> {
-  spec lower_to = moved(@update, step.seed, lower, step.steps_ago)
-  spec upper_to = moved(@update, step.seed, upper, step.steps_ago)
-
-  claim succeeds
-    == (@is_within(lower_to)
-      and @is_within(upper_to)
-      and (lower_to == upper_to or @precedes(lower_to, upper_to)))
-  claim if succeeds { @tracks(result, lower_to) and @tracks(result, upper_to) }
-  claim if fails report {
-    @reports_escape(report, lower, step)
-      or @reports_escape(report, upper, step)
-      or @reports_crossing(report, lower, upper, step)
-  }
-
   next_lower = @checked_update(lower, step)
   next_upper = @checked_update(upper, step)
   if next_lower == next_upper { return :met(next_lower) }
@@ -202,6 +198,20 @@ fn OrderedChain.compare(self, lower: State, upper: State) -> Bool { @is_at_most(
 
 pub spec fn OrderedChain.is_within(self, state: State) -> Bool {
   @precedes(@bottom, state) and @precedes(state, @top)
+}
+
+spec fn Bounds.ends<State: Owned + Copy>(self) -> (State, State) {
+  match self {
+    :apart(lower, upper) => (lower, upper)
+    :met(state) => (state, state)
+  }
+}
+
+spec fn OrderedChain.keeps_order(self, lower: State, upper: State, step: Step) -> Bool {
+  lower_to = moved(@update, step.seed, lower, step.steps_ago)
+  upper_to = moved(@update, step.seed, upper, step.steps_ago)
+  in_order = lower_to == upper_to or @precedes(lower_to, upper_to)
+  in_order and @is_within(lower_to) and @is_within(upper_to)
 }
 
 spec fn OrderedChain.reports_escape(
