@@ -11,3 +11,13 @@
 4. Pausing and resuming an attempt, however often, never changes my sample.
 5. If my update is seen to break the order that I declared, I get the states involved and no sample.
 6. If my update is seen to reach a state that I didn't list, I get that state and no sample.
+
+## Other rules
+- Step n of a seed, counted back from 1 at the present, uses `random.stream(seed, n)`. Users' samples and saved checkpoints depend on that. Only a seed's low 64 bits count.
+- A draw takes at least one step, even if there's only one start, so that the update is checked.
+- The order of the listed states, and repeats among them, change neither a sample nor which checkpoints are accepted. An empty list fails with `NoStates`.
+- Making an ordered chain fails with `InvalidOrder` if its bottom and top show that the order is strict, upside down, or can't tell them apart.
+- Two states agree when they're `==`.
+- If one step both leaves the bounds and crosses, leaving the bounds is what's reported.
+- An attempt that has failed fails in the same way if it's run again, and one that has finished keeps its sample.
+- A checkpoint from more than 2^60 steps back is refused, since no attempt could have made it.
