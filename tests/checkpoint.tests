@@ -80,6 +80,18 @@ test "a checkpoint with an impossible time is refused" {
   expect chain.resume(saved) fails :impossible_time
 }
 
+test "a checkpoint can be from 2^60 steps back, and no further" {
+  chain = OrderedChain(0, 4, at_most, queue(_, _, 4))
+  deepest = Checkpoint { ..chain.start(1).checkpoint(), depth: 1 << 60, steps_left: 1 << 60 }
+  var attempt = chain.resume(deepest)
+  expect attempt.run(3) is none and attempt.depth() == 1 << 60
+  expect attempt.checkpoint().steps_left == (1 << 60) - 3
+
+  depth = each((1 << 60) + 1, 1 << 61, 1 << 62)
+  expect chain.resume(Checkpoint { ..deepest, depth, steps_left: depth }) fails :impossible_time
+  expect chain.resume(Checkpoint { ..deepest, depth, steps_left: 1 }) fails :impossible_time
+}
+
 test "a checkpoint with impossible states is refused" {
   ordered = OrderedChain(0, 4, at_most, queue(_, _, 4))
   out_of_order: List<List<Int>> = [[], [5], [-1, 2], [3, 1], [1, 2, 3]]

@@ -108,6 +108,22 @@ test "a state beyond the bottom or the top is reported" {
   }
 }
 
+fn jump(state: Int, edit _numbers: Rng, bottom_to: Int, top_to: Int) -> Int {
+  if state == 0 { bottom_to } else { top_to }
+}
+
+test "leaving the bounds is what's reported when a step also crosses" {
+  expect OrderedChain(0, 9, at_most, jump(_, _, 10, 5)).draw(1) fails OrderBroken {
+    breach: :escaped_top(Move { from: 0, to: 10 }, 9),
+    ..,
+  }
+
+  expect OrderedChain(0, 9, at_most, jump(_, _, 5, -1)).draw(1) fails OrderBroken {
+    breach: :escaped_bottom(Move { from: 9, to: -1 }, 0),
+    ..,
+  }
+}
+
 // Takes 0 and 9 to 1 and 8, then to 2 and 7, then both to 5, and then over the top.
 fn late_escape(state: Int, edit _numbers: Rng) -> Int { [1, 2, 5, 0, 0, 10, 0, 5, 7, 8][state] }
 
