@@ -93,11 +93,15 @@ pub ListedChain<State> is Coupling {
     tracked.map(position => @states.key_at(position))
   }
 
-  fn restored_states(self, states: [State]) -> List<Int>? {
-    if states.is_empty() { return none }
+  fn restored_states(self, states: [State], has_stepped: Bool) -> List<Int>? {
+    distinct = Set.of(states)
+    if states.is_empty() or distinct.size != states.size { return none }
+    if not has_stepped and distinct != @states { return none }
+
     var positions = List<Int>()
     for state in states { positions.push(try @states.position(state)) }
-    without_repeats(positions)
+    positions.sort()
+    positions
   }
 
   fn has_starts(self, starts: [State]) -> Bool { Set.of(starts) == @states }

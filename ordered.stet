@@ -139,14 +139,18 @@ pub OrderedChain<State> is Coupling {
     }
   }
 
-  fn restored_states(self, states: [State]) -> Bounds<State>? {
+  fn restored_states(self, states: [State], has_stepped: Bool) -> Bounds<State>? {
+    if not has_stepped {
+      return if @has_starts(states) { @every_start() } else { none }
+    }
+
     if not states.all(state => @is_at_most(@bottom, state) and @is_at_most(state, @top)) {
       return none
     }
 
     match states {
       [state] => :met(state)
-      [lower, upper] if @is_at_most(lower, upper) => :apart(lower, upper)
+      [lower, upper] if lower != upper and @is_at_most(lower, upper) => :apart(lower, upper)
       else => none
     }
   }

@@ -48,8 +48,9 @@ pub trait Coupling: Owned {
   // The tracked states, as a checkpoint holds them.
   saved_states(self, tracked: Self.Tracked) -> List<Self.State> uses nothing
 
-  // Undoes `saved_states`, or returns none if no pass could be tracking these states.
-  restored_states(self, states: [Self.State]) -> Self.Tracked? uses nothing
+  // Undoes `saved_states`, or returns none if no pass could be tracking these states. Until a pass
+  // has taken a step, it can only be tracking the starts.
+  restored_states(self, states: [Self.State], has_stepped: Bool) -> Self.Tracked? uses nothing
 
   // Whether these are the chain's own starts.
   has_starts(self, starts: [Self.State]) -> Bool uses nothing
@@ -133,11 +134,11 @@ internal fn Search.checkpoint(self, chain: Chain) -> Checkpoint<Chain.State> {
 internal fn Search.restore(chain: Chain, saved: Checkpoint<Chain.State>) -> Search<Chain>
     fails BadCheckpoint {
   if not chain.has_starts(saved.starts) { fail :other_starts }
-  if not (1 <= saved.depth <= max_saved_depth and 0 <= saved.steps_left <= saved.depth) {
-    fail :impossible_time
-  }
+  is_possible_depth = saved.depth.is_power_of_two() and saved.depth <= max_saved_depth
+  if not (is_possible_depth and 0 <= saved.steps_left <= saved.depth) { fail :impossible_time }
 
-  tracked = chain.restored_states(saved.tracked) else fail :impossible_states
+  has_stepped = saved.steps_left < saved.depth
+  tracked = chain.restored_states(saved.tracked, has_stepped) else fail :impossible_states
   Search { seed: saved.seed, depth: saved.depth, steps_left: saved.steps_left, tracked }
 }
 

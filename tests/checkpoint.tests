@@ -1,6 +1,6 @@
 import bytes
 import json
-import perfectsample { Checkpoint, ListedChain, OrderedChain, at_most }
+import perfectsample { Checkpoint, ListedChain, OrderBroken, OrderedChain, UnlistedState, at_most }
 import random { Rng }
 import ./model { Budget, Rule, by_rules, order_preserving, plain_draw, queue, states_below }
 
@@ -80,6 +80,24 @@ test "a checkpoint with an impossible time is refused" {
   expect chain.resume(saved) fails :impossible_time
 }
 
+test "a checkpoint's depth has to be a power of two" {
+  ordered = OrderedChain(0, 4, at_most, queue(_, _, 4))
+  listed = ListedChain(states_below(5), queue(_, _, 4))
+  depth = each(3, 5, 6, 12, (1 << 60) - 1)
+  steps_left = each(0, 1, depth)
+  expect ordered.resume(Checkpoint {
+    ..ordered.start(1).checkpoint(),
+    depth,
+    steps_left,
+  }) fails :impossible_time
+
+  expect listed.resume(Checkpoint {
+    ..listed.start(1).checkpoint(),
+    depth,
+    steps_left,
+  }) fails :impossible_time
+}
+
 test "a checkpoint can be from 2^60 steps back, and no further" {
   chain = OrderedChain(0, 4, at_most, queue(_, _, 4))
   deepest = Checkpoint { ..chain.start(1).checkpoint(), depth: 1 << 60, steps_left: 1 << 60 }
@@ -93,18 +111,65 @@ test "a checkpoint can be from 2^60 steps back, and no further" {
 }
 
 test "a checkpoint with impossible states is refused" {
+  steps_left = each(0, 1)
   ordered = OrderedChain(0, 4, at_most, queue(_, _, 4))
-  out_of_order: List<List<Int>> = [[], [5], [-1, 2], [3, 1], [1, 2, 3]]
+  out_of_order: List<List<Int>> = [[], [5], [-1, 2], [3, 1], [1, 2, 3], [2, 5], [2, 2]]
   for tracked in out_of_order {
-    saved = Checkpoint { ..ordered.start(1).checkpoint(), tracked }
+    saved = Checkpoint { ..ordered.start(1).checkpoint(), steps_left, tracked }
     expect ordered.resume(saved) fails :impossible_states
   }
 
   listed = ListedChain(states_below(5), queue(_, _, 4))
-  unlisted: List<List<Int>> = [[], [5], [1, -1]]
+  unlisted: List<List<Int>> = [[], [5], [1, -1], [2, 1, 2], [0, 1, 2, 3, 4, 4]]
   for tracked in unlisted {
-    saved = Checkpoint { ..listed.start(1).checkpoint(), tracked }
+    saved = Checkpoint { ..listed.start(1).checkpoint(), steps_left, tracked }
     expect listed.resume(saved) fails :impossible_states
+  }
+}
+
+test "a pass that hasn't taken a step has to be tracking its starts" {
+  ordered = OrderedChain(0, 20, at_most, queue(_, _, 20))
+  text = `{"seed":"7","depth":1,"steps_left":1,"starts":[0,20],"tracked":[3]}`
+  expect ordered.resume(json.decode<Checkpoint<Int>>(text)) fails :impossible_states
+
+  listed = ListedChain(states_below(21), queue(_, _, 20))
+  depth = each(1, 8)
+  not_the_starts: List<List<Int>> = [[3], [0], [20], [0, 19], [1, 20], [20, 0], states_below(20)]
+  for tracked in not_the_starts {
+    saved = Checkpoint { seed: 7, depth, steps_left: depth, starts: [0, 20], tracked }
+    expect ordered.resume(saved) fails :impossible_states
+    expect listed.resume(Checkpoint { ..saved, starts: states_below(21) }) fails :impossible_states
+  }
+}
+
+test "a chain whose bottom is its top resumes, before its step and after it" {
+  chain = OrderedChain(0, 0, at_most, queue(_, _, 0))
+  var attempt = chain.start(1)
+  _ = attempt.run(each(0, 1))
+  var resumed = chain.resume(attempt.checkpoint())
+  expect resumed.checkpoint() == attempt.checkpoint() and resumed.finish() == 0
+}
+
+// Does nothing, except at the step whose first number is `trigger`.
+fn trap(state: Int, edit numbers: Rng, trigger: u64) -> Int {
+  if numbers.next() == trigger { -1 } else { state }
+}
+
+test "an attempt that failed as it began a pass resumes, and fails again" {
+  step = perfectsample.Step { seed: 7, steps_ago: 4 }
+  var numbers = step.numbers()
+  update = trap(_, _, numbers.next())
+  ordered = OrderedChain(0, 1, at_most, update)
+  listed = ListedChain([0, 1], update)
+  var on_ordered = ordered.start(7), on_listed = listed.start(7)
+  for _ in 0..2 {
+    expect on_ordered.finish() fails OrderBroken { breach: :escaped_bottom(_, _), .. }
+    expect on_listed.finish() fails UnlistedState { .. }
+
+    saved = Checkpoint<Int> { seed: 7, depth: 4, steps_left: 4, starts: [0, 1], tracked: [0, 1] }
+    expect on_ordered.checkpoint() == saved and on_listed.checkpoint() == saved
+    on_ordered = ordered.resume(saved)
+    on_listed = listed.resume(saved)
   }
 }
 
