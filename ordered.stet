@@ -49,13 +49,10 @@ pub fn OrderedChain.new(
   take is_at_most: fn(State, State) -> Bool,
   take update: fn(State, edit Rng) -> State,
 ) -> OrderedChain<State> fails InvalidOrder {
-  claim if succeeds {
-    identical(result.bottom, old bottom) and identical(result.top, old top)
-  }
+  spec declared = old OrderedChain { bottom, top, is_at_most, update: Update { function: update } }
 
-  claim if succeeds {
-    identical(result.is_at_most, old is_at_most) and identical(result.update.function, old update)
-  }
+  claim succeeds == declared.has_valid_bounds()
+  claim if succeeds { identical(result, declared) }
 
   if not (is_at_most(bottom, bottom) and is_at_most(top, top)) { fail :strict }
   if not is_at_most(bottom, top) { fail :bottom_not_below_top }
@@ -202,6 +199,11 @@ fn OrderedChain.compare(self, lower: State, upper: State) -> Bool { @is_at_most(
 
 pub spec fn OrderedChain.is_within(self, state: State) -> Bool {
   @precedes(@bottom, state) and @precedes(state, @top)
+}
+
+// Whether the bottom and the top are in order, as every chain's from `new` are.
+pub spec fn OrderedChain.has_valid_bounds(self) -> Bool {
+  @is_within(@bottom) and @is_within(@top) and (@bottom == @top or not @precedes(@top, @bottom))
 }
 
 spec fn Bounds.ends<State: Owned + Copy>(self) -> (State, State) {

@@ -38,6 +38,9 @@ pub fn at_most<T: Ordered>(lower: T, upper: T) -> Bool { lower <= upper }
 // The order of lists in which every item is at most the one in the same place, as for the sites of
 // a lattice. It differs from `<=`, which stops at the first items that differ.
 pub fn each_at_most<T: Ordered>(lower: List<T>, upper: List<T>) -> Bool {
+  claim result
+    == (lower.size == upper.size and every at in 0..lower.size { lower[at] <= upper[at] })
+
   if lower.size != upper.size { return false }
   for at, item in lower {
     if not (item <= upper[at]) { return false }

@@ -5,6 +5,7 @@ import ./attempt { Attempt }
 import ./listed { ListedChain }
 import ./ordered { OrderedChain }
 import ./past { replayed }
+import ./perfectsample { each_at_most }
 import ./search { Coupling, all_end_in }
 
 // What a user promises of a listed chain: the update never leaves the list.
@@ -111,6 +112,14 @@ pub fn ordered_pauses_agree(chain: OrderedChain<Int>, seed: i128, budgets: [Size
   }
 
   drawn == sample
+}
+
+// `each_at_most` is a partial order, so a lattice that's squeezed between two equal ones is that
+// one.
+pub proof fn lattices_are_ordered(a: List<u8>, b: List<u8>, c: List<u8>) {
+  claim each_at_most(a, a)
+  claim if each_at_most(a, b) and each_at_most(b, a) { a == b }
+  claim if each_at_most(a, b) and each_at_most(b, c) { each_at_most(a, c) }
 }
 
 fn run_with_pauses<Chain: Coupling>(edit attempt: Attempt<Chain>, budgets: [Size]) -> Chain.State

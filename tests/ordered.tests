@@ -170,3 +170,32 @@ test "each_at_most compares every place" {
   expect each_at_most<Int>([0, 1], [0, 2]) and each_at_most<Int>([], [])
   expect not each_at_most<Int>([0, 1], [1, 0]) and not each_at_most<Int>([0], [0, 1])
 }
+
+fn sites_of(bits: Int) -> List<u8> { List.filled_by(6, site => u8((bits >> site) & 1)) }
+
+test "on lists of 0 and 1, each_at_most says whether one set is inside another" {
+  for lower in 0..64 {
+    for upper in 0..64 {
+      expect each_at_most(sites_of(lower), sites_of(upper)) == ((lower & ~upper) == 0)
+    }
+  }
+}
+
+test "each_at_most sees one site that's out of order, wherever it is in a long list" {
+  size = each(1, 3, 31, 32, 33, 257)
+  level = List.filled(size, u8(1))
+  for site in 0..size {
+    var raised = copy level
+    raised[site] = 2
+    expect each_at_most(level, raised) and not each_at_most(raised, level)
+  }
+
+  longer = List.filled(size + 1, u8(1))
+  expect not each_at_most(level, longer) and not each_at_most(longer, level)
+}
+
+test "a list with a NaN is in order with nothing" {
+  broken: List<F64> = [0.0, 0.0 / 0.0, 0.0]
+  expect not each_at_most(broken, [1.0, 1.0, 1.0]) and not each_at_most([-1.0, -1.0, -1.0], broken)
+  expect not each_at_most(broken, broken)
+}
