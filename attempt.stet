@@ -7,7 +7,7 @@ import ./search { Coupling, Search, all_end_in }
 pub type Attempt<Chain: Coupling> { chain: Chain, search: Search<Chain> }
 
 internal fn Attempt.new(take chain: Chain, seed: i128) -> Attempt<Chain> {
-  claim result.is_drawing(old chain, seed)
+  claim result.is_drawing(old chain, seed) and result.steps_taken() == 0
 
   search = Search.new(chain, seed)
   Attempt { chain, search }
@@ -30,6 +30,10 @@ internal fn Attempt.restore(take chain: Chain, saved: Checkpoint<Chain.State>) -
 pub fn Attempt.run(edit self, max_steps: Size) -> Chain.State? fails Chain.Failure {
   claim @continues(old self)
   claim if (old self).is_on_track() and succeeds and result is some(sample) { @has_found(sample) }
+
+  // It keeps to its budget, and uses all of it unless it finds the sample or fails.
+  claim 0 <= @steps_taken() - (old self).steps_taken() <= max_steps
+  claim if succeeds and result is none { @steps_taken() == (old self).steps_taken() + max_steps }
 
   @search.run(@chain, max_steps)
 }
@@ -55,6 +59,9 @@ pub spec fn Attempt.is_on_track(self) -> Bool { @search.is_on_track(@chain) }
 pub spec fn Attempt.is_drawing(self, chain: Chain, seed: i128) -> Bool {
   identical(@chain, chain) and @search.seed == seed and @is_on_track()
 }
+
+// How many steps it has taken, in all of its passes.
+pub spec fn Attempt.steps_taken(self) -> Int { @search.steps_taken() }
 
 pub spec fn Attempt.has_found(self, sample: Chain.State) -> Bool {
   all_end_in(@chain, @search.seed, @search.depth, sample)

@@ -50,7 +50,7 @@ pub fn ListedChain.draw(self, seed: i128) -> State fails UnlistedState<State> {
 
 // Begins a draw that can be run a few steps at a time.
 pub fn ListedChain.start(self, seed: i128) -> Attempt<ListedChain<State>> {
-  claim result.is_drawing(self, seed)
+  claim result.is_drawing(self, seed) and result.steps_taken() == 0
 
   Attempt.new(self, seed)
 }

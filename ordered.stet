@@ -73,7 +73,7 @@ pub fn OrderedChain.draw(self, seed: i128) -> State fails OrderBroken<State> {
 
 // Begins a draw that can be run a few steps at a time.
 pub fn OrderedChain.start(self, seed: i128) -> Attempt<OrderedChain<State>> {
-  claim result.is_drawing(self, seed)
+  claim result.is_drawing(self, seed) and result.steps_taken() == 0
 
   Attempt.new(self, seed)
 }

@@ -66,7 +66,7 @@ internal type Search<Chain: Coupling> {
 } where 1 <= depth and 0 <= steps_left <= depth
 
 internal fn Search.new(chain: Chain, seed: i128) -> Search<Chain> {
-  claim result.seed == seed and result.is_on_track(chain)
+  claim result.seed == seed and result.steps_taken() == 0 and result.is_on_track(chain)
 
   Search { seed, depth: 1, steps_left: 1, tracked: chain.every_start() }
 }
@@ -83,6 +83,7 @@ fn Search.sample(self, chain: Chain) -> Chain.State? {
 fn Search.advance(edit self, chain: Chain) fails Chain.Failure {
   claim @seed == old @seed
   claim if (old self).is_on_track(chain) { @is_on_track(chain) }
+  claim @steps_taken() == (old self).steps_taken() + if succeeds { 1 } else { 0 }
 
   if @steps_left == 0 {
     @depth *= 2
@@ -102,7 +103,12 @@ internal fn Search.run(edit self, chain: Chain, max_steps: Size) -> Chain.State?
     all_end_in(chain, @seed, @depth, state)
   }
 
-  for _ in 0..max_steps {
+  claim 0 <= @steps_taken() - (old self).steps_taken() <= max_steps
+  claim if succeeds and result is none { @steps_taken() == (old self).steps_taken() + max_steps }
+
+  for taken in 0..max_steps {
+    invariant @steps_taken() == (old self).steps_taken() + taken
+
     if @sample(chain) is some(state) { return state }
     @advance(chain)
   }
@@ -141,6 +147,9 @@ internal fn Search.restore(chain: Chain, saved: Checkpoint<Chain.State>) -> Sear
   tracked = chain.restored_states(saved.tracked, has_stepped) else fail :impossible_states
   Search { seed: saved.seed, depth: saved.depth, steps_left: saved.steps_left, tracked }
 }
+
+// The passes before this one took 1 + 2 + 4 + … steps, which is one less than its depth.
+pub spec fn Search.steps_taken(self) -> Int { (@depth - 1) + (@depth - @steps_left) }
 
 // Whether the search tracks the state that each start really has at this point of the pass.
 pub spec fn Search.is_on_track(self, chain: Chain) -> Bool {

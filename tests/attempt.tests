@@ -74,6 +74,24 @@ test "starts that never meet give no sample" {
   expect attempt.run(10_000) is none and attempt.depth() == 8192
 }
 
+test "an unfinished run takes exactly the steps that it's given" (budgets: List<Budget>) {
+  var attempt = ListedChain([0, 1], flip).start(1)
+  var depth = 1, steps_left = 1
+  for budget in budgets {
+    for _ in 0..budget {
+      if steps_left == 0 {
+        depth *= 2
+        steps_left = depth
+      }
+
+      steps_left -= 1
+    }
+
+    expect attempt.run(budget) is none
+    expect attempt.depth() == depth and attempt.checkpoint().steps_left == steps_left
+  }
+}
+
 test "an attempt can't be run past a failure" {
   var ordered = OrderedChain(0, 1, at_most, flip).start(1)
   var listed = ListedChain([1, 2], drain).start(1)
