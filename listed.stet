@@ -82,6 +82,14 @@ pub ListedChain<State> is Coupling {
   fn every_start(self) -> List<Int> { List.filled_by(@states.size, position => position) }
 
   fn after_step(self, tracked: List<Int>, step: Step) -> List<Int> fails UnlistedState<State> {
+    claim succeeds == every state: State {
+      if @tracks(tracked, state) { @is_start(@next_state(step.seed, state, step.steps_ago)) }
+    }
+
+    claim if fails report {
+      @tracks(tracked, report.move.from) and @reports_move(report, step)
+    }
+
     without_repeats(tracked.map(position => @position_after(position, step)))
   }
 
@@ -140,4 +148,11 @@ internal spec fn ListedChain.any_start(self) -> State {
   claim @is_start(result)
 
   @states.key_at(0)
+}
+
+// Whether the report has a move that the update really makes at this step, to an unlisted state.
+spec fn ListedChain.reports_move(self, report: UnlistedState<State>, step: Step) -> Bool {
+  report.step == step
+    and @update.makes(report.move, report.move.from, step)
+    and not @is_start(report.move.to)
 }
