@@ -1,7 +1,8 @@
 // A draw that can be paused and resumed.
 
 import ./checkpoint { BadCheckpoint, Checkpoint }
-import ./search { Coupling, Search, all_end_in }
+import ./past { all_end_in }
+import ./search { Coupling, Search }
 
 // An attempt keeps its chain, so that it can't be resumed with another.
 pub type Attempt<Chain: Coupling> { chain: Chain, search: Search<Chain> }

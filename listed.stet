@@ -1,10 +1,12 @@
 // Chains whose states can all be listed. Every state is tracked, so the update needs no order.
 
+part proofs/listed
+
 import random { Rng }
 import ./attempt { Attempt }
 import ./checkpoint { BadCheckpoint, Checkpoint }
-import ./past { moved }
-import ./search { Coupling, Search, all_end_in }
+import ./past { all_end_in, moved, replayed }
+import ./search { Coupling, Search }
 import ./steps { Move, Step, Update }
 
 pub type ListedChain<State: Owned + Copy + Key> { states: Set<State>, update: Update<State> }
@@ -75,11 +77,46 @@ pub ListedChain<State> is Coupling {
 
   spec fn is_start(self, state: State) -> Bool { @states.has(state) }
 
-  spec fn tracks(self, tracked: List<Int>, state: State) -> Bool {
-    @states.position(state) is some(position) and tracked.has(position)
+  spec fn is_tracking(self, tracked: List<Int>, seed: i128, depth: Int, steps_left: Int) -> Bool {
+    opaque
+
+    tracked.all_distinct(position => position)
+      and (every start: State {
+        if @is_start(start) {
+          @tracks(tracked, replayed(self, seed, start, depth, steps_left))
+        }
+      })
+      and every position in tracked { @is_occupied(position, seed, depth, steps_left) }
   }
 
-  fn every_start(self) -> List<Int> { List.filled_by(@states.size, position => position) }
+  spec fn keeps_promise(self, seed: i128, depth: Int, steps_left: Int) -> Bool {
+    every start: State {
+      if @is_start(start) { @is_start(replayed(self, seed, start, depth, steps_left)) }
+    }
+  }
+
+  spec fn is_true_report(
+    self,
+    report: UnlistedState<State>,
+    seed: i128,
+    depth: Int,
+    steps_left: Int,
+  ) -> Bool {
+    report.step.seed == seed
+      and report.step.steps_ago == steps_left
+      and @reports_move(report, report.step)
+      and any start: State {
+        @is_start(start) and replayed(self, seed, start, depth, steps_left) == report.move.from
+      }
+  }
+
+  fn every_start(self) -> List<Int> {
+    claim every seed: i128, depth: Int { @is_tracking(result, seed, depth, depth) } by {
+      begins_tracking(self, result, seed, depth)
+    }
+
+    List.filled_by(@states.size, position => position)
+  }
 
   fn after_step(self, tracked: List<Int>, step: Step) -> List<Int> fails UnlistedState<State> {
     claim succeeds == every state: State {
@@ -90,7 +127,26 @@ pub ListedChain<State> is Coupling {
       @tracks(tracked, report.move.from) and @reports_move(report, step)
     }
 
-    without_repeats(tracked.map(position => @position_after(position, step)))
+    claim if succeeds { @leads_to(tracked, result, step) }
+    claim if succeeds {
+      every depth: Int {
+        if depth >= step.steps_ago and @is_tracking(tracked, step.seed, depth, step.steps_ago) {
+          @is_tracking(result, step.seed, depth, step.steps_ago - 1)
+        }
+      }
+    } by {
+      keeps_tracking(self, tracked, result, step, depth)
+    }
+
+    var positions = copy tracked
+    for at, position in tracked {
+      invariant positions.size == tracked.size
+      invariant every done in 0..at { @moves_to(tracked[done], positions[done], step) }
+
+      positions[at] = @position_after(position, step)
+    }
+
+    without_repeats(positions)
   }
 
   fn agreed_state(self, tracked: List<Int>) -> State? {
@@ -116,18 +172,9 @@ pub ListedChain<State> is Coupling {
 }
 
 fn ListedChain.position_after(self, position: Int, step: Step) -> Int fails UnlistedState<State> {
-  claim if succeeds {
-    every state: State {
-      if @states.position(state) == position {
-        @states.position(moved(@update, step.seed, state, step.steps_ago)) == result
-      }
-    }
-  }
-
+  claim if succeeds { @moves_to(position, result, step) }
   claim if fails report {
-    report.step == step
-      and @update.makes(report.move, @states.key_at(position), step)
-      and not @states.has(report.move.to)
+    @states.position(report.move.from) == position and @reports_move(report, step)
   }
 
   from = @states.key_at(position)
@@ -137,6 +184,7 @@ fn ListedChain.position_after(self, position: Int, step: Step) -> Int fails Unli
 
 fn without_repeats(take positions: List<Int>) -> List<Int> {
   claim every position: Int { result.has(position) == (old positions).has(position) }
+  claim result.all_distinct(position => position)
 
   var distinct = positions
   distinct.sort()
@@ -150,9 +198,43 @@ internal spec fn ListedChain.any_start(self) -> State {
   @states.key_at(0)
 }
 
+spec fn ListedChain.tracks(self, tracked: List<Int>, state: State) -> Bool {
+  @states.position(state) is some(position) and tracked.has(position)
+}
+
 // Whether the report has a move that the update really makes at this step, to an unlisted state.
 spec fn ListedChain.reports_move(self, report: UnlistedState<State>, step: Step) -> Bool {
   report.step == step
     and @update.makes(report.move, report.move.from, step)
     and not @is_start(report.move.to)
+}
+
+// Whether some start is at this position, in a pass from `depth` with `steps_left` to go.
+spec fn ListedChain.is_occupied(
+  self,
+  position: Int,
+  seed: i128,
+  depth: Int,
+  steps_left: Int,
+) -> Bool {
+  any start: State {
+    @is_start(start)
+      and @states.position(replayed(self, seed, start, depth, steps_left)) == position
+  }
+}
+
+// Whether this step takes the state at one position to the state at the other.
+spec fn ListedChain.moves_to(self, from: Int, to: Int, step: Step) -> Bool {
+  0 <= from < @states.size
+    and @states.position(@next_state(step.seed, @states.key_at(from), step.steps_ago)) == to
+}
+
+// Whether `next` has just the states that this step takes the tracked ones to.
+spec fn ListedChain.leads_to(self, tracked: List<Int>, next: List<Int>, step: Step) -> Bool {
+  (every from in tracked {
+    any to in next { @moves_to(from, to, step) }
+  })
+    and every to in next {
+      any from in tracked { @moves_to(from, to, step) }
+    }
 }

@@ -4,8 +4,8 @@
 import random { Rng }
 import ./attempt { Attempt }
 import ./checkpoint { BadCheckpoint, Checkpoint }
-import ./past { moved }
-import ./search { Coupling, Search, all_end_in }
+import ./past { all_end_in, moved, replayed }
+import ./search { Coupling, Search }
 import ./steps { Move, Step, Update }
 
 pub type OrderedChain<State: Owned + Copy + Equal> {
@@ -98,11 +98,34 @@ pub OrderedChain<State> is Coupling {
 
   spec fn is_start(self, state: State) -> Bool { state == @bottom or state == @top }
 
-  spec fn tracks(self, tracked: Bounds<State>, state: State) -> Bool {
-    match tracked {
-      :apart(lower, upper) => state == lower or state == upper
-      :met(both) => state == both
-    }
+  spec fn is_tracking(
+    self,
+    tracked: Bounds<State>,
+    seed: i128,
+    depth: Int,
+    steps_left: Int,
+  ) -> Bool {
+    (lowest, highest) = @ends_at(seed, depth, steps_left)
+    have_met = steps_left < depth and lowest == highest
+    tracked.ends() == (lowest, highest) and (tracked is :met(_)) == have_met
+  }
+
+  spec fn keeps_promise(self, seed: i128, depth: Int, steps_left: Int) -> Bool {
+    (lowest, highest) = @ends_at(seed, depth, steps_left)
+    @are_in_order(lowest, highest)
+  }
+
+  spec fn is_true_report(
+    self,
+    report: OrderBroken<State>,
+    seed: i128,
+    depth: Int,
+    steps_left: Int,
+  ) -> Bool {
+    (lowest, highest) = @ends_at(seed, depth, steps_left)
+    report.step.seed == seed
+      and report.step.steps_ago == steps_left
+      and @reports_breach(report, lowest, highest, report.step)
   }
 
   fn every_start(self) -> Bounds<State> { :apart(@bottom, @top) }
@@ -113,11 +136,7 @@ pub OrderedChain<State> is Coupling {
     spec highest = tracked.ends().1
 
     claim succeeds == @keeps_order(lowest, highest, step)
-    claim if fails report {
-      @reports_escape(report, lowest, step)
-        or @reports_escape(report, highest, step)
-        or @reports_crossing(report, lowest, highest, step)
-    }
+    claim if fails report { @reports_breach(report, lowest, highest, step) }
 
     match tracked {
       :apart(lower, upper) => @checked_pair(lower, upper, step)
@@ -213,11 +232,31 @@ spec fn Bounds.ends<State: Owned + Copy>(self) -> (State, State) {
   }
 }
 
+// Where the bottom and the top really are, in a pass from `depth` with `steps_left` to go.
+spec fn OrderedChain.ends_at(self, seed: i128, depth: Int, steps_left: Int) -> (State, State) {
+  (replayed(self, seed, @bottom, depth, steps_left), replayed(self, seed, @top, depth, steps_left))
+}
+
+spec fn OrderedChain.are_in_order(self, lower: State, upper: State) -> Bool {
+  (lower == upper or @precedes(lower, upper)) and @is_within(lower) and @is_within(upper)
+}
+
 spec fn OrderedChain.keeps_order(self, lower: State, upper: State, step: Step) -> Bool {
   lower_to = moved(@update, step.seed, lower, step.steps_ago)
   upper_to = moved(@update, step.seed, upper, step.steps_ago)
-  in_order = lower_to == upper_to or @precedes(lower_to, upper_to)
-  in_order and @is_within(lower_to) and @is_within(upper_to)
+  @are_in_order(lower_to, upper_to)
+}
+
+spec fn OrderedChain.reports_breach(
+  self,
+  report: OrderBroken<State>,
+  lower: State,
+  upper: State,
+  step: Step,
+) -> Bool {
+  @reports_escape(report, lower, step)
+    or @reports_escape(report, upper, step)
+    or @reports_crossing(report, lower, upper, step)
 }
 
 spec fn OrderedChain.reports_escape(
@@ -236,6 +275,7 @@ spec fn OrderedChain.reports_escape(
   }
 }
 
+// A crossing is only reported if neither state left the bounds.
 spec fn OrderedChain.reports_crossing(
   self,
   report: OrderBroken<State>,
@@ -248,4 +288,6 @@ spec fn OrderedChain.reports_crossing(
     and @update.makes(lower_move, lower, step)
     and @update.makes(upper_move, upper, step)
     and not @precedes(lower_move.to, upper_move.to)
+    and @is_within(lower_move.to)
+    and @is_within(upper_move.to)
 }

@@ -44,3 +44,15 @@ pub spec fn replayed<Chain: Coupling>(
   if steps_left >= depth { return start }
   chain.next_state(seed, replayed(chain, seed, start, depth, steps_left + 1), steps_left + 1)
 }
+
+// Whether every start, if it's run from `depth` steps ago, is in `sample` at the present.
+pub spec fn all_end_in<Chain: Coupling>(
+  chain: Chain,
+  seed: i128,
+  depth: Int,
+  sample: Chain.State,
+) -> Bool {
+  every start: Chain.State {
+    if chain.is_start(start) { replayed(chain, seed, start, depth, 0) == sample }
+  }
+}

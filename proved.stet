@@ -4,9 +4,9 @@
 import ./attempt { Attempt }
 import ./listed { ListedChain }
 import ./ordered { OrderedChain }
-import ./past { replayed }
+import ./past { all_end_in, replayed }
 import ./perfectsample { each_at_most }
-import ./search { Coupling, all_end_in }
+import ./search { Coupling }
 
 // What a user promises of a listed chain: the update never leaves the list.
 spec fn is_complete(chain: ListedChain<Int>, seed: i128) -> Bool {

@@ -1,7 +1,7 @@
 // The search further and further into the past, which is the same for each kind of chain.
 
 import ./checkpoint { BadCheckpoint, Checkpoint }
-import ./past { replayed }
+import ./past { all_end_in }
 import ./steps { Step }
 
 // It would take decades to get this far back, even at a nanosecond a step. A checkpoint from deeper
@@ -14,34 +14,49 @@ pub trait Coupling: Owned {
   type Tracked: Owned + Copy
   type Failure
 
-  // For claims: what the user's update does, which states a pass starts from, and which states a
-  // Tracked holds.
+  // For claims: what the user's update does, and which states a pass starts from.
   spec next_state(self, seed: i128, state: Self.State, steps_ago: Int) -> Self.State
   spec is_start(self, state: Self.State) -> Bool
-  spec tracks(self, tracked: Self.Tracked, state: Self.State) -> Bool
+
+  // These are about where the starts really are, in a pass from `depth` with `steps_left` to go:
+  // whether `tracked` holds just those states, whether they're as the user promised, and whether
+  // `report` tells truly how their next step breaks that promise.
+  spec is_tracking(self, tracked: Self.Tracked, seed: i128, depth: Int, steps_left: Int) -> Bool
+  spec keeps_promise(self, seed: i128, depth: Int, steps_left: Int) -> Bool
+  spec is_true_report(self, report: Self.Failure, seed: i128, depth: Int, steps_left: Int) -> Bool
 
   // The starts, before they've taken any step.
   every_start(self) -> Self.Tracked uses nothing
-    claim every start: Self.State {
-      if @is_start(start) { @tracks(result, start) }
-    }
+    claim every seed: i128, depth: Int { @is_tracking(result, seed, depth, depth) }
 
   // Where the tracked states are after one more step.
   after_step(self, tracked: Self.Tracked, step: Step) -> Self.Tracked
     fails Self.Failure uses nothing
+    claim every depth: Int {
+      if depth >= step.steps_ago and @is_tracking(tracked, step.seed, depth, step.steps_ago) {
+        succeeds == @keeps_promise(step.seed, depth, step.steps_ago - 1)
+      }
+    }
     claim if succeeds {
-      every state: Self.State {
-        if @tracks(tracked, state) {
-          @tracks(result, @next_state(step.seed, state, step.steps_ago))
+      every depth: Int {
+        if depth >= step.steps_ago and @is_tracking(tracked, step.seed, depth, step.steps_ago) {
+          @is_tracking(result, step.seed, depth, step.steps_ago - 1)
+        }
+      }
+    }
+    claim if fails report {
+      every depth: Int {
+        if depth >= step.steps_ago and @is_tracking(tracked, step.seed, depth, step.steps_ago) {
+          @is_true_report(report, step.seed, depth, step.steps_ago)
         }
       }
     }
 
   // The state that all the starts are in, if they agree.
   agreed_state(self, tracked: Self.Tracked) -> Self.State? uses nothing
-    claim if result is some(agreed) {
-      every state: Self.State {
-        if @tracks(tracked, state) { state == agreed }
+    claim every seed: i128, depth: Int, state: Self.State {
+      if depth >= 1 and @is_tracking(tracked, seed, depth, 0) {
+        (result == state) == all_end_in(self, seed, depth, state)
       }
     }
 
@@ -151,23 +166,7 @@ internal fn Search.restore(chain: Chain, saved: Checkpoint<Chain.State>) -> Sear
 // The passes before this one took 1 + 2 + 4 + … steps, which is one less than its depth.
 pub spec fn Search.steps_taken(self) -> Int { (@depth - 1) + (@depth - @steps_left) }
 
-// Whether the search tracks the state that each start really has at this point of the pass.
+// Whether the search tracks just the states that the starts really have at this point of the pass.
 pub spec fn Search.is_on_track(self, chain: Chain) -> Bool {
-  every start: Chain.State {
-    if chain.is_start(start) {
-      chain.tracks(@tracked, replayed(chain, @seed, start, @depth, @steps_left))
-    }
-  }
-}
-
-// Whether every start, if it's run from `depth` steps ago, is in `sample` at the present.
-pub spec fn all_end_in<Chain: Coupling>(
-  chain: Chain,
-  seed: i128,
-  depth: Int,
-  sample: Chain.State,
-) -> Bool {
-  every start: Chain.State {
-    if chain.is_start(start) { replayed(chain, seed, start, depth, 0) == sample }
-  }
+  chain.is_tracking(@tracked, @seed, @depth, @steps_left)
 }

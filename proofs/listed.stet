@@ -1,0 +1,46 @@
+// Lemmas that tie a listed chain's positions to where its starts really are.
+
+part of listed
+
+proof fn begins_tracking<State: Owned + Copy + Key>(
+  chain: ListedChain<State>,
+  tracked: List<Int>,
+  seed: i128,
+  depth: Int,
+) {
+  require tracked.size == chain.states.size, every at, position in tracked { position == at }
+  claim chain.is_tracking(tracked, seed, depth, depth)
+
+  prove every start: State {
+    if chain.states.position(start) is some(at) { tracked[at] == at }
+  }
+
+  prove every position in tracked { chain.is_occupied(position, seed, depth, depth) } by {
+    spec start = chain.states.key_at(position)
+    prove chain.is_start(start)
+      and chain.states.position(replayed(chain, seed, start, depth, depth)) == position
+  }
+}
+
+proof fn keeps_tracking<State: Owned + Copy + Key>(
+  chain: ListedChain<State>,
+  tracked: List<Int>,
+  next: List<Int>,
+  step: Step,
+  depth: Int,
+) {
+  require depth >= step.steps_ago, chain.is_tracking(tracked, step.seed, depth, step.steps_ago)
+  require chain.leads_to(tracked, next, step), next.all_distinct(position => position)
+  claim chain.is_tracking(next, step.seed, depth, step.steps_ago - 1)
+
+  prove every start: State {
+    identical(
+      replayed(chain, step.seed, start, depth, step.steps_ago - 1),
+      chain.next_state(
+        step.seed,
+        replayed(chain, step.seed, start, depth, step.steps_ago),
+        step.steps_ago,
+      ),
+    )
+  }
+}
