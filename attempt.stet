@@ -1,7 +1,6 @@
 // A draw that can be paused and resumed.
 
 import ./checkpoint { BadCheckpoint, Checkpoint }
-import ./past { all_end_in }
 import ./search { Coupling, Search }
 
 // An attempt keeps its chain, so that it can't be resumed with another.
@@ -30,7 +29,10 @@ internal fn Attempt.restore(take chain: Chain, saved: Checkpoint<Chain.State>) -
 // allowed a step.
 pub fn Attempt.run(edit self, max_steps: Size) -> Chain.State? fails Chain.Failure {
   claim @continues(old self)
-  claim if (old self).is_on_track() and succeeds and result is some(sample) { @has_found(sample) }
+  claim if (old self).is_on_track() and fails report { @has_failed(report) }
+  claim if (old self).is_on_track() and succeeds {
+    every sample: Chain.State { (result == sample) == @has_found(sample) }
+  }
 
   // It keeps to its budget, and uses all of it unless it finds the sample or fails.
   claim 0 <= @steps_taken() - (old self).steps_taken() <= max_steps
@@ -42,6 +44,7 @@ pub fn Attempt.run(edit self, max_steps: Size) -> Chain.State? fails Chain.Failu
 // Runs for as long as it takes to find the sample.
 pub fn Attempt.finish(edit self) -> Chain.State fails Chain.Failure {
   claim @continues(old self)
+  claim if (old self).is_on_track() and fails report { @has_failed(report) }
   claim if (old self).is_on_track() and succeeds { @has_found(result) }
 
   @search.finish(@chain)
@@ -65,7 +68,11 @@ pub spec fn Attempt.is_drawing(self, chain: Chain, seed: i128) -> Bool {
 pub spec fn Attempt.steps_taken(self) -> Int { @search.steps_taken() }
 
 pub spec fn Attempt.has_found(self, sample: Chain.State) -> Bool {
-  all_end_in(@chain, @search.seed, @search.depth, sample)
+  @search.has_found(@chain, sample)
+}
+
+pub spec fn Attempt.has_failed(self, report: Chain.Failure) -> Bool {
+  @search.has_failed(@chain, report)
 }
 
 pub spec fn Attempt.continues(self, earlier: Attempt<Chain>) -> Bool {

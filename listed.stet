@@ -5,7 +5,7 @@ part proofs/listed
 import random { Rng }
 import ./attempt { Attempt }
 import ./checkpoint { BadCheckpoint, Checkpoint }
-import ./past { all_end_in, moved, replayed }
+import ./past { ends_in_breach, ends_in_sample, moved, replayed }
 import ./search { Coupling, Search }
 import ./steps { Move, Step, Update }
 
@@ -43,7 +43,14 @@ pub fn ListedChain.new(
 // This never returns if the starts never meet. To limit the work, use `start`.
 pub fn ListedChain.draw(self, seed: i128) -> State fails UnlistedState<State> {
   claim if succeeds {
-    any depth: Int { depth >= 1 and all_end_in(self, seed, depth, result) }
+    any depth: Int { ends_in_sample(self, seed, depth, result) }
+  }
+
+  claim if fails report {
+    any depth: Int {
+      ends_in_breach(self, seed, depth, report.step.steps_ago)
+        and @is_true_report(report, seed, depth, report.step.steps_ago)
+    }
   }
 
   var search = Search.new(self, seed)

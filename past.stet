@@ -56,3 +56,64 @@ pub spec fn all_end_in<Chain: Coupling>(
     if chain.is_start(start) { replayed(chain, seed, start, depth, 0) == sample }
   }
 }
+
+// Whether the starts have been as the user promised after each step of this pass so far.
+pub spec fn has_no_breach<Chain: Coupling>(
+  chain: Chain,
+  seed: i128,
+  depth: Int,
+  steps_left: Int,
+) -> Bool {
+  decreases depth - steps_left
+
+  if steps_left >= depth { return true }
+  chain.keeps_promise(seed, depth, steps_left) and has_no_breach(chain, seed, depth, steps_left + 1)
+}
+
+// Whether a draw has to make the pass from `depth`. It does if that's one of 1, 2, 4, …, and each
+// pass before it reached the present with no breach and no agreement.
+pub spec fn needs_pass<Chain: Coupling>(chain: Chain, seed: i128, depth: Int) -> Bool {
+  decreases depth
+
+  if depth <= 1 { return depth == 1 }
+  depth % 2 == 0 and needs_pass(chain, seed, depth / 2) and settles_nothing(chain, seed, depth / 2)
+}
+
+pub spec fn settles_nothing<Chain: Coupling>(chain: Chain, seed: i128, depth: Int) -> Bool {
+  has_no_breach(chain, seed, depth, 0)
+    and every state: Chain.State { not all_end_in(chain, seed, depth, state) }
+}
+
+// Whether a draw gets to this point of this pass, with no sample and no breach before it.
+pub spec fn gets_to<Chain: Coupling>(
+  chain: Chain,
+  seed: i128,
+  depth: Int,
+  steps_left: Int,
+) -> Bool {
+  0 <= steps_left <= depth
+    and needs_pass(chain, seed, depth)
+    and has_no_breach(chain, seed, depth, steps_left)
+}
+
+// Whether a draw has to end with this sample, at the end of the pass from `depth`.
+pub spec fn ends_in_sample<Chain: Coupling>(
+  chain: Chain,
+  seed: i128,
+  depth: Int,
+  sample: Chain.State,
+) -> Bool {
+  depth >= 1 and gets_to(chain, seed, depth, 0) and all_end_in(chain, seed, depth, sample)
+}
+
+// Whether a draw has to end with a breach, at its next step from this point.
+pub spec fn ends_in_breach<Chain: Coupling>(
+  chain: Chain,
+  seed: i128,
+  depth: Int,
+  steps_left: Int,
+) -> Bool {
+  steps_left >= 1
+    and gets_to(chain, seed, depth, steps_left)
+    and not chain.keeps_promise(seed, depth, steps_left - 1)
+}

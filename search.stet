@@ -1,7 +1,7 @@
 // The search further and further into the past, which is the same for each kind of chain.
 
 import ./checkpoint { BadCheckpoint, Checkpoint }
-import ./past { all_end_in }
+import ./past { all_end_in, ends_in_breach, ends_in_sample, gets_to }
 import ./steps { Step }
 
 // It would take decades to get this far back, even at a nanosecond a step. A checkpoint from deeper
@@ -89,15 +89,22 @@ internal fn Search.new(chain: Chain, seed: i128) -> Search<Chain> {
 // Starts that meet early still have to be run on to the present. The state in which they first meet
 // is biased toward the states where meeting is easy.
 fn Search.sample(self, chain: Chain) -> Chain.State? {
-  claim if @is_on_track(chain) and result is some(state) { all_end_in(chain, @seed, @depth, state) }
+  claim if @is_on_track(chain) {
+    every state: Chain.State { (result == state) == @has_found(chain, state) }
+  }
 
   if @steps_left == 0 { chain.agreed_state(@tracked) } else { none }
 }
 
 // Takes the current pass's next step, or else the first step of a pass from twice as far back.
 fn Search.advance(edit self, chain: Chain) fails Chain.Failure {
+  proved require if @is_on_track(chain) {
+    every state: Chain.State { not @has_found(chain, state) }
+  }
+
   claim @seed == old @seed
   claim if (old self).is_on_track(chain) { @is_on_track(chain) }
+  claim if (old self).is_on_track(chain) and fails report { @has_failed(chain, report) }
   claim @steps_taken() == (old self).steps_taken() + if succeeds { 1 } else { 0 }
 
   if @steps_left == 0 {
@@ -114,8 +121,9 @@ internal fn Search.run(edit self, chain: Chain, max_steps: Size) -> Chain.State?
     fails Chain.Failure {
   claim @seed == old @seed
   claim if (old self).is_on_track(chain) { @is_on_track(chain) }
-  claim if (old self).is_on_track(chain) and succeeds and result is some(state) {
-    all_end_in(chain, @seed, @depth, state)
+  claim if (old self).is_on_track(chain) and fails report { @has_failed(chain, report) }
+  claim if (old self).is_on_track(chain) and succeeds {
+    every state: Chain.State { (result == state) == @has_found(chain, state) }
   }
 
   claim 0 <= @steps_taken() - (old self).steps_taken() <= max_steps
@@ -134,7 +142,8 @@ internal fn Search.run(edit self, chain: Chain, max_steps: Size) -> Chain.State?
 internal fn Search.finish(edit self, chain: Chain) -> Chain.State fails Chain.Failure {
   claim @seed == old @seed
   claim if (old self).is_on_track(chain) { @is_on_track(chain) }
-  claim if (old self).is_on_track(chain) and succeeds { all_end_in(chain, @seed, @depth, result) }
+  claim if (old self).is_on_track(chain) and succeeds { @has_found(chain, result) }
+  claim if (old self).is_on_track(chain) and fails report { @has_failed(chain, report) }
 
   loop {
     if @sample(chain) is some(state) { return state }
@@ -166,7 +175,19 @@ internal fn Search.restore(chain: Chain, saved: Checkpoint<Chain.State>) -> Sear
 // The passes before this one took 1 + 2 + 4 + … steps, which is one less than its depth.
 pub spec fn Search.steps_taken(self) -> Int { (@depth - 1) + (@depth - @steps_left) }
 
-// Whether the search tracks just the states that the starts really have at this point of the pass.
+// Whether the search has passed over no sample and no breach, and tracks just the states that the
+// starts really have at this point.
 pub spec fn Search.is_on_track(self, chain: Chain) -> Bool {
-  chain.is_tracking(@tracked, @seed, @depth, @steps_left)
+  gets_to(chain, @seed, @depth, @steps_left)
+    and chain.is_tracking(@tracked, @seed, @depth, @steps_left)
+}
+
+pub spec fn Search.has_found(self, chain: Chain, sample: Chain.State) -> Bool {
+  @steps_left == 0 and ends_in_sample(chain, @seed, @depth, sample)
+}
+
+// Whether its next step is the first to break the user's promise, as the report says.
+pub spec fn Search.has_failed(self, chain: Chain, report: Chain.Failure) -> Bool {
+  ends_in_breach(chain, @seed, @depth, @steps_left)
+    and chain.is_true_report(report, @seed, @depth, @steps_left)
 }
