@@ -1,7 +1,7 @@
 // A draw that can be paused and resumed.
 
 import ./checkpoint { BadCheckpoint, Checkpoint }
-import ./search { Coupling, Search }
+import ./search { Coupling, Search, is_genuine, is_plausible }
 
 // An attempt keeps its chain, so that it can't be resumed with another.
 pub type Attempt<Chain: Coupling> { chain: Chain, search: Search<Chain> }
@@ -15,6 +15,12 @@ internal fn Attempt.new(take chain: Chain, seed: i128) -> Attempt<Chain> {
 
 internal fn Attempt.restore(take chain: Chain, saved: Checkpoint<Chain.State>) -> Attempt<Chain>
     fails BadCheckpoint {
+  claim if is_genuine(old chain, saved) and saved.depth <= 1 << 60 {
+    succeeds and result.is_drawing(old chain, saved.seed)
+  }
+
+  claim if succeeds { result.is_at(saved) and is_plausible(old chain, saved) }
+
   search = Search.restore(chain, saved)
   Attempt { chain, search }
 }
@@ -55,14 +61,21 @@ pub fn Attempt.depth(self) -> Int { @search.depth }
 
 // Returns all that the chain's `resume` needs to carry on from this very step. It can be written as
 // JSON or bytes if the states can.
-pub fn Attempt.checkpoint(self) -> Checkpoint<Chain.State> { @search.checkpoint(@chain) }
+pub fn Attempt.checkpoint(self) -> Checkpoint<Chain.State> {
+  claim @is_at(result)
+  claim if @is_on_track() { is_genuine(@chain, result) }
 
-// An attempt from `start` is always on track. One from `resume` is only as good as its checkpoint.
+  @search.checkpoint(@chain)
+}
+
+// An attempt from `start` is always on track, and so is one that's resumed from its checkpoint.
 pub spec fn Attempt.is_on_track(self) -> Bool { @search.is_on_track(@chain) }
 
 pub spec fn Attempt.is_drawing(self, chain: Chain, seed: i128) -> Bool {
   identical(@chain, chain) and @search.seed == seed and @is_on_track()
 }
+
+pub spec fn Attempt.is_at(self, saved: Checkpoint<Chain.State>) -> Bool { @search.is_at(saved) }
 
 // How many steps it has taken, in all of its passes.
 pub spec fn Attempt.steps_taken(self) -> Int { @search.steps_taken() }

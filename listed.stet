@@ -6,7 +6,7 @@ import random { Rng }
 import ./attempt { Attempt }
 import ./checkpoint { BadCheckpoint, Checkpoint }
 import ./past { ends_in_breach, ends_in_sample, moved, replayed }
-import ./search { Coupling, Search }
+import ./search { Coupling, Search, is_genuine, is_plausible }
 import ./steps { Move, Step, Update }
 
 pub type ListedChain<State: Owned + Copy + Key> { states: Set<State>, update: Update<State> }
@@ -68,6 +68,12 @@ pub fn ListedChain.start(self, seed: i128) -> Attempt<ListedChain<State>> {
 // can't be checked, since a checkpoint holds only states.
 pub fn ListedChain.resume(self, saved: Checkpoint<State>) -> Attempt<ListedChain<State>>
     fails BadCheckpoint {
+  claim if is_genuine(self, saved) and saved.depth <= 1 << 60 {
+    succeeds and result.is_drawing(self, saved.seed)
+  }
+
+  claim if succeeds { result.is_at(saved) and is_plausible(self, saved) }
+
   Attempt.restore(self, saved)
 }
 
@@ -160,19 +166,64 @@ pub ListedChain<State> is Coupling {
     if tracked.size == 1 { @states.key_at(tracked[0]) } else { none }
   }
 
+  spec fn lists_starts(self, states: [State]) -> Bool {
+    every state: State { states.has(state) == @is_start(state) }
+  }
+
+  spec fn could_track(self, states: [State]) -> Bool {
+    states.size > 0
+      and states.all_distinct(state => state)
+      and every state in states { @is_start(state) }
+  }
+
+  spec fn lists_tracked(self, states: [State], seed: i128, depth: Int, steps_left: Int) -> Bool {
+    opaque
+
+    states.all_distinct(state => state)
+      and (every start: State {
+        if @is_start(start) { states.has(replayed(self, seed, start, depth, steps_left)) }
+      })
+      and every state in states {
+        any start: State {
+          @is_start(start) and replayed(self, seed, start, depth, steps_left) == state
+        }
+      }
+  }
+
+  fn saved_starts(self) -> List<State> { @states.keys() }
+
   fn saved_states(self, tracked: List<Int>) -> List<State> {
     tracked.map(position => @states.key_at(position))
   }
 
   fn restored_states(self, states: [State], has_stepped: Bool) -> List<Int>? {
-    distinct = Set.of(states)
-    if states.is_empty() or distinct.size != states.size { return none }
-    if not has_stepped and distinct != @states { return none }
+    claim (result is not none) == (@could_track(states) and (has_stepped or @lists_starts(states)))
+    claim if result is some(tracked) { @are_positions_of(tracked, states) }
+    claim every seed: i128, depth: Int, steps_left: Int {
+      if has_stepped == (steps_left < depth)
+          and @lists_tracked(states, seed, depth, steps_left)
+          and (not has_stepped or @keeps_promise(seed, depth, steps_left)) {
+        result is some(tracked) and @is_tracking(tracked, seed, depth, steps_left)
+      }
+    } by {
+      real_states_are_possible(self, states, seed, depth, steps_left)
+      if result is some(tracked) {
+        resumes_tracking(self, tracked, states, seed, depth, steps_left)
+      }
+    }
+
+    if states.is_empty() or Set.of(states).size != states.size { return none }
+    if not (has_stepped or @has_starts(states)) { return none }
 
     var positions = List<Int>()
-    for state in states { positions.push(try @states.position(state)) }
-    positions.sort()
-    positions
+    for at, state in states {
+      invariant positions.size == at
+      invariant every done in 0..at { @states.position(states[done]) == positions[done] }
+
+      positions.push(try @states.position(state))
+    }
+
+    without_repeats(positions)
   }
 
   fn has_starts(self, starts: [State]) -> Bool { Set.of(starts) == @states }
@@ -243,5 +294,13 @@ spec fn ListedChain.leads_to(self, tracked: List<Int>, next: List<Int>, step: St
   })
     and every to in next {
       any from in tracked { @moves_to(from, to, step) }
+    }
+}
+
+spec fn ListedChain.are_positions_of(self, tracked: List<Int>, states: [State]) -> Bool {
+  tracked.all_distinct(position => position)
+    and (every state in states { @tracks(tracked, state) })
+    and every position in tracked {
+      any state in states { @states.position(state) == position }
     }
 }

@@ -5,7 +5,7 @@ import random { Rng }
 import ./attempt { Attempt }
 import ./checkpoint { BadCheckpoint, Checkpoint }
 import ./past { ends_in_breach, ends_in_sample, moved, replayed }
-import ./search { Coupling, Search }
+import ./search { Coupling, Search, is_genuine, is_plausible }
 import ./steps { Move, Step, Update }
 
 pub type OrderedChain<State: Owned + Copy + Equal> {
@@ -89,6 +89,12 @@ pub fn OrderedChain.start(self, seed: i128) -> Attempt<OrderedChain<State>> {
 // can't be checked, since a checkpoint holds only states.
 pub fn OrderedChain.resume(self, saved: Checkpoint<State>) -> Attempt<OrderedChain<State>>
     fails BadCheckpoint {
+  claim if is_genuine(self, saved) and saved.depth <= 1 << 60 {
+    succeeds and result.is_drawing(self, saved.seed)
+  }
+
+  claim if succeeds { result.is_at(saved) and is_plausible(self, saved) }
+
   Attempt.restore(self, saved)
 }
 
@@ -154,6 +160,27 @@ pub OrderedChain<State> is Coupling {
   fn agreed_state(self, tracked: Bounds<State>) -> State? {
     if tracked is :met(state) { state } else { none }
   }
+
+  spec fn lists_starts(self, states: [State]) -> Bool { states == [@bottom, @top] }
+
+  spec fn could_track(self, states: [State]) -> Bool {
+    match states {
+      [state] => @is_within(state)
+      [lower, upper] => lower != upper and @are_in_order(lower, upper)
+      else => false
+    }
+  }
+
+  spec fn lists_tracked(self, states: [State], seed: i128, depth: Int, steps_left: Int) -> Bool {
+    (lowest, highest) = @ends_at(seed, depth, steps_left)
+    if steps_left < depth and lowest == highest {
+      states == [lowest]
+    } else {
+      states == [lowest, highest]
+    }
+  }
+
+  fn saved_starts(self) -> List<State> { [@bottom, @top] }
 
   fn saved_states(self, tracked: Bounds<State>) -> List<State> {
     match tracked {

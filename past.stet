@@ -117,3 +117,11 @@ pub spec fn ends_in_breach<Chain: Coupling>(
     and gets_to(chain, seed, depth, steps_left)
     and not chain.keeps_promise(seed, depth, steps_left - 1)
 }
+
+internal proof fn depths_double<Chain: Coupling>(chain: Chain, seed: i128, depth: Int) {
+  require needs_pass(chain, seed, depth), depth <= Int.max_value()
+  decreases depth
+  claim depth.is_power_of_two()
+
+  if depth > 1 { depths_double(chain, seed, depth / 2) }
+}

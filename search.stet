@@ -1,7 +1,7 @@
 // The search further and further into the past, which is the same for each kind of chain.
 
 import ./checkpoint { BadCheckpoint, Checkpoint }
-import ./past { all_end_in, ends_in_breach, ends_in_sample, gets_to }
+import ./past { all_end_in, ends_in_breach, ends_in_sample, depths_double, gets_to, needs_pass }
 import ./steps { Step }
 
 // It would take decades to get this far back, even at a nanosecond a step. A checkpoint from deeper
@@ -60,15 +60,40 @@ pub trait Coupling: Owned {
       }
     }
 
+  // For claims: whether a checkpoint's list has the chain's starts, whether it could be what's left
+  // of them after some steps, and whether it's just where they really are at this point of a pass.
+  spec lists_starts(self, states: [Self.State]) -> Bool
+  spec could_track(self, states: [Self.State]) -> Bool
+  spec lists_tracked(self, states: [Self.State], seed: i128, depth: Int, steps_left: Int) -> Bool
+
+  // The starts, as a checkpoint holds them.
+  saved_starts(self) -> List<Self.State> uses nothing
+    claim @lists_starts(result)
+
   // The tracked states, as a checkpoint holds them.
   saved_states(self, tracked: Self.Tracked) -> List<Self.State> uses nothing
+    claim every seed: i128, depth: Int, steps_left: Int {
+      if @is_tracking(tracked, seed, depth, steps_left) {
+        @lists_tracked(result, seed, depth, steps_left)
+      }
+    }
 
   // Undoes `saved_states`, or returns none if no pass could be tracking these states. Until a pass
   // has taken a step, it can only be tracking the starts.
   restored_states(self, states: [Self.State], has_stepped: Bool) -> Self.Tracked? uses nothing
+    claim if result is not none and not has_stepped { @lists_starts(states) }
+    claim if has_stepped { (result is not none) == @could_track(states) }
+    claim every seed: i128, depth: Int, steps_left: Int {
+      if has_stepped == (steps_left < depth)
+          and @lists_tracked(states, seed, depth, steps_left)
+          and (not has_stepped or @keeps_promise(seed, depth, steps_left)) {
+        result is some(tracked) and @is_tracking(tracked, seed, depth, steps_left)
+      }
+    }
 
   // Whether these are the chain's own starts.
   has_starts(self, starts: [Self.State]) -> Bool uses nothing
+    claim result == @lists_starts(starts)
 }
 
 // A search makes passes, each of which runs every start from `depth` steps ago to the present. The
@@ -152,17 +177,30 @@ internal fn Search.finish(edit self, chain: Chain) -> Chain.State fails Chain.Fa
 }
 
 internal fn Search.checkpoint(self, chain: Chain) -> Checkpoint<Chain.State> {
+  claim @is_at(result)
+  claim if @is_on_track(chain) { is_genuine(chain, result) }
+
   Checkpoint {
     seed: @seed,
     depth: @depth,
     steps_left: @steps_left,
-    starts: chain.saved_states(chain.every_start()),
+    starts: chain.saved_starts(),
     tracked: chain.saved_states(@tracked),
   }
 }
 
 internal fn Search.restore(chain: Chain, saved: Checkpoint<Chain.State>) -> Search<Chain>
     fails BadCheckpoint {
+  claim if is_genuine(chain, saved) and saved.depth <= 1 << 60 {
+    succeeds and result.is_on_track(chain)
+  }
+
+  claim if succeeds { result.is_at(saved) and is_plausible(chain, saved) }
+
+  proof if needs_pass(chain, saved.seed, saved.depth) {
+    depths_double(chain, saved.seed, saved.depth)
+  }
+
   if not chain.has_starts(saved.starts) { fail :other_starts }
   is_possible_depth = saved.depth.is_power_of_two() and saved.depth <= max_saved_depth
   if not (is_possible_depth and 0 <= saved.steps_left <= saved.depth) { fail :impossible_time }
@@ -190,4 +228,27 @@ pub spec fn Search.has_found(self, chain: Chain, sample: Chain.State) -> Bool {
 pub spec fn Search.has_failed(self, chain: Chain, report: Chain.Failure) -> Bool {
   ends_in_breach(chain, @seed, @depth, @steps_left)
     and chain.is_true_report(report, @seed, @depth, @steps_left)
+}
+
+pub spec fn Search.is_at(self, saved: Checkpoint<Chain.State>) -> Bool {
+  @seed == saved.seed and @depth == saved.depth and @steps_left == saved.steps_left
+}
+
+// Whether a draw from this chain really gets to the checkpoint's point, with its states.
+pub spec fn is_genuine<Chain: Coupling>(chain: Chain, saved: Checkpoint<Chain.State>) -> Bool {
+  gets_to(chain, saved.seed, saved.depth, saved.steps_left)
+    and chain.lists_starts(saved.starts)
+    and chain.lists_tracked(saved.tracked, saved.seed, saved.depth, saved.steps_left)
+}
+
+// Whether it could be genuine, as far as it shows without taking its steps again.
+pub spec fn is_plausible<Chain: Coupling>(chain: Chain, saved: Checkpoint<Chain.State>) -> Bool {
+  (any doublings in 0..=60 { saved.depth == 1 << doublings })
+    and 0 <= saved.steps_left <= saved.depth
+    and chain.lists_starts(saved.starts)
+    and if saved.steps_left == saved.depth {
+      chain.lists_starts(saved.tracked)
+    } else {
+      chain.could_track(saved.tracked)
+    }
 }
