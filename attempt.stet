@@ -1,6 +1,7 @@
 // A draw that can be paused and resumed.
 
 import ./checkpoint { BadCheckpoint, Checkpoint }
+import ./past { can_only_end_in }
 import ./search { Coupling, Search, is_genuine, is_plausible }
 
 // An attempt keeps its chain, so that it can't be resumed with another.
@@ -90,4 +91,8 @@ pub spec fn Attempt.has_failed(self, report: Chain.Failure) -> Bool {
 
 pub spec fn Attempt.continues(self, earlier: Attempt<Chain>) -> Bool {
   if earlier.is_on_track() { @is_drawing(earlier.chain, earlier.search.seed) } else { true }
+}
+
+internal spec fn Attempt.can_only_end_in(self, outcome: Chain.State?) -> Bool {
+  can_only_end_in(@chain, @search.seed, outcome)
 }

@@ -118,6 +118,20 @@ pub spec fn ends_in_breach<Chain: Coupling>(
     and not chain.keeps_promise(seed, depth, steps_left - 1)
 }
 
+// Whether a draw can't end with any other sample, or unless `outcome` is none, with a breach.
+pub spec fn can_only_end_in<Chain: Coupling>(
+  chain: Chain,
+  seed: i128,
+  outcome: Chain.State?,
+) -> Bool {
+  (every depth: Int, sample: Chain.State {
+    if ends_in_sample(chain, seed, depth, sample) { outcome == sample }
+  })
+    and every depth: Int, steps_left: Int {
+      if ends_in_breach(chain, seed, depth, steps_left) { outcome is none }
+    }
+}
+
 internal proof fn depths_double<Chain: Coupling>(chain: Chain, seed: i128, depth: Int) {
   require needs_pass(chain, seed, depth), depth <= Int.max_value()
   decreases depth

@@ -1,33 +1,38 @@
-// This file is only here for its proofs, which say why a sample is exact. They're checked for
-// chains of Int, with any update and any order.
+// This file is only here for its proofs, which say why a sample is exact, and that pausing or
+// saving an attempt changes nothing. They're checked for chains of Int, with any update and any
+// order.
 
 import ./attempt { Attempt }
+import ./checkpoint { BadCheckpoint }
 import ./listed { ListedChain }
 import ./ordered { OrderedChain }
-import ./past { all_end_in, replayed }
+import ./past {
+  all_end_in, can_only_end_in, ends_in_breach, ends_in_sample, has_no_breach, needs_pass, replayed,
+  settles_nothing,
+}
 import ./perfectsample { each_at_most }
 import ./search { Coupling }
 
 // What a user promises of a listed chain: the update never leaves the list.
-spec fn is_complete(chain: ListedChain<Int>, seed: i128) -> Bool {
-  every state: Int, steps_ago: Int {
+spec fn is_complete<State: Owned + Copy + Key>(chain: ListedChain<State>, seed: i128) -> Bool {
+  every state: State, steps_ago: Int {
     if chain.is_start(state) { chain.is_start(chain.next_state(seed, state, steps_ago)) }
   }
 }
 
 // What a user promises of an ordered chain: the update preserves the order and stays between the
 // bottom and the top, and no two different states are each at most the other.
-spec fn is_monotone(chain: OrderedChain<Int>, seed: i128) -> Bool {
-  (every start: Int {
+spec fn is_monotone<State: Owned + Copy + Equal>(chain: OrderedChain<State>, seed: i128) -> Bool {
+  (every start: State {
     if chain.is_start(start) { chain.is_within(start) }
   })
-    and (every a: Int, b: Int {
+    and (every a: State, b: State {
       if chain.precedes(a, b) and chain.precedes(b, a) { a == b }
     })
-    and (every state: Int, steps_ago: Int {
+    and (every state: State, steps_ago: Int {
       if chain.is_within(state) { chain.is_within(chain.next_state(seed, state, steps_ago)) }
     })
-    and every a: Int, b: Int, steps_ago: Int {
+    and every a: State, b: State, steps_ago: Int {
       if chain.is_within(a) and chain.is_within(b) and chain.precedes(a, b) {
         chain.precedes(chain.next_state(seed, a, steps_ago), chain.next_state(seed, b, steps_ago))
       }
@@ -36,12 +41,12 @@ spec fn is_monotone(chain: OrderedChain<Int>, seed: i128) -> Bool {
 
 // However much further back a listed chain had begun, and in whichever state, it would be in the
 // sample now.
-pub proof fn listed_sample_is_exact(
-  chain: ListedChain<Int>,
+pub proof fn listed_sample_is_exact<State: Owned + Copy + Key>(
+  chain: ListedChain<State>,
   seed: i128,
   depth: Int,
-  sample: Int,
-  start: Int,
+  sample: State,
+  start: State,
   further: Int,
 ) {
   require is_complete(chain, seed), all_end_in(chain, seed, depth, sample)
@@ -54,12 +59,12 @@ pub proof fn listed_sample_is_exact(
 
 // The same for an ordered chain, and any state between its bottom and top, though only those two
 // were tracked.
-pub proof fn ordered_sample_is_exact(
-  chain: OrderedChain<Int>,
+pub proof fn ordered_sample_is_exact<State: Owned + Copy + Equal>(
+  chain: OrderedChain<State>,
   seed: i128,
   depth: Int,
-  sample: Int,
-  start: Int,
+  sample: State,
+  start: State,
   further: Int,
 ) {
   require is_monotone(chain, seed), all_end_in(chain, seed, depth, sample)
@@ -73,45 +78,128 @@ pub proof fn ordered_sample_is_exact(
   stays_in_order(chain, seed, between, chain.top, depth, 0)
 }
 
-// However an attempt on a listed chain is paused, it gives the sample that `draw` does.
-pub fn listed_pauses_agree(chain: ListedChain<Int>, seed: i128, budgets: [Size]) -> Bool {
-  claim if succeeds and is_complete(chain, seed) { result }
-
-  var attempt = chain.start(seed)
-  sample = run_with_pauses(edit attempt, budgets)
-  drawn = chain.draw(seed)
-  prove every depth: Int {
-    if is_complete(chain, seed) and depth >= 1 and all_end_in(chain, seed, depth, drawn) {
-      drawn == sample
+// A listed chain that keeps its promise is never reported, and what `draw` returns is where every
+// start ends from far enough back.
+pub fn listed_draw<State: Owned + Copy + Key>(chain: ListedChain<State>, seed: i128) -> State? {
+  claim is_outcome(chain, seed, result)
+  claim if is_complete(chain, seed) {
+    result is some(sample) and any depth: Int {
+      every start: State, further: Int {
+        if chain.is_start(start) and further >= depth {
+          replayed(chain, seed, start, further, 0) == sample
+        }
+      }
     }
-  } by {
-    spec start = chain.any_start()
-    spec further = max(depth, attempt.depth())
-    listed_sample_is_exact(chain, seed, depth, drawn, start, further)
-    listed_sample_is_exact(chain, seed, attempt.depth(), sample, start, further)
   }
 
-  drawn == sample
+  prove every depth: Int, steps_left: Int {
+    if is_complete(chain, seed) { not ends_in_breach(chain, seed, depth, steps_left) }
+  } by {
+    complete_list_keeps_promise(chain, seed, depth, steps_left - 1)
+  }
+
+  sample = chain.draw(seed) catch _ { return none }
+  prove every depth: Int, start: State, further: Int {
+    if is_complete(chain, seed)
+        and ends_in_sample(chain, seed, depth, sample)
+        and chain.is_start(start)
+        and further >= depth {
+      replayed(chain, seed, start, further, 0) == sample
+    }
+  } by {
+    listed_sample_is_exact(chain, seed, depth, sample, start, further)
+  }
+
+  sample
+}
+
+// The same for an ordered chain, and every state between its bottom and top.
+pub fn ordered_draw<State: Owned + Copy + Equal>(chain: OrderedChain<State>, seed: i128) -> State? {
+  claim is_outcome(chain, seed, result)
+  claim if is_monotone(chain, seed) {
+    result is some(sample) and any depth: Int {
+      every start: State, further: Int {
+        if chain.is_within(start) and further >= depth {
+          replayed(chain, seed, start, further, 0) == sample
+        }
+      }
+    }
+  }
+
+  prove every depth: Int, steps_left: Int {
+    if is_monotone(chain, seed) { not ends_in_breach(chain, seed, depth, steps_left) }
+  } by {
+    monotone_update_keeps_promise(chain, seed, depth, steps_left - 1)
+  }
+
+  sample = chain.draw(seed) catch _ { return none }
+  prove every depth: Int, start: State, further: Int {
+    if is_monotone(chain, seed)
+        and ends_in_sample(chain, seed, depth, sample)
+        and chain.is_within(start)
+        and further >= depth {
+      replayed(chain, seed, start, further, 0) == sample
+    }
+  } by {
+    ordered_sample_is_exact(chain, seed, depth, sample, start, further)
+  }
+
+  sample
+}
+
+// What a user may do with an attempt before finishing it.
+pub type Action = run(max_steps: Size) | save_and_resume
+
+// However an attempt on a listed chain is paused, saved and resumed, its checkpoints are accepted
+// and it ends as `draw` does: with the same sample, or else with a report. That holds even if the
+// chain doesn't keep its promise, and even if the attempt is run or saved after it has ended.
+pub fn listed_pauses_agree<State: Owned + Copy + Key>(
+  chain: ListedChain<State>,
+  seed: i128,
+  actions: [Action],
+) -> Bool fails BadCheckpoint {
+  claim succeeds and result
+
+  drawn = listed_draw(chain, seed)
+  proof outcome_is_unique(chain, seed, drawn, chain.any_start())
+  var attempt = chain.start(seed)
+  for action in actions {
+    invariant attempt.is_drawing(chain, seed)
+
+    match action {
+      :run(max_steps) => if not run_agrees(edit attempt, max_steps, drawn) { return false }
+      :save_and_resume => if attempt.depth() <= 1 << 60 {
+        attempt = chain.resume(attempt.checkpoint())
+      }
+    }
+  }
+
+  finish_agrees(edit attempt, drawn)
 }
 
 // The same for an ordered chain.
-pub fn ordered_pauses_agree(chain: OrderedChain<Int>, seed: i128, budgets: [Size]) -> Bool {
-  claim if succeeds and is_monotone(chain, seed) { result }
+pub fn ordered_pauses_agree<State: Owned + Copy + Equal>(
+  chain: OrderedChain<State>,
+  seed: i128,
+  actions: [Action],
+) -> Bool fails BadCheckpoint {
+  claim succeeds and result
 
+  drawn = ordered_draw(chain, seed)
+  proof outcome_is_unique(chain, seed, drawn, chain.top)
   var attempt = chain.start(seed)
-  sample = run_with_pauses(edit attempt, budgets)
-  drawn = chain.draw(seed)
-  prove every depth: Int {
-    if is_monotone(chain, seed) and depth >= 1 and all_end_in(chain, seed, depth, drawn) {
-      drawn == sample
+  for action in actions {
+    invariant attempt.is_drawing(chain, seed)
+
+    match action {
+      :run(max_steps) => if not run_agrees(edit attempt, max_steps, drawn) { return false }
+      :save_and_resume => if attempt.depth() <= 1 << 60 {
+        attempt = chain.resume(attempt.checkpoint())
+      }
     }
-  } by {
-    spec further = max(depth, attempt.depth())
-    ordered_sample_is_exact(chain, seed, depth, drawn, chain.top, further)
-    ordered_sample_is_exact(chain, seed, attempt.depth(), sample, chain.top, further)
   }
 
-  drawn == sample
+  finish_agrees(edit attempt, drawn)
 }
 
 // `each_at_most` is a partial order, so a lattice that's squeezed between two equal ones is that
@@ -122,16 +210,127 @@ pub proof fn lattices_are_ordered(a: List<u8>, b: List<u8>, c: List<u8>) {
   claim if each_at_most(a, b) and each_at_most(b, c) { each_at_most(a, c) }
 }
 
-fn run_with_pauses<Chain: Coupling>(edit attempt: Attempt<Chain>, budgets: [Size]) -> Chain.State
-    fails Chain.Failure {
+fn run_agrees<Chain: Coupling>(
+  edit attempt: Attempt<Chain>,
+  max_steps: Size,
+  drawn: Chain.State?,
+) -> Bool {
   claim attempt.continues(old attempt)
-  claim if succeeds and (old attempt).is_on_track() { attempt.has_found(result) }
+  claim if (old attempt).is_on_track() and (old attempt).can_only_end_in(drawn) { result }
 
-  for budget in budgets {
-    if attempt.run(budget) is some(sample) { return sample }
+  found = attempt.run(max_steps) catch _ { return drawn is none }
+  sample = found else return true
+  prove if (old attempt).is_on_track() { attempt.has_found(sample) }
+  drawn == sample
+}
+
+fn finish_agrees<Chain: Coupling>(edit attempt: Attempt<Chain>, drawn: Chain.State?) -> Bool {
+  claim attempt.continues(old attempt)
+  claim if (old attempt).is_on_track() and (old attempt).can_only_end_in(drawn) { result }
+
+  sample = attempt.finish() catch _ { return drawn is none }
+  drawn == sample
+}
+
+// Whether a draw has to end with this sample, or for none, with a breach.
+spec fn is_outcome<Chain: Coupling>(chain: Chain, seed: i128, outcome: Chain.State?) -> Bool {
+  if outcome is some(sample) {
+    any depth: Int { ends_in_sample(chain, seed, depth, sample) }
+  } else {
+    any depth: Int, steps_left: Int { ends_in_breach(chain, seed, depth, steps_left) }
+  }
+}
+
+// A chain and a seed decide how a draw ends.
+proof fn outcome_is_unique<Chain: Coupling>(
+  chain: Chain,
+  seed: i128,
+  outcome: Chain.State?,
+  start: Chain.State,
+) {
+  require is_outcome(chain, seed, outcome), chain.is_start(start)
+  claim can_only_end_in(chain, seed, outcome)
+
+  prove every earlier: Int, later: Int {
+    if needs_pass(chain, seed, earlier) and needs_pass(chain, seed, later) and earlier < later {
+      settles_nothing(chain, seed, earlier)
+    }
+  } by {
+    earlier_pass_settled_nothing(chain, seed, earlier, later)
   }
 
-  attempt.finish()
+  prove every depth: Int, steps_left: Int {
+    if ends_in_breach(chain, seed, depth, steps_left) { not has_no_breach(chain, seed, depth, 0) }
+  } by {
+    breach_stays_seen(chain, seed, depth, steps_left - 1, 0)
+  }
+}
+
+proof fn earlier_pass_settled_nothing<Chain: Coupling>(
+  chain: Chain,
+  seed: i128,
+  earlier: Int,
+  later: Int,
+) {
+  require needs_pass(chain, seed, earlier), needs_pass(chain, seed, later), earlier < later
+  decreases later
+  claim 2 * earlier <= later and settles_nothing(chain, seed, earlier)
+
+  if earlier > 1 {
+    earlier_pass_settled_nothing(chain, seed, earlier / 2, later / 2)
+  }
+
+  if earlier < later / 2 {
+    earlier_pass_settled_nothing(chain, seed, earlier, later / 2)
+  }
+}
+
+proof fn breach_stays_seen<Chain: Coupling>(
+  chain: Chain,
+  seed: i128,
+  depth: Int,
+  at_breach: Int,
+  steps_left: Int,
+) {
+  require steps_left <= at_breach < depth, not chain.keeps_promise(seed, depth, at_breach)
+  decreases at_breach - steps_left
+  claim not has_no_breach(chain, seed, depth, steps_left)
+
+  if steps_left < at_breach {
+    breach_stays_seen(chain, seed, depth, at_breach, steps_left + 1)
+  }
+}
+
+proof fn complete_list_keeps_promise<State: Owned + Copy + Key>(
+  chain: ListedChain<State>,
+  seed: i128,
+  depth: Int,
+  steps_left: Int,
+) {
+  require is_complete(chain, seed)
+  claim chain.keeps_promise(seed, depth, steps_left)
+
+  prove every start: State {
+    if chain.is_start(start) {
+      chain.is_start(replayed(chain, seed, start, depth, steps_left))
+    }
+  } by {
+    stays_listed(chain, seed, start, depth, steps_left)
+  }
+}
+
+proof fn monotone_update_keeps_promise<State: Owned + Copy + Equal>(
+  chain: OrderedChain<State>,
+  seed: i128,
+  depth: Int,
+  steps_left: Int,
+) {
+  require is_monotone(chain, seed)
+  claim chain.keeps_promise(seed, depth, steps_left)
+
+  stays_within(chain, seed, chain.bottom, depth, steps_left)
+  stays_within(chain, seed, chain.top, depth, steps_left)
+  stays_in_order(chain, seed, chain.bottom, chain.top, depth, steps_left)
 }
 
 // A run from further back is, from `depth` on, a run from wherever it had got to.
@@ -155,10 +354,10 @@ proof fn passes_through<Chain: Coupling>(
   }
 }
 
-proof fn stays_listed(
-  chain: ListedChain<Int>,
+proof fn stays_listed<State: Owned + Copy + Key>(
+  chain: ListedChain<State>,
   seed: i128,
-  start: Int,
+  start: State,
   depth: Int,
   steps_left: Int,
 ) {
@@ -169,10 +368,10 @@ proof fn stays_listed(
   if steps_left < depth { stays_listed(chain, seed, start, depth, steps_left + 1) }
 }
 
-proof fn stays_within(
-  chain: OrderedChain<Int>,
+proof fn stays_within<State: Owned + Copy + Equal>(
+  chain: OrderedChain<State>,
   seed: i128,
-  start: Int,
+  start: State,
   depth: Int,
   steps_left: Int,
 ) {
@@ -183,11 +382,11 @@ proof fn stays_within(
   if steps_left < depth { stays_within(chain, seed, start, depth, steps_left + 1) }
 }
 
-proof fn stays_in_order(
-  chain: OrderedChain<Int>,
+proof fn stays_in_order<State: Owned + Copy + Equal>(
+  chain: OrderedChain<State>,
   seed: i128,
-  lower: Int,
-  upper: Int,
+  lower: State,
+  upper: State,
   depth: Int,
   steps_left: Int,
 ) {
