@@ -2,6 +2,8 @@
 // saving an attempt changes nothing. They're checked for chains of Int, with any update and any
 // order.
 
+part proofs/proved
+
 import ./attempt { Attempt }
 import ./checkpoint { BadCheckpoint }
 import ./listed { ListedChain }
@@ -238,171 +240,5 @@ spec fn is_outcome<Chain: Coupling>(chain: Chain, seed: i128, outcome: Chain.Sta
     any depth: Int { ends_in_sample(chain, seed, depth, sample) }
   } else {
     any depth: Int, steps_left: Int { ends_in_breach(chain, seed, depth, steps_left) }
-  }
-}
-
-// A chain and a seed decide how a draw ends.
-proof fn outcome_is_unique<Chain: Coupling>(
-  chain: Chain,
-  seed: i128,
-  outcome: Chain.State?,
-  start: Chain.State,
-) {
-  require is_outcome(chain, seed, outcome), chain.is_start(start)
-  claim can_only_end_in(chain, seed, outcome)
-
-  prove every earlier: Int, later: Int {
-    if needs_pass(chain, seed, earlier) and needs_pass(chain, seed, later) and earlier < later {
-      settles_nothing(chain, seed, earlier)
-    }
-  } by {
-    earlier_pass_settled_nothing(chain, seed, earlier, later)
-  }
-
-  prove every depth: Int, steps_left: Int {
-    if ends_in_breach(chain, seed, depth, steps_left) { not has_no_breach(chain, seed, depth, 0) }
-  } by {
-    breach_stays_seen(chain, seed, depth, steps_left - 1, 0)
-  }
-}
-
-proof fn earlier_pass_settled_nothing<Chain: Coupling>(
-  chain: Chain,
-  seed: i128,
-  earlier: Int,
-  later: Int,
-) {
-  require needs_pass(chain, seed, earlier), needs_pass(chain, seed, later), earlier < later
-  decreases later
-  claim 2 * earlier <= later and settles_nothing(chain, seed, earlier)
-
-  if earlier > 1 {
-    earlier_pass_settled_nothing(chain, seed, earlier / 2, later / 2)
-  }
-
-  if earlier < later / 2 {
-    earlier_pass_settled_nothing(chain, seed, earlier, later / 2)
-  }
-}
-
-proof fn breach_stays_seen<Chain: Coupling>(
-  chain: Chain,
-  seed: i128,
-  depth: Int,
-  at_breach: Int,
-  steps_left: Int,
-) {
-  require steps_left <= at_breach < depth, not chain.keeps_promise(seed, depth, at_breach)
-  decreases at_breach - steps_left
-  claim not has_no_breach(chain, seed, depth, steps_left)
-
-  if steps_left < at_breach {
-    breach_stays_seen(chain, seed, depth, at_breach, steps_left + 1)
-  }
-}
-
-proof fn complete_list_keeps_promise<State: Owned + Copy + Key>(
-  chain: ListedChain<State>,
-  seed: i128,
-  depth: Int,
-  steps_left: Int,
-) {
-  require is_complete(chain, seed)
-  claim chain.keeps_promise(seed, depth, steps_left)
-
-  prove every start: State {
-    if chain.is_start(start) {
-      chain.is_start(replayed(chain, seed, start, depth, steps_left))
-    }
-  } by {
-    stays_listed(chain, seed, start, depth, steps_left)
-  }
-}
-
-proof fn monotone_update_keeps_promise<State: Owned + Copy + Equal>(
-  chain: OrderedChain<State>,
-  seed: i128,
-  depth: Int,
-  steps_left: Int,
-) {
-  require is_monotone(chain, seed)
-  claim chain.keeps_promise(seed, depth, steps_left)
-
-  stays_within(chain, seed, chain.bottom, depth, steps_left)
-  stays_within(chain, seed, chain.top, depth, steps_left)
-  stays_in_order(chain, seed, chain.bottom, chain.top, depth, steps_left)
-}
-
-// A run from further back is, from `depth` on, a run from wherever it had got to.
-proof fn passes_through<Chain: Coupling>(
-  chain: Chain,
-  seed: i128,
-  start: Chain.State,
-  further: Int,
-  depth: Int,
-  steps_left: Int,
-) {
-  require steps_left <= depth <= further
-  decreases depth - steps_left
-  claim identical(
-    replayed(chain, seed, start, further, steps_left),
-    replayed(chain, seed, replayed(chain, seed, start, further, depth), depth, steps_left),
-  )
-
-  if steps_left < depth {
-    passes_through(chain, seed, start, further, depth, steps_left + 1)
-  }
-}
-
-proof fn stays_listed<State: Owned + Copy + Key>(
-  chain: ListedChain<State>,
-  seed: i128,
-  start: State,
-  depth: Int,
-  steps_left: Int,
-) {
-  require is_complete(chain, seed), chain.is_start(start)
-  decreases depth - steps_left
-  claim chain.is_start(replayed(chain, seed, start, depth, steps_left))
-
-  if steps_left < depth { stays_listed(chain, seed, start, depth, steps_left + 1) }
-}
-
-proof fn stays_within<State: Owned + Copy + Equal>(
-  chain: OrderedChain<State>,
-  seed: i128,
-  start: State,
-  depth: Int,
-  steps_left: Int,
-) {
-  require is_monotone(chain, seed), chain.is_within(start)
-  decreases depth - steps_left
-  claim chain.is_within(replayed(chain, seed, start, depth, steps_left))
-
-  if steps_left < depth { stays_within(chain, seed, start, depth, steps_left + 1) }
-}
-
-proof fn stays_in_order<State: Owned + Copy + Equal>(
-  chain: OrderedChain<State>,
-  seed: i128,
-  lower: State,
-  upper: State,
-  depth: Int,
-  steps_left: Int,
-) {
-  require is_monotone(chain, seed), chain.is_within(lower), chain.is_within(upper)
-  require chain.precedes(lower, upper)
-  decreases depth - steps_left
-  claim chain.precedes(
-    replayed(chain, seed, lower, depth, steps_left),
-    replayed(chain, seed, upper, depth, steps_left),
-  )
-
-  if steps_left < depth {
-    stays_in_order(chain, seed, lower, upper, depth, steps_left + 1)
-
-    // The update only has to preserve the order of states between the bottom and the top.
-    stays_within(chain, seed, lower, depth, steps_left + 1)
-    stays_within(chain, seed, upper, depth, steps_left + 1)
   }
 }
