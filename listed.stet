@@ -132,10 +132,7 @@ pub ListedChain<State> is Coupling {
   }
 
   fn after_step(self, tracked: List<Int>, step: Step) -> List<Int> fails UnlistedState<State> {
-    claim succeeds == every state: State {
-      if @tracks(tracked, state) { @is_start(@next_state(step.seed, state, step.steps_ago)) }
-    }
-
+    claim succeeds == @stays_in_list(tracked, step)
     claim if fails report {
       @tracks(tracked, report.move.from) and @reports_move(report, step)
     }
@@ -149,6 +146,14 @@ pub ListedChain<State> is Coupling {
       }
     } by {
       keeps_tracking(self, tracked, result, step, depth)
+    }
+
+    claim every depth: Int {
+      if depth >= step.steps_ago and @is_tracking(tracked, step.seed, depth, step.steps_ago) {
+        succeeds == @keeps_promise(step.seed, depth, step.steps_ago - 1)
+      }
+    } by {
+      checks_just_the_starts(self, tracked, step, depth)
     }
 
     var positions = copy tracked
@@ -258,6 +263,12 @@ internal spec fn ListedChain.any_start(self) -> State {
 
 spec fn ListedChain.tracks(self, tracked: List<Int>, state: State) -> Bool {
   @states.position(state) is some(position) and tracked.has(position)
+}
+
+spec fn ListedChain.stays_in_list(self, tracked: List<Int>, step: Step) -> Bool {
+  every state: State {
+    if @tracks(tracked, state) { @is_start(@next_state(step.seed, state, step.steps_ago)) }
+  }
 }
 
 // Whether the report has a move that the update really makes at this step, to an unlisted state.

@@ -180,12 +180,12 @@ pub OrderedChain<State> is Coupling {
     }
   }
 
-  fn saved_starts(self) -> List<State> { [@bottom, @top] }
+  fn saved_starts(self) -> List<State> { [copy @bottom, copy @top] }
 
   fn saved_states(self, tracked: Bounds<State>) -> List<State> {
     match tracked {
-      :apart(lower, upper) => [lower, upper]
-      :met(state) => [state]
+      :apart(lower, upper) => [copy lower, copy upper]
+      :met(state) => [copy state]
     }
   }
 

@@ -1,9 +1,10 @@
 // This file is only here for its proofs, which say why a sample is exact, and that pausing or
-// saving an attempt changes nothing. They're checked for chains of Int, with any update and any
-// order.
+// saving an attempt changes nothing. They're checked with any update and any order, for the types
+// of state in proofs/states.stet.
 
-part proofs/proved
+part proofs/proved, proofs/states
 
+import random { Rng }
 import ./attempt { Attempt }
 import ./checkpoint { BadCheckpoint }
 import ./listed { ListedChain }
@@ -206,7 +207,7 @@ pub fn ordered_pauses_agree<State: Owned + Copy + Equal>(
 
 // `each_at_most` is a partial order, so a lattice that's squeezed between two equal ones is that
 // one.
-pub proof fn lattices_are_ordered(a: List<u8>, b: List<u8>, c: List<u8>) {
+pub proof fn lattices_are_ordered<T: Owned + Ordered>(a: List<T>, b: List<T>, c: List<T>) {
   claim each_at_most(a, a)
   claim if each_at_most(a, b) and each_at_most(b, a) { a == b }
   claim if each_at_most(a, b) and each_at_most(b, c) { each_at_most(a, c) }

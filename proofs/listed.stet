@@ -45,6 +45,37 @@ proof fn keeps_tracking<State: Owned + Copy + Key>(
   }
 }
 
+proof fn checks_just_the_starts<State: Owned + Copy + Key>(
+  chain: ListedChain<State>,
+  tracked: List<Int>,
+  step: Step,
+  depth: Int,
+) {
+  require depth >= step.steps_ago, chain.is_tracking(tracked, step.seed, depth, step.steps_ago)
+  claim chain.stays_in_list(tracked, step)
+    == chain.keeps_promise(step.seed, depth, step.steps_ago - 1)
+
+  prove every from: State {
+    if chain.tracks(tracked, from) {
+      any start: State {
+        chain.is_start(start)
+          and identical(replayed(chain, step.seed, start, depth, step.steps_ago), from)
+      }
+    }
+  }
+
+  prove every start: State {
+    identical(
+      replayed(chain, step.seed, start, depth, step.steps_ago - 1),
+      chain.next_state(
+        step.seed,
+        replayed(chain, step.seed, start, depth, step.steps_ago),
+        step.steps_ago,
+      ),
+    )
+  }
+}
+
 proof fn real_states_are_possible<State: Owned + Copy + Key>(
   chain: ListedChain<State>,
   states: [State],
