@@ -4,9 +4,11 @@
 
 part proofs/proved, proofs/states
 
+import bytes { Bytes }
+import json { Json }
 import random { Rng }
 import ./attempt { Attempt }
-import ./checkpoint { BadCheckpoint }
+import ./checkpoint { BadCheckpoint, Checkpoint }
 import ./listed { ListedChain }
 import ./ordered { OrderedChain }
 import ./past {
@@ -203,6 +205,14 @@ pub fn ordered_pauses_agree<State: Owned + Copy + Equal>(
   }
 
   finish_agrees(edit attempt, drawn)
+}
+
+// A checkpoint reads back as it was written, in both formats.
+pub proof fn checkpoint_reads_back<State: Owned + Copy + Equal + Json + Bytes<bytes.Anywhere>>(
+  saved: Checkpoint<State>,
+) {
+  claim json.try_decode<Checkpoint<State>>(json.encode(saved)) == saved
+  claim bytes.try_decode<Checkpoint<State>>(bytes.encode(saved)) == saved
 }
 
 // `each_at_most` is a partial order, so a lattice that's squeezed between two equal ones is that

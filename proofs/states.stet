@@ -11,9 +11,13 @@ pub data Inputs<State: Owned + Copy + Key> {
   update: fn(State, edit Rng) -> State,
   seed: i128,
   actions: List<Action>,
+  saved: Checkpoint<State>,
 }
 
-fn follow_laws<State: Owned + Copy + Key>(inputs: Inputs<State>) {
+fn follow_laws<State: Owned + Copy + Key + Json + Bytes<bytes.Anywhere>>(inputs: Inputs<State>) {
+  // This is only cited to have it proved for State.
+  proof checkpoint_reads_back(inputs.saved)
+
   {
     listed = ListedChain(inputs.states, inputs.update)
     _ = listed_pauses_agree(listed, inputs.seed, inputs.actions)
@@ -22,7 +26,9 @@ fn follow_laws<State: Owned + Copy + Key>(inputs: Inputs<State>) {
   } catch _ {}
 }
 
-fn follow_lattice_laws<T: Owned + Copy + Key + Ordered>(inputs: Inputs<List<T>>) {
+fn follow_lattice_laws<T: Owned + Copy + Key + Json + Bytes<bytes.Anywhere> + Ordered>(
+  inputs: Inputs<List<T>>,
+) {
   follow_laws(inputs)
 
   // This is only cited to have it proved for T.

@@ -60,7 +60,8 @@ fn million_states_end_in_the_last_six_digits() -> Bool {
     expected = expected * 10 + numbers.below(10)
   }
 
-  chain.draw(1) == expected
+  var resumed = chain.resume(json.decode<Checkpoint<Int>>(json.encode(chain.start(1).checkpoint())))
+  chain.draw(1) == expected and resumed.finish() == expected
 }
 
 const length = 5000

@@ -1,6 +1,9 @@
 import bytes
 import json
-import perfectsample { Checkpoint, ListedChain, OrderBroken, OrderedChain, UnlistedState, at_most }
+import perfectsample {
+  BadCheckpoint, Checkpoint, ListedChain, OrderBroken, OrderedChain, UnlistedState, at_most,
+  each_at_most,
+}
 import random { Rng }
 import ./model { Budget, Rule, by_rules, order_preserving, plain_draw, queue, states_below }
 
@@ -179,10 +182,96 @@ test "no checkpoint causes a panic" (saved: Checkpoint<Int>) {
   {
     var attempt = ordered.resume(Checkpoint { ..saved, starts: [0, 4] })
     expect 0 <= (attempt.run(9) else 0) <= 4
-  } catch perfectsample.BadCheckpoint(_) {}
+  } catch BadCheckpoint(_) {}
 
   {
     var attempt = listed.resume(Checkpoint { ..saved, starts: states_below(5) })
     expect 0 <= (attempt.run(9) else 0) <= 4
-  } catch perfectsample.BadCheckpoint(_) {}
+  } catch BadCheckpoint(_) {}
+}
+
+// Every list of up to three states, from one below a chain of 0, 1 and 2 to one above it.
+fn short_lists() -> List<List<Int>> {
+  var lists: List<List<Int>> = [[]]
+  for a in -1..=3 {
+    lists.push([a])
+    for b in -1..=3 {
+      lists.push([a, b])
+      for c in -1..=3 { lists.push([a, b, c]) }
+    }
+  }
+
+  lists
+}
+
+test "of all small checkpoints, just the plausible ones are accepted, and those run" {
+  ordered = OrderedChain(0, 2, at_most, queue(_, _, 2))
+  listed = ListedChain([0, 1, 2], queue(_, _, 2))
+  one_or_two: List<List<Int>> = [[0], [1], [2], [0, 1], [0, 2], [1, 2]]
+  depth = each(-1..10)
+  for steps_left in -1..10 {
+    is_possible_time = [1, 2, 4, 8].has(depth) and 0 <= steps_left <= depth
+    has_stepped = steps_left != depth
+    for tracked in short_lists() {
+      saved = Checkpoint { seed: 7, depth, steps_left, starts: [0, 2], tracked }
+      from_ordered = {
+        var attempt = ordered.resume(saved)
+        some(attempt.finish())
+      } catch BadCheckpoint(_) {
+        none
+      }
+
+      suits_ordered = tracked == [0, 2] or (has_stepped and one_or_two.has(tracked))
+      expect (from_ordered is some(0..=2)) == (is_possible_time and suits_ordered)
+
+      from_listed = {
+        var attempt = listed.resume(Checkpoint { ..saved, starts: [0, 1, 2] })
+        some(attempt.finish())
+      } catch BadCheckpoint(_) {
+        none
+      }
+
+      sorted = tracked.sorted()
+      suits_listed = sorted == [0, 1, 2] or (has_stepped and one_or_two.has(sorted))
+      expect (from_listed is some(0..=2)) == (is_possible_time and suits_listed)
+    }
+  }
+}
+
+type Weather = sun | cloud | rain
+
+fn tomorrow(today: Weather, edit numbers: Rng) -> Weather {
+  Weather.all[queue(Int(today), edit numbers, 2)]
+}
+
+test "named states survive being saved after every step" (seed: i128) {
+  chain = ListedChain(Weather.all, tomorrow)
+  var attempt = chain.start(seed)
+  while attempt.run(1) is none {
+    attempt = chain.resume(json.decode<Checkpoint<Weather>>(json.encode(attempt.checkpoint())))
+  }
+
+  expect Int(attempt.finish()) == plain_draw(states_below(3), queue(_, _, 2), seed)
+}
+
+fn queues(lengths: List<Int>, edit numbers: Rng) -> List<Int> {
+  lengths.map(waiting => queue(waiting, edit numbers, 2))
+}
+
+test "a lattice survives being saved after every step" (seed: i128) {
+  chain = OrderedChain<List<Int>>([0, 0, 0], [2, 2, 2], each_at_most, queues)
+  var attempt = chain.start(seed)
+  while attempt.run(1) is none {
+    attempt = chain.resume(json.decode<Checkpoint<List<Int>>>(json.encode(attempt.checkpoint())))
+  }
+
+  expect attempt.finish() == chain.draw(seed)
+}
+
+test "a top that's infinite survives being saved as JSON" {
+  chain = OrderedChain(0.0, F64.infinity(), at_most, seep)
+  var attempt = chain.start(1)
+  _ = attempt.run(each(0, 5))
+  saved = json.decode<Checkpoint<F64>>(json.encode(attempt.checkpoint()))
+  expect chain.resume(saved).checkpoint() == attempt.checkpoint()
 }
