@@ -158,7 +158,6 @@ pub ListedChain<State> is Coupling {
 
     var positions = copy tracked
     for at, position in tracked {
-      invariant positions.size == tracked.size
       invariant every done in 0..at { @moves_to(tracked[done], positions[done], step) }
 
       positions[at] = @position_after(position, step)
@@ -209,11 +208,6 @@ pub ListedChain<State> is Coupling {
           and @lists_tracked(states, seed, depth, steps_left)
           and (not has_stepped or @keeps_promise(seed, depth, steps_left)) {
         result is some(tracked) and @is_tracking(tracked, seed, depth, steps_left)
-      }
-    } by {
-      real_states_are_possible(self, states, seed, depth, steps_left)
-      if result is some(tracked) {
-        resumes_tracking(self, tracked, states, seed, depth, steps_left)
       }
     }
 

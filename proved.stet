@@ -97,6 +97,7 @@ pub fn listed_draw<State: Owned + Copy + Key>(chain: ListedChain<State>, seed: i
     }
   }
 
+  // `draw` only fails at a real breach, and no pass of a complete list has one.
   prove every depth: Int, steps_left: Int {
     if is_complete(chain, seed) { not ends_in_breach(chain, seed, depth, steps_left) }
   } by {

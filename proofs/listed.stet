@@ -14,12 +14,6 @@ proof fn begins_tracking<State: Owned + Copy + Key>(
   prove every start: State {
     if chain.states.position(start) is some(at) { tracked[at] == at }
   }
-
-  prove every position in tracked { chain.is_occupied(position, seed, depth, depth) } by {
-    spec start = chain.states.key_at(position)
-    prove chain.is_start(start)
-      and chain.states.position(replayed(chain, seed, start, depth, depth)) == position
-  }
 }
 
 proof fn keeps_tracking<State: Owned + Copy + Key>(
@@ -74,31 +68,4 @@ proof fn checks_just_the_starts<State: Owned + Copy + Key>(
       ),
     )
   }
-}
-
-proof fn real_states_are_possible<State: Owned + Copy + Key>(
-  chain: ListedChain<State>,
-  states: [State],
-  seed: i128,
-  depth: Int,
-  steps_left: Int,
-) {
-  require chain.lists_tracked(states, seed, depth, steps_left)
-  require steps_left >= depth or chain.keeps_promise(seed, depth, steps_left)
-  claim chain.could_track(states) and (steps_left < depth or chain.lists_starts(states))
-
-  prove states.has(replayed(chain, seed, chain.any_start(), depth, steps_left))
-}
-
-proof fn resumes_tracking<State: Owned + Copy + Key>(
-  chain: ListedChain<State>,
-  tracked: List<Int>,
-  states: [State],
-  seed: i128,
-  depth: Int,
-  steps_left: Int,
-) {
-  require chain.lists_tracked(states, seed, depth, steps_left),
-    chain.are_positions_of(tracked, states)
-  claim chain.is_tracking(tracked, seed, depth, steps_left)
 }

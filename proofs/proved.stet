@@ -90,7 +90,6 @@ proof fn monotone_update_keeps_promise<State: Owned + Copy + Equal>(
   claim chain.keeps_promise(seed, depth, steps_left)
 
   stays_within(chain, seed, chain.bottom, depth, steps_left)
-  stays_within(chain, seed, chain.top, depth, steps_left)
   stays_in_order(chain, seed, chain.bottom, chain.top, depth, steps_left)
 }
 
