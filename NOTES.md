@@ -3,14 +3,16 @@
 ## Open questions
 - SPEC.md doesn't say whether an attempt has to outlive its process. Here it can: a checkpoint is plain data that the caller saves.
 - SPEC.md doesn't say what happens if the starts never meet. Here there's no built-in limit. The caller gives a budget of steps if it wants one, and decides what to do when that runs out.
+- SPEC.md doesn't say how far a checkpoint is to be trusted. Here `resume` makes the checks that need no step to be taken again, since a replay would cost the work that was saved. So a plausible edit is accepted, and can give a wrong sample.
 
 ## Rules that must always hold
 1. A past step gets exactly the same random numbers whenever it's replayed, for every start.
 2. I'm given a state only after all the tracked starts agree on it at the present.
 3. Starting further back would have given me the same state, so my samples follow the chain's long-run distribution.
-4. Pausing and resuming an attempt, however often, never changes my sample.
+4. Pausing, saving and resuming an attempt, however often, never changes my sample.
 5. If my update is seen to break the order that I declared, I get the states involved and no sample.
 6. If my update is seen to reach a state that I didn't list, I get that state and no sample.
+7. If my chain keeps its promises, I never get a report.
 
 ## Other rules
 - Step n of a seed, counted back from 1 at the present, uses `random.stream(seed, n)`. Users' samples and saved checkpoints depend on that. Only a seed's low 64 bits count.
@@ -20,4 +22,5 @@
 - Two states agree when they're `==`.
 - If one step both leaves the bounds and crosses, leaving the bounds is what's reported.
 - An attempt that has failed fails in the same way if it's run again, and one that has finished keeps its sample.
-- A checkpoint from more than 2^60 steps back is refused, since no attempt could have made it.
+- A checkpoint from more than 2^60 steps back is refused, since no attempt could have made it. That, or a depth that isn't a power of two, fails with `:impossible_time`.
+- A checkpoint fails with `:impossible_states` if its pass hasn't taken a step and isn't tracking the starts, or if it tracks a state twice. A bottom that's also the top is tracked twice until its first step.

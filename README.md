@@ -91,18 +91,29 @@ demo/main.stet draws a 32 by 32 Ising magnet. Build it with `stet build demo/mai
 - **Resume a slow attempt, and don't swap it for a new seed.** Some states take longer to find than others, so giving up biases your samples.
 - **The starts have to be able to meet.** If they can't, as in a periodic chain, `draw` never returns and `run` keeps returning none. They meet soonest if every state uses its numbers in the same way.
 - **The order has to hold for all states.** Only the tracked ones are checked, so a breach among the others can go unseen, and bias your samples.
-- **Resume with the same update, and an unedited checkpoint.** Other states or bounds are refused, but a changed update can't be detected.
+- **Resume with the same update, and an unedited checkpoint.** Other states or bounds are refused, and so is a checkpoint that plainly no attempt made. But `resume` doesn't take the saved steps again, so it can't detect a changed update, or an edit that leaves a plausible seed, time or state.
+- **Treat equal states alike.** States agree when they're `==`, so an update shouldn't tell 0.0 from -0.0, or depend on the order of a Set.
 - **Make a step worth its cost.** Each one compares whole states, so on a lattice, update every site in one step.
 
 The numbers come from `random`'s seeded generator, so samples are as exact as those numbers are random. None are stored, and memory doesn't grow with the depth. On one core, a 256 by 256 magnet at temperature 3 takes about 0.2 s, and a list of a million states that meet within six steps about 0.5 s.
 
 ## What's proved
 
-The proofs are checked for chains of Int, with any update and any order. They cover `draw` and attempts from `start`.
+These hold for any update and any order. proved.stet has the main laws.
 
-- A sample is the state that every tracked start reaches at the present, when each step's numbers depend only on the seed and how long ago the step is.
-- If the list of states is complete, or the update does preserve the order, then starting in any state, however much further back, ends in the same sample. For such a chain, pausing an attempt never changes its sample.
-- A step of an ordered chain fails exactly when a tracked state leaves the bounds or the two fall out of order, and its report has the real moves.
-- A listed chain's step succeeds only if the tracked states stay in the list. A report has a real move to a state that isn't listed.
+- **Samples.** A sample is the state that every tracked start reaches at the present, when each step's numbers depend only on the seed and how long ago the step is. It comes from the first pass in which they agree.
+- **Exactness.** If the list of states is complete, or the update does preserve a partial order and its bounds, then the chain is never reported. Starting in any of its states, however much further back, ends in the same sample.
+- **Reports.** `draw`, `run` and `finish` fail at the first step that takes a tracked state out of the list, the bounds or the order, and at no other. The caller gets that step and its real moves. A crossing is only reported if both states stayed within the bounds.
+- **Budgets.** `run` takes at most the steps that it's given. If it returns none, it took them all, and they didn't find the sample.
+- **Pauses and checkpoints.** A chain accepts its own attempts' checkpoints, up to 2^60 steps back, and carries on from the same step. However often an attempt is paused, saved and resumed, it gives the sample that `draw` does, or a report if `draw` does. A checkpoint reads back unchanged from JSON and from bytes.
+- **Refusals.** `resume` only accepts a checkpoint that has the chain's starts, a depth of 1, 2, 4, … or 2^60, and from none to that many steps left. If its pass hasn't taken a step, it has to be tracking the starts. Otherwise it has to be tracking distinct states that are listed, or within the bounds and in order.
+- **Orders.** `each_at_most` is true just when two lists have the same size and are in order at every place, and that's a partial order. An ordered chain is refused just when its bottom and top show that its order is wrong.
 
-The rest is only tested: that those reports reach the caller, that a draw ends, that `run` keeps to its budget, and everything about checkpoints. The tests also compare draws with a plain version, and their frequencies with known distributions.
+Where the proofs stop:
+
+- Stet proves generic code for one type at a time. These are checked for states that are Int, Text, `List<u8>`, `List<Int>`, one type of named states and one record, and `each_at_most` for those two kinds of list. Another such type takes a line in proofs/states.stet. Floats, Sets and Maps aren't covered, since two of those can be `==` and still differ.
+- They're about calls that return or fail. They don't show that a draw ends, or that nothing panics. A few indexes and sums are checked at run time.
+- They say nothing of the sample from a checkpoint that was edited, or that's resumed with another update.
+- They don't show that `random`'s numbers are random.
+
+The rest is only tested: that draws end, states that are floats, resuming with the states listed in another order, which reason a refusal gives, that a failed attempt repeats the very same report, what `depth` and `at_most` return, and that only a seed's low 64 bits count. The tests also compare draws with a plain version, and their frequencies with known distributions.

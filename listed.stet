@@ -65,7 +65,8 @@ pub fn ListedChain.start(self, seed: i128) -> Attempt<ListedChain<State>> {
 }
 
 // Carries on from an attempt's checkpoint. The update has to be the one that the attempt had, which
-// can't be checked, since a checkpoint holds only states.
+// can't be checked, since a checkpoint holds only states. No step is taken again, so an edited
+// checkpoint is only refused if it's plain that no attempt made it.
 pub fn ListedChain.resume(self, saved: Checkpoint<State>) -> Attempt<ListedChain<State>>
     fails BadCheckpoint {
   claim if is_genuine(self, saved) and saved.depth <= 1 << 60 {

@@ -86,7 +86,8 @@ pub fn OrderedChain.start(self, seed: i128) -> Attempt<OrderedChain<State>> {
 }
 
 // Carries on from an attempt's checkpoint. The update has to be the one that the attempt had, which
-// can't be checked, since a checkpoint holds only states.
+// can't be checked, since a checkpoint holds only states. No step is taken again, so an edited
+// checkpoint is only refused if it's plain that no attempt made it.
 pub fn OrderedChain.resume(self, saved: Checkpoint<State>) -> Attempt<OrderedChain<State>>
     fails BadCheckpoint {
   claim if is_genuine(self, saved) and saved.depth <= 1 << 60 {
