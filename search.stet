@@ -243,7 +243,8 @@ pub spec fn is_genuine<Chain: Coupling>(chain: Chain, saved: Checkpoint<Chain.St
 
 // Whether it could be genuine, as far as it shows without taking its steps again.
 pub spec fn is_plausible<Chain: Coupling>(chain: Chain, saved: Checkpoint<Chain.State>) -> Bool {
-  (any doublings in 0..=60 { saved.depth == 1 << doublings })
+  saved.depth.is_power_of_two()
+    and saved.depth <= 1 << 60
     and 0 <= saved.steps_left <= saved.depth
     and chain.lists_starts(saved.starts)
     and if saved.steps_left == saved.depth {
