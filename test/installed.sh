@@ -29,3 +29,8 @@ if tmp/main 2> log; then wrong "a broken order gave a sample"; fi
 for state in '[0, 0]' '[0, 1]' '[1, 1]' '[1, 0]'; do
   grep -qF "$state" log || wrong "the log doesn't have $state: $(cat log)"
 done
+
+# Every report can be printed, for each kind of state.
+sed 's|^import perfectsample|import local/perfectsample|' "$package/tests/printing.tests" \
+  > src/printing.tests
+stet test

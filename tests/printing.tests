@@ -1,0 +1,75 @@
+// Printing a report gives its step and all of its states. test/installed.sh runs this file against
+// an installed copy too.
+
+import perfectsample { Move, OrderBroken, Step, UnlistedState }
+
+// A state as Stet prints it when it's a part of something. That covers bytes and optionals.
+fn part_of(list_of_one: LogLine) -> Text { list_of_one.text().trim_prefix("[").trim_suffix("]") }
+
+// Whether the message has all of these, in this order.
+fn mentions(message: Str, pieces: [Text]) -> Bool {
+  var rest = message
+  for piece in pieces { rest = rest.cut_text(piece).1 else return false }
+
+  true
+}
+
+test "each kind of breach is printed with its step and its lattices" (
+  step: Step,
+  lower: Move<List<u8>>,
+  upper: Move<List<u8>>,
+  bound: List<u8>,
+) {
+  (from, to) = (part_of("{[lower.from]}"), part_of("{[lower.to]}"))
+  crossed = OrderBroken { step, breach: :crossed(lower, upper) }
+  upper_states = [part_of("{[upper.from]}"), part_of("{[upper.to]}")]
+  expect mentions("{crossed}", ["{step}", from, to, upper_states[0], upper_states[1]])
+
+  below = OrderBroken { step, breach: :escaped_bottom(lower, bound) }
+  expect mentions("{below}", ["{step}", from, to, part_of("{[bound]}")])
+
+  above = OrderBroken { step, breach: :escaped_top(lower, bound) }
+  expect mentions("{above}", ["{step}", from, to, part_of("{[bound]}")])
+
+  // A caller can print the parts too.
+  expect mentions("{crossed.breach}", [from, to]) and mentions("{lower}", [from, to])
+}
+
+type Weather = sun | cloud | rain
+data Shop { name: Text, shelves: List<u8> }
+
+test "an unlisted state is printed, whatever kind of state it is" (
+  step: Step,
+  number: Move<Int>,
+  named: Move<Weather>,
+  numbers: Move<List<Int>>,
+  array: Move<[u8; 3]>,
+  grid: Move<List<List<u8>>>,
+  optional: Move<Int?>,
+  places: Move<List<Weather?>>,
+  shop: Move<Shop>,
+) {
+  reports: List<(LogLine, LogLine, LogLine)> = [
+    ("{UnlistedState { step, move: number }}", "{[number.from]}", "{[number.to]}"),
+    ("{UnlistedState { step, move: named }}", "{[named.from]}", "{[named.to]}"),
+    ("{UnlistedState { step, move: numbers }}", "{[numbers.from]}", "{[numbers.to]}"),
+    ("{UnlistedState { step, move: array }}", "{[array.from]}", "{[array.to]}"),
+    ("{UnlistedState { step, move: grid }}", "{[grid.from]}", "{[grid.to]}"),
+    ("{UnlistedState { step, move: optional }}", "{[optional.from]}", "{[optional.to]}"),
+    ("{UnlistedState { step, move: places }}", "{[places.from]}", "{[places.to]}"),
+    ("{UnlistedState { step, move: shop }}", "{[shop.from]}", "{[shop.to]}"),
+  ]
+
+  for (message, from, to) in reports {
+    expect mentions(message.text(), ["{step}", part_of(from), part_of(to)])
+  }
+}
+
+test "texts are quoted, so that different states don't print alike" {
+  step = Step { seed: 7, steps_ago: 3 }
+  word = UnlistedState<Text> { step, move: Move { from: "", to: "sun\nrain" } }
+  expect mentions("{word}", [`""`, `"sun\nrain"`])
+
+  words = UnlistedState<List<Text>> { step, move: Move { from: ["a, b"], to: ["a", "b"] } }
+  expect mentions("{words}", [`["a, b"]`, `["a", "b"]`])
+}
