@@ -21,6 +21,7 @@
 - Making an ordered chain fails with `InvalidOrder` if its bottom and top show that the order is strict, upside down, or can't tell them apart.
 - Two states agree when they're `==`.
 - If one step both leaves the bounds and crosses, leaving the bounds is what's reported.
+- A printed report has the whole of a state that's a list. A text or a record is cut off at 1,000 bytes, as in any log line, and the failure's fields have the rest.
 - An attempt that has failed fails in the same way if it's run again, and one that has finished keeps its sample.
 - A checkpoint from more than 2^60 steps back is refused, since no attempt could have made it. That, or a depth that isn't a power of two, fails with `:impossible_time`.
 - A checkpoint fails with `:impossible_states` if its pass hasn't taken a step and isn't tracking the starts, or if it tracks a state twice. A bottom that's also the top is tracked twice until its first step.

@@ -70,7 +70,7 @@ fn main() {
 | `:escaped_bottom(move, bottom)` | A move ended in a state that isn't at least the bottom. |
 | `:escaped_top(move, top)` | A move ended in a state that isn't at most the top. |
 
-Both failures have a `step`, and `step.numbers()` is the generator that the update was given, so you can make the same move again. A function can't pass on the same failure for two types of state, so if it draws from two such chains, catch one of them.
+Both failures have a `step`, and `step.numbers()` is the generator that the update was given, so you can make the same move again. Printing or logging a failure gives its step and its states. If Stet warns that it can't show one, make your type of state `Shown`. A function can't pass on the same failure for two types of state, so if it draws from two such chains, catch one of them.
 
 ## Calls
 
@@ -116,4 +116,4 @@ Where the proofs stop:
 - They say nothing of the sample from a checkpoint that was edited, or that's resumed with another update.
 - They don't show that `random`'s numbers are random.
 
-The rest is only tested: that draws end, states that are floats, resuming with the states listed in another order, which reason a refusal gives, that a failed attempt repeats the very same report, what `depth` and `at_most` return, and that only a seed's low 64 bits count. The tests also compare draws with a plain version, and their frequencies with known distributions.
+The rest is only tested: that draws end, states that are floats, resuming with the states listed in another order, which reason a refusal gives, that a failed attempt repeats the very same report, how a report is printed, what `depth` and `at_most` return, and that only a seed's low 64 bits count. The tests also compare draws with a plain version, and their frequencies with known distributions.

@@ -6,6 +6,7 @@ import random { Rng }
 import ./attempt { Attempt }
 import ./checkpoint { BadCheckpoint, Checkpoint }
 import ./past { ends_in_breach, ends_in_sample, moved, replayed }
+import ./printable { Printable }
 import ./search { Coupling, Search, is_genuine, is_plausible }
 import ./steps { Move, Step, Update }
 
@@ -21,6 +22,12 @@ NoStates is Shown {
 // The update reached a state that isn't in the list. No start stands for that state, so agreement
 // among the others would show nothing.
 pub data UnlistedState<State: Owned> { step: Step, move: Move<State> }
+
+UnlistedState<State: Owned + Printable> is Shown {
+  fn text(self) -> LogLine {
+    "at {@step}, the update went {@move}, which isn't a listed state"
+  }
+}
 
 // Makes a chain from all of its states, and an update that returns the state after the one that
 // it's given. The order of the states doesn't matter, and nor do repeats.

@@ -5,6 +5,7 @@ import random { Rng }
 import ./attempt { Attempt }
 import ./checkpoint { BadCheckpoint, Checkpoint }
 import ./past { ends_in_breach, ends_in_sample, moved, replayed }
+import ./printable { Printable }
 import ./search { Coupling, Search, is_genuine, is_plausible }
 import ./steps { Move, Step, Update }
 
@@ -32,6 +33,10 @@ InvalidOrder is Shown {
 // stand for the other starts.
 pub data OrderBroken<State: Owned> { step: Step, breach: Breach<State> }
 
+OrderBroken<State: Owned + Printable> is Shown {
+  fn text(self) -> LogLine { "at {@step}, {@breach}" }
+}
+
 pub type Breach<State: Owned> =
   // `lower.from` was at most `upper.from`, but `lower.to` isn't at most `upper.to`.
   | crossed(lower: Move<State>, upper: Move<State>)
@@ -39,6 +44,19 @@ pub type Breach<State: Owned> =
   | escaped_bottom(move: Move<State>, bottom: State)
   // `move.to` isn't at most the top.
   | escaped_top(move: Move<State>, top: State)
+
+Breach<State: Owned + Printable> is Shown {
+  fn text(self) -> LogLine {
+    match self {
+      :crossed(lower, upper) =>
+        "the update broke the order: the lower state went {lower}, and the upper one {upper}"
+      :escaped_bottom(move, bottom) =>
+        "the update went {move}, which isn't at least the bottom, {bottom.printed()}"
+      :escaped_top(move, top) =>
+        "the update went {move}, which isn't at most the top, {top.printed()}"
+    }
+  }
+}
 
 // Makes a chain from a partial order, its least and greatest states, and an update that returns the
 // state after the one that it's given. Given the same numbers, the update has to keep any two

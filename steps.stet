@@ -2,12 +2,17 @@
 
 import random { Rng }
 import ./past { moved }
+import ./printable { Printable }
 
 // One step in a seed's past. The step that ends at the present is 1 step ago.
 pub data Step { seed: i128, steps_ago: Int } where steps_ago >= 1
 
 // What an update did to one state.
 pub data Move<State: Owned> { from: State, to: State }
+
+Move<State: Owned + Printable> is Shown {
+  fn text(self) -> LogLine { "from {@from.printed()} to {@to.printed()}" }
+}
 
 // Returns the generator that an update is given at this step.
 //

@@ -68,8 +68,28 @@ test "an unlisted state is printed, whatever kind of state it is" (
 test "texts are quoted, so that different states don't print alike" {
   step = Step { seed: 7, steps_ago: 3 }
   word = UnlistedState<Text> { step, move: Move { from: "", to: "sun\nrain" } }
-  expect mentions("{word}", [`""`, `"sun\nrain"`])
+  expect mentions("{word}", [`""`, `"sun\x0arain"`])
 
   words = UnlistedState<List<Text>> { step, move: Move { from: ["a, b"], to: ["a", "b"] } }
   expect mentions("{words}", [`["a, b"]`, `["a", "b"]`])
+}
+
+test "a report says what went wrong" {
+  step = Step { seed: 7, steps_ago: 3 }
+  at = "at Step \{ seed: 7, steps_ago: 3 }, the update"
+  (up, down) = (Move { from: 1, to: 8 }, Move { from: 6, to: 2 })
+  expect "{UnlistedState { step, move: up }}" == "{at} went from 1 to 8, which isn't a listed state"
+  expect "{OrderBroken { step, breach: :crossed(up, down) }}"
+    == "{at} broke the order: the lower state went from 1 to 8, and the upper one from 6 to 2"
+  expect "{OrderBroken { step, breach: :escaped_bottom(down, 3) }}"
+    == "{at} went from 6 to 2, which isn't at least the bottom, 3"
+  expect "{OrderBroken { step, breach: :escaped_top(up, 7) }}"
+    == "{at} went from 1 to 8, which isn't at most the top, 7"
+}
+
+test "a 256 by 256 lattice is printed whole" {
+  var to = List.filled(256 * 256, u8(0))
+  to[to.size - 1] = 9
+  message = "{Move { from: List.filled(256 * 256, u8(1)), to }}"
+  expect message.count("1") == 256 * 256 and message.ends_with(", 0, 9]")
 }
