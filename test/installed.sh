@@ -34,3 +34,24 @@ done
 sed 's|^import perfectsample|import local/perfectsample|' "$package/tests/printing.tests" \
   > src/printing.tests
 stet test
+
+# Builds one of README.md's examples, with another seed.
+build_example() {
+  awk -v wanted="$1" '/^```/ { is_wanted = $0 == "```stet" && ++seen == wanted; next } is_wanted' \
+    "$package/README.md" | sed "s/(2027)/($2)/" > src/main.stet
+  stet build
+}
+
+build_example 1 2027
+[ "$(tmp/main | grep -cxE 'sun|rain')" = 5 ] || wrong "the first example didn't draw five days"
+
+# The example that saves its progress gives a seed's own sample, whatever was drawn before it.
+sed 's/^  may run nothing$/  may edit queue.json/' package.stet > limits && mv limits package.stet
+build_example 2 2028
+alone=$(tmp/main)
+rm -f queue.json
+build_example 2 2027
+tmp/main
+build_example 2 2028
+after_another=$(tmp/main)
+[ "$after_another" = "$alone" ] || wrong "seed 2028 gave '$after_another', and not '$alone'"
