@@ -54,7 +54,10 @@ fn main() {
 
   loop {
     if attempt.run(max_steps: 1_000_000) is some(waiting) {
-      return Console.print("{waiting} waiting, found from {attempt.depth()} steps ago")
+      Console.print("{waiting} waiting, found from {attempt.depth()} steps ago")
+
+      // Otherwise the next run would resume this attempt, whatever its seed or update.
+      return io.remove("queue.json")
     }
 
     io.save("queue.json", json.encode(attempt.checkpoint()))
