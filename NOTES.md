@@ -3,7 +3,11 @@
 ## Open questions
 - SPEC.md doesn't say whether an attempt has to outlive its process. Here it can: a checkpoint is plain data that the caller saves.
 - SPEC.md doesn't say what happens if the starts never meet. Here there's no built-in limit. The caller gives a budget of steps if it wants one, and decides what to do when that runs out.
-- SPEC.md doesn't say how far a checkpoint is to be trusted. Here `resume` makes the checks that need no step to be taken again, since a replay would cost the work that was saved. So a plausible edit is accepted, and can give a wrong sample.
+- SPEC.md doesn't say how far a checkpoint is to be trusted. Here `resume` makes the checks that need no step to be taken again, since a replay would cost the work that was saved. So a plausible edit or a changed update is accepted, and can give a wrong sample. A label that the caller gives its update, saved in the checkpoint, would catch the second.
+- SPEC.md doesn't say how hard to look for a broken order. Here a pass isn't compared with earlier ones. If an update takes 0, 1, 2, 3 and 4 to 1, 3, 3, 3 and 2, the first pass ends between 1 and 2, and the second returns 3 with no report. Comparing passes would mean saving more in a checkpoint, or replaying. On random five-state chains that break their order, it would catch about a tenth of the wrong samples.
+- SPEC.md doesn't say that different seeds give independent samples. Here seeds that differ by 4 × 0x9E3779B97F4A7C15 get the same numbers, one step apart, so their samples of a 21-state walk have a correlation of 0.99. Scrambling the seed first would end that, but would change every seed's sample, and old checkpoints would have to be refused.
+- SPEC.md doesn't say what happens if two different states tie in the order. Here that's only refused for the bottom and the top, and any other tie can bias the samples with no report. A tie between the tracked states could be reported, for one more comparison a step and a new kind of `Breach`.
+- SPEC.md doesn't say when two states are the same. Here they agree when they're `==`, so an update that tells 0.0 from -0.0, or depends on a Set's order, can get biased samples with no report. The caller could give its own test of sameness instead.
 
 ## Rules that must always hold
 1. A past step gets exactly the same random numbers whenever it's replayed, for every start.
@@ -19,9 +23,8 @@
 - A draw takes at least one step, even if there's only one start, so that the update is checked.
 - The order of the listed states, and repeats among them, change neither a sample nor which checkpoints are accepted. An empty list fails with `NoStates`.
 - Making an ordered chain fails with `InvalidOrder` if its bottom and top show that the order is strict, upside down, or can't tell them apart.
-- Two states agree when they're `==`.
 - If one step both leaves the bounds and crosses, leaving the bounds is what's reported.
 - A printed report has the whole of a state that's a list. A text or a record is cut off at 1,000 bytes, as in any log line, and the failure's fields have the rest.
-- An attempt that has failed fails in the same way if it's run again, and one that has finished keeps its sample.
+- An attempt that has failed fails in the same way if it's given another step, and one that has finished keeps its sample.
 - A checkpoint from more than 2^60 steps back is refused, since no attempt could have made it. That, or a depth that isn't a power of two, fails with `:impossible_time`.
 - A checkpoint fails with `:impossible_states` if its pass hasn't taken a step and isn't tracking the starts, or if it tracks a state twice. A bottom that's also the top is tracked twice until its first step.

@@ -65,7 +65,7 @@ fn main() {
 }
 ```
 
-`at_most` orders numbers, `each_at_most` orders lists place by place, and any partial order of your own will do. After every step, the tracked states are checked against the order. A breach fails with `OrderBroken`, whose `breach` is one of these:
+`at_most` orders numbers, `each_at_most` orders lists place by place, and any partial order of your own will do. Keep a grid in one flat list, since `each_at_most` would compare its rows only up to their first difference. After every step, the tracked states are checked against the order. A breach fails with `OrderBroken`, whose `breach` is one of these:
 
 | Breach | What happened |
 |-|-|
@@ -91,9 +91,11 @@ demo/main.stet draws a 32 by 32 Ising magnet. Build it with `stet build demo/mai
 
 ## What's up to you
 
+- **Take seeds from a generator, or count up.** Only a seed's low 64 bits count. Don't spread seeds by multiplying or adding 0x9E3779B97F4A7C15, as many hashes do: such seeds share most of their random numbers, and so give nearly the same samples.
 - **Resume a slow attempt, and don't swap it for a new seed.** Some states take longer to find than others, so giving up biases your samples.
 - **The starts have to be able to meet.** If they can't, as in a periodic chain, `draw` never returns and `run` keeps returning none. They meet soonest if every state uses its numbers in the same way.
-- **The order has to hold for all states.** Only the tracked ones are checked, so a breach among the others can go unseen, and bias your samples.
+- **The order has to hold for all states.** Each step only compares the current pass's two tracked states, with each other and with the bounds. Any other breach goes unseen, and biases your samples. So try a small version of your chain as a `ListedChain` too, which should give the same sample for each seed.
+- **Different states can't tie.** If two are each at most the other, as when lists are ordered by their sums, your samples can be biased. Only a tie between the bottom and the top is refused.
 - **Resume with the same update, and an unedited checkpoint.** Other states or bounds are refused, and so is a checkpoint that plainly no attempt made. But `resume` doesn't take the saved steps again, so it can't detect a changed update, or an edit that leaves a plausible seed, time or state.
 - **Treat equal states alike.** States agree when they're `==`, so an update shouldn't tell 0.0 from -0.0, or depend on the order of a Set.
 - **Make a step worth its cost.** Each one compares whole states, so on a lattice, update every site in one step.
@@ -106,7 +108,7 @@ These hold for any update and any order. proved.stet has the main laws.
 
 - **Samples.** A sample is the state that every tracked start reaches at the present, when each step's numbers depend only on the seed and how long ago the step is. It comes from the first pass in which they agree.
 - **Exactness.** If the list of states is complete, or the update does preserve a partial order and its bounds, then the chain is never reported. Starting in any of its states, however much further back, ends in the same sample.
-- **Reports.** `draw`, `run` and `finish` fail at the first step that takes a tracked state out of the list, the bounds or the order, and at no other. The caller gets that step and its real moves. A crossing is only reported if both states stayed within the bounds.
+- **Reports.** `draw`, `run` and `finish` fail at the first step that takes a tracked state out of the list or the bounds, or puts a pass's two tracked states out of order, and at no other. The caller gets that step and its real moves. A crossing is only reported if both states stayed within the bounds.
 - **Budgets.** `run` takes at most the steps that it's given. If it returns none, it took them all, and they didn't find the sample.
 - **Pauses and checkpoints.** A chain accepts its own attempts' checkpoints, up to 2^60 steps back, and carries on from the same step. However often an attempt is paused, saved and resumed, it gives the sample that `draw` does, or a report if `draw` does. A checkpoint reads back unchanged from JSON and from bytes.
 - **Refusals.** `resume` only accepts a checkpoint that has the chain's starts, a depth of 1, 2, 4, … or 2^60, and from none to that many steps left. If its pass hasn't taken a step, it has to be tracking the starts. Otherwise it has to be tracking distinct states that are listed, or within the bounds and in order.
@@ -117,6 +119,6 @@ Where the proofs stop:
 - Stet proves generic code for one type at a time. These are checked for states that are Int, Text, `List<u8>`, `List<Int>`, one type of named states and one record, and `each_at_most` for those two kinds of list. Another such type takes a line in proofs/states.stet. Floats, Sets and Maps aren't covered, since two of those can be `==` and still differ.
 - They're about calls that return or fail. They don't show that a draw ends, or that nothing panics. A few indexes and sums are checked at run time.
 - They say nothing of the sample from a checkpoint that was edited, or that's resumed with another update.
-- They don't show that `random`'s numbers are random.
+- They don't show that `random`'s numbers are random, or that different seeds give independent samples.
 
 The rest is only tested: that draws end, states that are floats, resuming with the states listed in another order, which reason a refusal gives, that a failed attempt repeats the very same report, how a report is printed, what `depth` and `at_most` return, and that only a seed's low 64 bits count. The tests also compare draws with a plain version, and their frequencies with known distributions.
