@@ -51,6 +51,11 @@ pub fn queue(waiting: Int, edit numbers: Rng, capacity: Int) -> Int {
   if numbers.below(3) == 0 { min(waiting + 1, capacity) } else { max(waiting - 1, 0) }
 }
 
+// A walk on 0 to 20, which stays put where it would leave that range.
+pub fn walk(position: Int, edit numbers: Rng) -> Int {
+  if numbers.below(2) == 0 { max(position - 1, 0) } else { min(position + 1, 20) }
+}
+
 // Small budgets pause an attempt at many points in its passes.
 pub type Budget = Int where 0 <= it <= 6
 
