@@ -1,6 +1,7 @@
 // Different seeds give unrelated samples, however they're chosen.
 
 import perfectsample { OrderedChain, Step, at_most }
+import random
 import ./model { walk }
 
 // 2^64 divided by the golden ratio, which is often used to spread seeds.
@@ -39,4 +40,61 @@ test "every step of evenly spaced seeds begins with its own number" {
   }
 
   expect firsts.size == 10_000
+}
+
+// Whether any number comes up twice, among the first four of each of these seeds' steps in a
+// stretch of the past. Unrelated seeds would do that in fewer than one call in 10^11.
+fn repeat_a_number(seeds: [u64], latest_step: Int) -> Bool {
+  var seen = Set<u64>()
+  for seed in Set.of(seeds) {
+    for steps_ago in latest_step..latest_step + 24 {
+      var numbers = Step { seed, steps_ago }.numbers()
+      for _ in 0..4 {
+        number = numbers.next()
+        if seen.has(number) { return true }
+        seen.add(number)
+      }
+    }
+  }
+
+  false
+}
+
+// A spacing that's drawn at random would almost never be one that a generator uses inside, so these
+// are the constants of well-known generators and hashes.
+const multipliers: List<u64> = [
+  0x9E3779B97F4A7C15, 0xBF58476D1CE4E5B9, 0x94D049BB133111EB,  // SplitMix64
+  0xFF51AFD7ED558CCD, 0xC4CEB9FE1A85EC53,                      // MurmurHash3
+  0x5851F42D4C957F2D, 0x14057B7EF767814F,                      // PCG
+  0x100000001B3,                                               // FNV
+]
+
+type Multiple = Int where -16 <= it <= 16
+type Shift = Int where 0 <= it < 64
+type StepsAgo = Int where 1 <= it <= 1 << 60
+
+test "seeds share no numbers, whatever their spacing and wherever they begin" (
+  first: u64,
+  any_spacing: u64,
+  shift: Shift,
+  multiple: Multiple,
+  latest_step: StepsAgo,
+) {
+  for unit in multipliers + [any_spacing, u64(1) << shift] {
+    seeds = List.filled_by(16, k => first +% u64.wrap(k * multiple) *% unit)
+    expect not repeat_a_number(seeds, latest_step)
+  }
+}
+
+test "seeds from generators share no numbers, with each other or with the generators' seeds" (
+  first: u64,
+) {
+  var seeds = List<u64>(), one_generator = random.new(first)
+  for k in 0..16 {
+    counted = first +% u64(k)
+    var own_generator = random.new(counted), stream = random.stream(first, k)
+    seeds.extend([counted, one_generator.next(), own_generator.next(), stream.next()])
+  }
+
+  expect not repeat_a_number(seeds, 1)
 }
