@@ -89,9 +89,19 @@ Both failures have a `step`, and `step.numbers()` is the generator that the upda
 
 demo/main.stet draws a 32 by 32 Ising magnet. Build it with `stet build demo/main.stet -o tmp/demo`, and run `tmp/demo`, with a seed if you like.
 
+## Older checkpoints
+
+A checkpoint has a `version`, which is 2. One that was saved without it, as JSON or as bytes, reads as version 1, whose seeds gave other random numbers and other samples. `resume` refuses it with `BadCheckpoint.other_version`, which you can catch, and which prints as:
+
+    the checkpoint is from another version of perfectsample, so start its seed again
+
+Start that seed again, with `chain.start(saved.seed)`, and don't swap it for a new one.
+
+If you store a checkpoint's fields in a format of your own, store `version` too, or it's taken for version 1. Don't give new JSON to a program that was built before checkpoints had versions, since it would skip that field and give a wrong sample.
+
 ## What's up to you
 
-- **Take seeds from a generator, or count up.** Only a seed's low 64 bits count. Don't spread seeds by multiplying or adding 0x9E3779B97F4A7C15, as many hashes do: such seeds share most of their random numbers, and so give nearly the same samples.
+- **Use a different seed for each draw.** Count up, take them from a generator, or space them by any fixed amount, and their samples are unrelated. Only a seed's low 64 bits count, so seeds that differ by a multiple of 2^64 are the same seed.
 - **Resume a slow attempt, and don't swap it for a new seed.** Some states take longer to find than others, so giving up biases your samples.
 - **The starts have to be able to meet.** If they can't, as in a periodic chain, `draw` never returns and `run` keeps returning none. They meet soonest if every state uses its numbers in the same way.
 - **The order has to hold for all states.** Each step only compares the current pass's two tracked states, with each other and with the bounds. Any other breach goes unseen, and biases your samples. So try a small version of your chain as a `ListedChain` too, which should give the same sample for each seed.
@@ -111,7 +121,7 @@ These hold for any update and any order. proved.stet has the main laws.
 - **Reports.** `draw`, `run` and `finish` fail at the first step that takes a tracked state out of the list or the bounds, or puts a pass's two tracked states out of order, and at no other. The caller gets that step and its real moves. A crossing is only reported if both states stayed within the bounds.
 - **Budgets.** `run` takes at most the steps that it's given. If it returns none, it took them all, and they didn't find the sample.
 - **Pauses and checkpoints.** A chain accepts its own attempts' checkpoints, up to 2^60 steps back, and carries on from the same step. However often an attempt is paused, saved and resumed, it gives the sample that `draw` does, or a report if `draw` does. A checkpoint reads back unchanged from JSON and from bytes.
-- **Refusals.** `resume` only accepts a checkpoint that has the chain's starts, a depth of 1, 2, 4, … or 2^60, and from none to that many steps left. If its pass hasn't taken a step, it has to be tracking the starts. Otherwise it has to be tracking distinct states that are listed, or within the bounds and in order.
+- **Refusals.** `resume` only accepts a checkpoint that has version 2, the chain's starts, a depth of 1, 2, 4, … or 2^60, and from none to that many steps left. If its pass hasn't taken a step, it has to be tracking the starts. Otherwise it has to be tracking distinct states that are listed, or within the bounds and in order.
 - **Orders.** `each_at_most` is true just when two lists have the same size and are in order at every place, and that's a partial order. An ordered chain is refused just when its bottom and top show that its order is wrong.
 
 Where the proofs stop:
@@ -121,4 +131,4 @@ Where the proofs stop:
 - They say nothing of the sample from a checkpoint that was edited, or that's resumed with another update.
 - They don't show that `random`'s numbers are random, or that different seeds give independent samples.
 
-The rest is only tested: that draws end, states that are floats, resuming with the states listed in another order, which reason a refusal gives, that a failed attempt repeats the very same report, how a report is printed, what `depth` and `at_most` return, and that only a seed's low 64 bits count. The tests also compare draws with a plain version, and their frequencies with known distributions.
+The rest is only tested: that draws end, states that are floats, resuming with the states listed in another order, which reason a refusal gives, that an older checkpoint reads as version 1, that different seeds share no numbers and give uncorrelated samples, that a failed attempt repeats the very same report, how a report is printed, what `depth` and `at_most` return, and that only a seed's low 64 bits count. The tests also compare draws with a plain version, and their frequencies with known distributions.

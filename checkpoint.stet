@@ -3,9 +3,14 @@
 import bytes { Bytes }
 import json { Json }
 
+// A checkpoint's states only follow from its seed under the numbers that each step had. So this has
+// to be raised if `Step.numbers` ever changes.
+internal const current_version = 2
+
 // `tracked` is where `starts` have got to, in a pass that began `depth` steps ago and has
 // `steps_left` to go. The random numbers needn't be saved, since the seed gives them again.
 pub data Checkpoint<State: Owned> {
+  version: Int = 1,  // Version 1 didn't save this field.
   seed: i128,
   depth: Int,
   steps_left: Int,
@@ -16,7 +21,7 @@ pub data Checkpoint<State: Owned> {
 pub Checkpoint<State: Owned + Json> is Json
 pub Checkpoint<State: Owned + Bytes<For>> is Bytes
 
-pub type BadCheckpoint = other_starts | impossible_time | impossible_states
+pub type BadCheckpoint = other_starts | impossible_time | impossible_states | other_version
 
 BadCheckpoint is Shown {
   fn text(self) -> Text {
@@ -24,6 +29,8 @@ BadCheckpoint is Shown {
       :other_starts => "the checkpoint is from a chain with other states or bounds"
       :impossible_time => "no attempt could have the checkpoint's depth and steps left"
       :impossible_states => "no attempt on this chain could have the checkpoint's tracked states"
+      :other_version =>
+        "the checkpoint is from another version of perfectsample, so start its seed again"
     }
   }
 }

@@ -27,7 +27,8 @@ fn updated<State: Owned + Copy>(
   state: State,
   steps_ago: Int,
 ) -> State {
-  var numbers = random.stream(seed, steps_ago)
+  var of_seed = random.new(seed), of_step = random.new(steps_ago)
+  var numbers = random.stream(of_seed.next() ^ of_step.next(), steps_ago)
   update.function(state, edit numbers)
 }
 

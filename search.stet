@@ -1,11 +1,11 @@
 // The search further and further into the past, which is the same for each kind of chain.
 
-import ./checkpoint { BadCheckpoint, Checkpoint }
+import ./checkpoint { BadCheckpoint, Checkpoint, current_version }
 import ./past { all_end_in, ends_in_breach, ends_in_sample, depths_double, gets_to, needs_pass }
 import ./steps { Step }
 
 // It would take decades to get this far back, even at a nanosecond a step. A checkpoint from deeper
-// is refused, because steps that are 2^62 apart can have the same random numbers.
+// is refused, because no attempt made it, and doubling its depth could overflow.
 const max_saved_depth = 1 << 60
 
 // How a kind of chain follows all of its starts at once.
@@ -181,6 +181,7 @@ internal fn Search.checkpoint(self, chain: Chain) -> Checkpoint<Chain.State> {
   claim if @is_on_track(chain) { is_genuine(chain, result) }
 
   Checkpoint {
+    version: current_version,
     seed: @seed,
     depth: @depth,
     steps_left: @steps_left,
@@ -201,6 +202,7 @@ internal fn Search.restore(chain: Chain, saved: Checkpoint<Chain.State>) -> Sear
     depths_double(chain, saved.seed, saved.depth)
   }
 
+  if saved.version != current_version { fail :other_version }
   if not chain.has_starts(saved.starts) { fail :other_starts }
   is_possible_depth = saved.depth.is_power_of_two() and saved.depth <= max_saved_depth
   if not (is_possible_depth and 0 <= saved.steps_left <= saved.depth) { fail :impossible_time }
@@ -236,14 +238,16 @@ pub spec fn Search.is_at(self, saved: Checkpoint<Chain.State>) -> Bool {
 
 // Whether a draw from this chain really gets to the checkpoint's point, with its states.
 pub spec fn is_genuine<Chain: Coupling>(chain: Chain, saved: Checkpoint<Chain.State>) -> Bool {
-  gets_to(chain, saved.seed, saved.depth, saved.steps_left)
+  saved.version == 2
+    and gets_to(chain, saved.seed, saved.depth, saved.steps_left)
     and chain.lists_starts(saved.starts)
     and chain.lists_tracked(saved.tracked, saved.seed, saved.depth, saved.steps_left)
 }
 
 // Whether it could be genuine, as far as it shows without taking its steps again.
 pub spec fn is_plausible<Chain: Coupling>(chain: Chain, saved: Checkpoint<Chain.State>) -> Bool {
-  saved.depth.is_power_of_two()
+  saved.version == 2
+    and saved.depth.is_power_of_two()
     and saved.depth <= 1 << 60
     and 0 <= saved.steps_left <= saved.depth
     and chain.lists_starts(saved.starts)

@@ -18,7 +18,18 @@ Move<State: Owned + Printable> is Shown {
 //
 // It depends on nothing but the seed and the step, so a replay gets the same numbers without
 // storing any. That holds however many numbers other steps or other starts have used.
-pub fn Step.numbers(self) -> Rng { random.stream(@seed, @steps_ago) }
+//
+// `random.stream` only adds a multiple of its index to its seed. If that seed were the same at each
+// step, even a scrambled one, some pairs of seeds would share a whole past, a few steps apart.
+pub fn Step.numbers(self) -> Rng {
+  random.stream(scrambled(@seed) ^ scrambled(@steps_ago), @steps_ago)
+}
+
+// Mixes a number's low 64 bits, and loses none of them.
+fn scrambled(number: i128) -> u64 {
+  var numbers = random.new(number)
+  numbers.next()
+}
 
 // A user's update. Like any stored function, it can't reach the clock or another source of chance.
 internal data Update<State: Owned + Copy> { function: fn(State, edit Rng) -> State }

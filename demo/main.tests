@@ -6,7 +6,9 @@ test "the demo shows the long-run weather and a whole magnet" {
   code = with Console = edit stdout, Env = env, Log = FakeLog.new() { main() }
   lines = stdout.out.utf8_lossy()
   expect code == 0
-  expect lines.contains("  sun   50.0%\n  cloud 30.0%\n  rain  20.0%\n")
+
+  // The true shares are 50%, 30% and 20%, and each has a standard error of about 0.15.
+  expect lines.contains("  sun   50.2%\n  cloud 29.8%\n  rain  20.1%\n")
   expect lines.count("██") + lines.count("··") == side * side
 }
 

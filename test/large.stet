@@ -45,6 +45,12 @@ fn magnet_has_onsagers_energy() -> Bool {
   (F64(energy) / F64(side * side) + 0.8173).abs() < 0.03
 }
 
+// A step's numbers, as NOTES.md gives them.
+fn numbers_at(seed: i128, steps_ago: Int) -> Rng {
+  var of_seed = random.new(seed), of_step = random.new(steps_ago)
+  random.stream(of_seed.next() ^ of_step.next(), steps_ago)
+}
+
 const state_count = 1_000_000
 
 // Shifts in a random digit, and so forgets the start after six steps.
@@ -56,7 +62,7 @@ fn million_states_end_in_the_last_six_digits() -> Bool {
   chain = ListedChain(List.filled_by(state_count, state => state), shift_digit)
   var expected = 0
   for steps_ago in reverse 1..7 {
-    var numbers = random.stream(1, steps_ago)
+    var numbers = numbers_at(1, steps_ago)
     expected = expected * 10 + numbers.below(10)
   }
 
@@ -80,7 +86,7 @@ fn saved_walk_ends_like_one_from_further_back() -> Bool {
 
   var position = length / 2
   for steps_ago in reverse 1..attempt.depth() + 12_345 {
-    var numbers = random.stream(1, steps_ago)
+    var numbers = numbers_at(1, steps_ago)
     position = walk(position, edit numbers)
   }
 

@@ -1,11 +1,12 @@
 import bytes
+import codec
 import json
 import perfectsample {
   BadCheckpoint, Checkpoint, ListedChain, OrderBroken, OrderedChain, UnlistedState, at_most,
   each_at_most,
 }
 import random { Rng }
-import ./model { Budget, Rule, by_rules, order_preserving, plain_draw, queue, states_below }
+import ./model { Budget, Rule, by_rules, order_preserving, plain_draw, queue, states_below, walk }
 
 test "a listed attempt survives being saved as JSON at every pause" (
   rules: List<Rule>,
@@ -44,14 +45,54 @@ test "an ordered attempt survives being saved as bytes at every pause" (
 }
 
 // If this fails, the checkpoints that users have saved no longer mean what they did.
-test "a checkpoint from the first release still resumes" {
-  text = `{"seed":"7","depth":16,"steps_left":11,"starts":[0,20],"tracked":[0,15]}`
+test "a checkpoint of version 2 still resumes" {
+  text = `{"version":2,"seed":"7","depth":16,"steps_left":11,"starts":[0,20],"tracked":[2,20]}`
   chain = OrderedChain(0, 20, at_most, queue(_, _, 20))
   var attempt = chain.start(7)
   expect attempt.run(20) is none and json.encode(attempt.checkpoint()) == text
 
   var resumed = chain.resume(json.decode<Checkpoint<Int>>(text))
   expect resumed.finish() == plain_draw(states_below(21), queue(_, _, 20), 7)
+}
+
+// Version 1 saved these for the walk, with seed 7, after 25 steps.
+const old_json = `{"seed":"7","depth":16,"steps_left":6,"starts":[0,20],"tracked":[6,20]}`
+const old_hex = "856b339f607cb427cbe9ec420614104200140607"
+
+test "a checkpoint from before the seeds were scrambled is refused, as JSON or as bytes" {
+  chain = OrderedChain(0, 20, at_most, walk)
+  from_json = json.decode<Checkpoint<Int>>(old_json)
+  expect chain.resume(from_json) fails :other_version
+
+  old_bytes = codec.from_hex(old_hex) else panic("that isn't hex")
+  from_bytes = bytes.try_decode<Checkpoint<Int>>(old_bytes) else panic("it didn't read back")
+  expect chain.resume(from_bytes) fails :other_version
+
+  // The user needs the seed to start again.
+  expect from_json.seed == 7 and from_bytes.seed == 7
+  expect "{BadCheckpoint.other_version}"
+    == "the checkpoint is from another version of perfectsample, so start its seed again"
+}
+
+test "any other version is refused for that, whatever else it holds" (saved: Checkpoint<Int>) {
+  ordered = OrderedChain(0, 20, at_most, walk)
+  listed = ListedChain(states_below(21), walk)
+  version = each(0, 1, 3)
+  for rest in [saved, ordered.start(7).checkpoint(), listed.start(7).checkpoint()] {
+    expect ordered.resume(Checkpoint { ..rest, version }) fails :other_version
+    expect listed.resume(Checkpoint { ..rest, version }) fails :other_version
+  }
+}
+
+test "a seed that's started again can be saved in either form, and gives what it now draws" {
+  chain = OrderedChain(0, 20, at_most, walk)
+  var attempt = chain.start(7)
+  expect attempt.run(25) is none
+  from_json = json.try_decode<Checkpoint<Int>>(json.encode(attempt.checkpoint()))
+  from_bytes = bytes.try_decode<Checkpoint<Int>>(bytes.encode(attempt.checkpoint()))
+  var resumed = chain.resume(each(from_json, from_bytes) else panic("it didn't read back"))
+  expect resumed.finish() == chain.draw(7)
+  expect chain.draw(7 + (i128(1) << 64)) == chain.draw(7)
 }
 
 fn seep(level: F64, edit numbers: Rng) -> F64 { max(level - numbers.float() / 99.0, 0.0) }
@@ -132,14 +173,14 @@ test "a checkpoint with impossible states is refused" {
 
 test "a pass that hasn't taken a step has to be tracking its starts" {
   ordered = OrderedChain(0, 20, at_most, queue(_, _, 20))
-  text = `{"seed":"7","depth":1,"steps_left":1,"starts":[0,20],"tracked":[3]}`
+  text = `{"version":2,"seed":"7","depth":1,"steps_left":1,"starts":[0,20],"tracked":[3]}`
   expect ordered.resume(json.decode<Checkpoint<Int>>(text)) fails :impossible_states
 
   listed = ListedChain(states_below(21), queue(_, _, 20))
   depth = each(1, 8)
   not_the_starts: List<List<Int>> = [[3], [0], [20], [0, 19], [1, 20], [20, 0], states_below(20)]
   for tracked in not_the_starts {
-    saved = Checkpoint { seed: 7, depth, steps_left: depth, starts: [0, 20], tracked }
+    saved = Checkpoint { version: 2, seed: 7, depth, steps_left: depth, starts: [0, 20], tracked }
     expect ordered.resume(saved) fails :impossible_states
     expect listed.resume(Checkpoint { ..saved, starts: states_below(21) }) fails :impossible_states
   }
@@ -169,7 +210,15 @@ test "an attempt that failed as it began a pass resumes, and fails again" {
     expect on_ordered.finish() fails OrderBroken { breach: :escaped_bottom(_, _), .. }
     expect on_listed.finish() fails UnlistedState { .. }
 
-    saved = Checkpoint<Int> { seed: 7, depth: 4, steps_left: 4, starts: [0, 1], tracked: [0, 1] }
+    saved = Checkpoint<Int> {
+      version: 2,
+      seed: 7,
+      depth: 4,
+      steps_left: 4,
+      starts: [0, 1],
+      tracked: [0, 1],
+    }
+
     expect on_ordered.checkpoint() == saved and on_listed.checkpoint() == saved
     on_ordered = ordered.resume(saved)
     on_listed = listed.resume(saved)
@@ -180,12 +229,12 @@ test "no checkpoint causes a panic" (saved: Checkpoint<Int>) {
   ordered = OrderedChain(0, 4, at_most, queue(_, _, 4))
   listed = ListedChain(states_below(5), queue(_, _, 4))
   {
-    var attempt = ordered.resume(Checkpoint { ..saved, starts: [0, 4] })
+    var attempt = ordered.resume(Checkpoint { ..saved, version: 2, starts: [0, 4] })
     expect 0 <= (attempt.run(9) else 0) <= 4
   } catch BadCheckpoint(_) {}
 
   {
-    var attempt = listed.resume(Checkpoint { ..saved, starts: states_below(5) })
+    var attempt = listed.resume(Checkpoint { ..saved, version: 2, starts: states_below(5) })
     expect 0 <= (attempt.run(9) else 0) <= 4
   } catch BadCheckpoint(_) {}
 }
@@ -213,7 +262,7 @@ test "of all small checkpoints, just the plausible ones are accepted, and those 
     is_possible_time = [1, 2, 4, 8].has(depth) and 0 <= steps_left <= depth
     has_stepped = steps_left != depth
     for tracked in short_lists() {
-      saved = Checkpoint { seed: 7, depth, steps_left, starts: [0, 2], tracked }
+      saved = Checkpoint { version: 2, seed: 7, depth, steps_left, starts: [0, 2], tracked }
       from_ordered = {
         var attempt = ordered.resume(saved)
         some(attempt.finish())

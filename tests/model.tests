@@ -5,11 +5,17 @@ import random { Rng }
 
 pub type Update = fn(Int, edit Rng) -> Int
 
+// A step's numbers, as NOTES.md gives them.
+pub fn numbers_at(seed: i128, steps_ago: Int) -> Rng {
+  var of_seed = random.new(seed), of_step = random.new(steps_ago)
+  random.stream(of_seed.next() ^ of_step.next(), steps_ago)
+}
+
 // Runs one start from `depth` steps ago to the present.
 pub fn present_state(take update: Update, seed: i128, start: Int, depth: Int) -> Int {
   var state = start
   for steps_ago in reverse 1..depth + 1 {
-    var numbers = random.stream(seed, steps_ago)
+    var numbers = numbers_at(seed, steps_ago)
     state = update(state, edit numbers)
   }
 

@@ -1,8 +1,7 @@
 // Generated chains that needn't keep their promises, against a plain search for the first breach.
 
 import perfectsample { ListedChain, OrderedChain, at_most }
-import random
-import ./model { Rule, Update, by_rules }
+import ./model { Rule, Update, by_rules, numbers_at }
 
 type Outcome = sample(Int) | breach(steps_ago: Int)
 
@@ -18,7 +17,7 @@ fn plain_outcome(
     var states = copy starts
     for steps_ago in reverse 1..depth + 1 {
       for edit state in states {
-        var numbers = random.stream(seed, steps_ago)
+        var numbers = numbers_at(seed, steps_ago)
         state = update(state, edit numbers)
       }
 
