@@ -1,0 +1,56 @@
+// Orders in which different states are each at most the other.
+
+import perfectsample { Checkpoint, OrderBroken, OrderedChain, Step }
+import random { Rng }
+
+// States with the same rank tie.
+fn by_rank(lower: Int, upper: Int, ranks: [Int]) -> Bool { ranks[lower] <= ranks[upper] }
+
+// 1, 2 and 3 tie, between a bottom of 0 and a top of 4. So do 5 and 6, above the top.
+const tied_middle: List<Int> = [0, 1, 1, 1, 2, 3, 3]
+
+// This spends most of its time in 3, though the bottom and the top usually meet in 1.
+fn sticky(state: Int, edit numbers: Rng) -> Int {
+  number = numbers.below(100)
+  match state {
+    0 => 1
+    4 => 2
+    3 => if number == 0 { 1 } else { 3 }
+    else => if number < 90 { 1 } else { 3 }
+  }
+}
+
+fn by_table(state: Int, edit _numbers: Rng, next: [Int]) -> Int { next[state] }
+
+test "tracked states that tie are reported" (seed: i128) {
+  chain = OrderedChain(0, 4, by_rank(_, _, tied_middle), sticky)
+  expect chain.draw(seed) fails OrderBroken { step: Step { steps_ago: 1, .. }, .. }
+}
+
+test "a tie in a later pass is reported at its step, and again by each further run" {
+  ranks: List<Int> = [0, 1, 2, 2, 4, 5]
+  next: List<Int> = [1, 2, 2, 2, 3, 4]
+  var attempt = OrderedChain(0, 5, by_rank(_, _, ranks), by_table(_, _, next)).start(7)
+  expect attempt.run(2) is none
+  for budget in [1, 1, 99] {
+    expect attempt.run(budget) fails OrderBroken { step: Step { seed: 7, steps_ago: 1 }, .. }
+  }
+}
+
+test "leaving the bounds is what's reported when a step also ties" {
+  next: List<Int> = [5, 5, 5, 5, 6]
+  chain = OrderedChain(0, 4, by_rank(_, _, tied_middle), by_table(_, _, next))
+  expect chain.draw(1) fails OrderBroken { breach: :escaped_top(_, 4), .. }
+}
+
+test "starts that meet in a state aren't reported because it ties with others" {
+  chain = OrderedChain(0, 4, by_rank(_, _, tied_middle), by_table(_, _, List.filled(7, 2)))
+  expect chain.draw(1) == 2
+}
+
+test "a checkpoint whose tracked states tie is refused" {
+  chain = OrderedChain(0, 4, by_rank(_, _, tied_middle), sticky)
+  saved = Checkpoint { ..chain.start(7).checkpoint(), depth: 4, steps_left: 2, tracked: [1, 4] }
+  expect chain.resume(saved).checkpoint() == saved
+  expect chain.resume(Checkpoint { ..saved, tracked: [1, 2] }) fails :impossible_states
+}
