@@ -290,8 +290,10 @@ spec fn OrderedChain.ends_at(self, seed: i128, depth: Int, steps_left: Int) -> (
   (replayed(self, seed, @bottom, depth, steps_left), replayed(self, seed, @top, depth, steps_left))
 }
 
+// Two different states that tie aren't in order.
 spec fn OrderedChain.are_in_order(self, lower: State, upper: State) -> Bool {
-  (lower == upper or @precedes(lower, upper)) and @is_within(lower) and @is_within(upper)
+  is_below = @precedes(lower, upper) and not @precedes(upper, lower)
+  (lower == upper or is_below) and @is_within(lower) and @is_within(upper)
 }
 
 spec fn OrderedChain.keeps_order(self, lower: State, upper: State, step: Step) -> Bool {

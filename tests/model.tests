@@ -51,6 +51,9 @@ pub fn order_preserving(rules: [Rule]) -> List<Rule> {
   sorted
 }
 
+// States with the same rank tie.
+pub fn by_rank(lower: Int, upper: Int, ranks: [Int]) -> Bool { ranks[lower] <= ranks[upper] }
+
 // A queue that gains a customer one time in three, and otherwise loses one. In the long run, each
 // length is half as likely as the one before.
 pub fn queue(waiting: Int, edit numbers: Rng, capacity: Int) -> Int {

@@ -1,7 +1,7 @@
 // Generated chains that needn't keep their promises, against a plain search for the first breach.
 
 import perfectsample { ListedChain, OrderedChain, at_most }
-import ./model { Rule, Update, by_rules, numbers_at }
+import ./model { Rule, Update, by_rank, by_rules, numbers_at, order_preserving }
 
 type Outcome = sample(Int) | breach(steps_ago: Int)
 
@@ -36,6 +36,24 @@ test "an ordered draw ends at its first breach or agreement" (rules: List<Rule>,
   outcome = Outcome.sample(attempt.finish()) catch report { Outcome.breach(report.step.steps_ago) }
   expect (outcome, attempt.depth())
     == plain_outcome([bottom, top], update, seed, ends => bottom <= ends[0] <= ends[1] <= top)
+}
+
+type MiddleRank = Int where 1 <= it <= 3
+
+test "a tie is a breach too, whichever states tie" (
+  rules: List<Rule>,
+  middle: [MiddleRank; 3],
+  seed: i128,
+) {
+  ranks: List<Int> = [0, middle[0], middle[1], middle[2], 4]
+  update = by_rules(_, _, each(rules, order_preserving(rules)))
+  var attempt = OrderedChain(0, 4, by_rank(_, _, ranks), update).start(seed)
+  outcome = Outcome.sample(attempt.finish()) catch report { Outcome.breach(report.step.steps_ago) }
+  expected = plain_outcome([0, 4], update, seed, ends => {
+    ends[0] == ends[1] or ranks[ends[0]] < ranks[ends[1]]
+  })
+
+  expect (outcome, attempt.depth()) == expected
 }
 
 test "a listed draw ends at its first breach or agreement" (rules: List<Rule>, seed: i128) {

@@ -2,9 +2,7 @@
 
 import perfectsample { Checkpoint, OrderBroken, OrderedChain, Step }
 import random { Rng }
-
-// States with the same rank tie.
-fn by_rank(lower: Int, upper: Int, ranks: [Int]) -> Bool { ranks[lower] <= ranks[upper] }
+import ./model { by_rank }
 
 // 1, 2 and 3 tie, between a bottom of 0 and a top of 4. So do 5 and 6, above the top.
 const tied_middle: List<Int> = [0, 1, 1, 1, 2, 3, 3]
