@@ -5,7 +5,6 @@
 - SPEC.md doesn't say what happens if the starts never meet. Here there's no built-in limit. The caller gives a budget of steps if it wants one, and decides what to do when that runs out.
 - SPEC.md doesn't say how far a checkpoint is to be trusted. Here `resume` makes the checks that need no step to be taken again, since a replay would cost the work that was saved. So a plausible edit or a changed update is accepted, and can give a wrong sample. A label that the caller gives its update, saved in the checkpoint, would catch the second.
 - SPEC.md doesn't say how hard to look for a broken order. Here a pass isn't compared with earlier ones. If an update takes 0, 1, 2, 3 and 4 to 1, 3, 3, 3 and 2, the first pass ends between 1 and 2, and the second returns 3 with no report. Comparing passes would mean saving more in a checkpoint, or replaying. On random five-state chains that break their order, it would catch about a tenth of the wrong samples.
-- SPEC.md doesn't say what happens if two different states tie in the order. Here that's only refused for the bottom and the top, and any other tie can bias the samples with no report. A tie between the tracked states could be reported, for one more comparison a step and a new kind of `Breach`.
 - SPEC.md doesn't say when two states are the same. Here they agree when they're `==`, so an update that tells 0.0 from -0.0, or depends on a Set's order, can get biased samples with no report. The caller could give its own test of sameness instead.
 
 ## Rules that must always hold
@@ -18,6 +17,7 @@
 7. If my chain keeps its promises, I never get a report.
 8. Samples from different seeds are unrelated, however evenly I space the seeds.
 9. An unedited checkpoint, resumed with its own chain, gives the sample that its seed draws, or is refused because it's from version 1, whose random numbers were different.
+10. If a pass's two tracked states are seen to tie, I get the states involved and no sample.
 
 ## Other rules
 - Step n of a seed, counted back from 1 at the present, uses `random.stream(scrambled(seed) ^ scrambled(n), n)`, where `scrambled(x)` is the first number of `random.new(x)`. Users' samples and saved checkpoints depend on that. Each of a seed's low 64 bits counts, and no other does.
@@ -25,8 +25,8 @@
 - A draw takes at least one step, even if there's only one start, so that the update is checked.
 - The order of the listed states, and repeats among them, change neither a sample nor which checkpoints are accepted. An empty list fails with `NoStates`.
 - Making an ordered chain fails with `InvalidOrder` if its bottom and top show that the order is strict, upside down, or can't tell them apart.
-- If one step both leaves the bounds and crosses, leaving the bounds is what's reported.
+- If one step both leaves the bounds and crosses or ties, leaving the bounds is what's reported.
 - A printed report has the whole of a state that's a list. A text or a record is cut off at 1,000 bytes, as in any log line, and the failure's fields have the rest.
 - An attempt that has failed fails in the same way if it's given another step, and one that has finished keeps its sample.
 - A checkpoint from more than 2^60 steps back is refused, since no attempt could have made it. That, or a depth that isn't a power of two, fails with `:impossible_time`.
-- A checkpoint fails with `:impossible_states` if its pass hasn't taken a step and isn't tracking the starts, or if it tracks a state twice. A bottom that's also the top is tracked twice until its first step.
+- A checkpoint fails with `:impossible_states` if its pass hasn't taken a step and isn't tracking the starts, if it tracks a state twice, or if its two tracked states tie. A bottom that's also the top is tracked twice until its first step.

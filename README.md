@@ -72,6 +72,7 @@ fn main() {
 | `:crossed(lower, upper)` | Two states were in order, and now aren't. Each move has its `from` and `to`. |
 | `:escaped_bottom(move, bottom)` | A move ended in a state that isn't at least the bottom. |
 | `:escaped_top(move, top)` | A move ended in a state that isn't at most the top. |
+| `:tied(lower, upper)` | The two moves ended in different states, each of which is at most the other. |
 
 Both failures have a `step`, and `step.numbers()` is the generator that the update was given, so you can make the same move again. Printing or logging a failure gives its step and its states. If Stet warns that it can't show one, make your type of state `Shown`. A function can't pass on the same failure for two types of state, so if it draws from two such chains, catch one of them.
 
@@ -105,7 +106,7 @@ If you store a checkpoint's fields in a format of your own, store `version` too,
 - **Resume a slow attempt, and don't swap it for a new seed.** Some states take longer to find than others, so giving up biases your samples.
 - **The starts have to be able to meet.** If they can't, as in a periodic chain, `draw` never returns and `run` keeps returning none. They meet soonest if every state uses its numbers in the same way.
 - **The order has to hold for all states.** Each step only compares the current pass's two tracked states, with each other and with the bounds. Any other breach goes unseen, and biases your samples. So try a small version of your chain as a `ListedChain` too, which should give the same sample for each seed.
-- **Different states can't tie.** If two are each at most the other, as when lists are ordered by their sums, your samples can be biased. Only a tie between the bottom and the top is refused.
+- **Different states can't tie.** If two are each at most the other, as when lists are ordered by their sums, your samples can be biased. A tie between the bottom and the top is refused when you make the chain, and one between a pass's two tracked states is reported. Any other tie goes unseen.
 - **Resume with the same update, and an unedited checkpoint.** Other states or bounds are refused, and so is a checkpoint that plainly no attempt made. But `resume` doesn't take the saved steps again, so it can't detect a changed update, or an edit that leaves a plausible seed, time or state.
 - **Treat equal states alike.** States agree when they're `==`, so an update shouldn't tell 0.0 from -0.0, or depend on the order of a Set.
 - **Make a step worth its cost.** Each one compares whole states, so on a lattice, update every site in one step.
@@ -118,10 +119,10 @@ These hold for any update and any order. proved.stet has the main laws.
 
 - **Samples.** A sample is the state that every tracked start reaches at the present, when each step's numbers depend only on the seed and how long ago the step is. It comes from the first pass in which they agree.
 - **Exactness.** If the list of states is complete, or the update does preserve a partial order and its bounds, then the chain is never reported. Starting in any of its states, however much further back, ends in the same sample.
-- **Reports.** `draw`, `run` and `finish` fail at the first step that takes a tracked state out of the list or the bounds, or puts a pass's two tracked states out of order, and at no other. The caller gets that step and its real moves. A crossing is only reported if both states stayed within the bounds.
+- **Reports.** `draw`, `run` and `finish` fail at the first step that takes a tracked state out of the list or the bounds, or leaves a pass's two tracked states crossed or tied, and at no other. The caller gets that step, its real moves and a kind of breach that's true of them. A crossing or a tie is only reported if both states stayed within the bounds.
 - **Budgets.** `run` takes at most the steps that it's given. If it returns none, it took them all, and they didn't find the sample.
 - **Pauses and checkpoints.** A chain accepts its own attempts' checkpoints, up to 2^60 steps back, and carries on from the same step. However often an attempt is paused, saved and resumed, it gives the sample that `draw` does, or a report if `draw` does. A checkpoint reads back unchanged from JSON and from bytes.
-- **Refusals.** `resume` only accepts a checkpoint that has version 2, the chain's starts, a depth of 1, 2, 4, … or 2^60, and from none to that many steps left. If its pass hasn't taken a step, it has to be tracking the starts. Otherwise it has to be tracking distinct states that are listed, or within the bounds and in order.
+- **Refusals.** `resume` only accepts a checkpoint that has version 2, the chain's starts, a depth of 1, 2, 4, … or 2^60, and from none to that many steps left. If its pass hasn't taken a step, it has to be tracking the starts. Otherwise it has to be tracking distinct states that are listed, or that are within the bounds, in order and not tied.
 - **Orders.** `each_at_most` is true just when two lists have the same size and are in order at every place, and that's a partial order. An ordered chain is refused just when its bottom and top show that its order is wrong.
 
 Where the proofs stop:

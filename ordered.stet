@@ -44,6 +44,8 @@ pub type Breach<State: Owned> =
   | escaped_bottom(move: Move<State>, bottom: State)
   // `move.to` isn't at most the top.
   | escaped_top(move: Move<State>, top: State)
+  // `lower.to` and `upper.to` are different, yet each is at most the other.
+  | tied(lower: Move<State>, upper: Move<State>)
 
 Breach<State: Owned + Printable> is Shown {
   fn text(self) -> LogLine {
@@ -54,6 +56,8 @@ Breach<State: Owned + Printable> is Shown {
         "the update went {move}, which isn't at least the bottom, {bottom.printed()}"
       :escaped_top(move, top) =>
         "the update went {move}, which isn't at most the top, {top.printed()}"
+      :tied(lower, upper) =>
+        "two different states tie: the lower state went {lower}, and the upper one {upper}"
     }
   }
 }
@@ -219,7 +223,7 @@ pub OrderedChain<State> is Coupling {
 
     match states {
       [state] => :met(state)
-      [lower, upper] if lower != upper and @is_at_most(lower, upper) => :apart(lower, upper)
+      [lower, upper] if lower != upper and @is_below(lower, upper) => :apart(lower, upper)
       else => none
     }
   }
@@ -235,11 +239,19 @@ fn OrderedChain.checked_pair(self, lower: State, upper: State, step: Step) -> Bo
   next_lower = @checked_update(lower, step)
   next_upper = @checked_update(upper, step)
   if next_lower == next_upper { return :met(next_lower) }
-  if @is_at_most(next_lower, next_upper) { return :apart(next_lower, next_upper) }
+  if @is_below(next_lower, next_upper) { return :apart(next_lower, next_upper) }
 
   lower_move = Move { from: copy lower, to: next_lower }
   upper_move = Move { from: copy upper, to: next_upper }
+  if @is_at_most(lower_move.to, upper_move.to) {
+    fail OrderBroken { step, breach: :tied(lower_move, upper_move) }
+  }
+
   fail OrderBroken { step, breach: :crossed(lower_move, upper_move) }
+}
+
+fn OrderedChain.is_below(self, lower: State, upper: State) -> Bool {
+  @is_at_most(lower, upper) and not @is_at_most(upper, lower)
 }
 
 // Takes a step from one state, and checks that it ends between the bottom and the top.
@@ -312,6 +324,7 @@ spec fn OrderedChain.reports_breach(
   @reports_escape(report, lower, step)
     or @reports_escape(report, upper, step)
     or @reports_crossing(report, lower, upper, step)
+    or @reports_tie(report, lower, upper, step)
 }
 
 spec fn OrderedChain.reports_escape(
@@ -326,7 +339,7 @@ spec fn OrderedChain.reports_escape(
       and not @precedes(bottom, move.to)
     :escaped_top(move, top) =>
       @update.makes(move, from, step) and identical(top, @top) and not @precedes(move.to, top)
-    :crossed(_, _) => false
+    :crossed(_, _) | :tied(_, _) => false
   }
 }
 
@@ -343,6 +356,25 @@ spec fn OrderedChain.reports_crossing(
     and @update.makes(lower_move, lower, step)
     and @update.makes(upper_move, upper, step)
     and not @precedes(lower_move.to, upper_move.to)
+    and @is_within(lower_move.to)
+    and @is_within(upper_move.to)
+}
+
+// A tie is only reported if neither state left the bounds.
+spec fn OrderedChain.reports_tie(
+  self,
+  report: OrderBroken<State>,
+  lower: State,
+  upper: State,
+  step: Step,
+) -> Bool {
+  report.step == step
+    and report.breach is :tied(lower_move, upper_move)
+    and @update.makes(lower_move, lower, step)
+    and @update.makes(upper_move, upper, step)
+    and lower_move.to != upper_move.to
+    and @precedes(lower_move.to, upper_move.to)
+    and @precedes(upper_move.to, lower_move.to)
     and @is_within(lower_move.to)
     and @is_within(upper_move.to)
 }

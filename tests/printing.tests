@@ -25,6 +25,9 @@ test "each kind of breach is printed with its step and its lattices" (
   upper_states = [part_of("{[upper.from]}"), part_of("{[upper.to]}")]
   expect mentions("{crossed}", ["{step}", from, to, upper_states[0], upper_states[1]])
 
+  tied = OrderBroken { step, breach: :tied(lower, upper) }
+  expect mentions("{tied}", ["{step}", from, to, upper_states[0], upper_states[1]])
+
   below = OrderBroken { step, breach: :escaped_bottom(lower, bound) }
   expect mentions("{below}", ["{step}", from, to, part_of("{[bound]}")])
 
@@ -85,6 +88,10 @@ test "a report says what went wrong" {
     == "{at} went from 6 to 2, which isn't at least the bottom, 3"
   expect "{OrderBroken { step, breach: :escaped_top(up, 7) }}"
     == "{at} went from 1 to 8, which isn't at most the top, 7"
+
+  tie = "at Step \{ seed: 7, steps_ago: 3 }, two different states tie"
+  expect "{OrderBroken { step, breach: :tied(up, down) }}"
+    == "{tie}: the lower state went from 1 to 8, and the upper one from 6 to 2"
 }
 
 test "a 256 by 256 lattice is printed whole" {

@@ -1,6 +1,6 @@
 // Orders in which different states are each at most the other.
 
-import perfectsample { Checkpoint, OrderBroken, OrderedChain, Step }
+import perfectsample { Checkpoint, Move, OrderBroken, OrderedChain, Step }
 import random { Rng }
 import ./model { by_rank }
 
@@ -22,7 +22,10 @@ fn by_table(state: Int, edit _numbers: Rng, next: [Int]) -> Int { next[state] }
 
 test "tracked states that tie are reported" (seed: i128) {
   chain = OrderedChain(0, 4, by_rank(_, _, tied_middle), sticky)
-  expect chain.draw(seed) fails OrderBroken { step: Step { steps_ago: 1, .. }, .. }
+  expect chain.draw(seed) fails OrderBroken {
+    step: Step { steps_ago: 1, .. },
+    breach: :tied(Move { from: 0, to: 1 }, Move { from: 4, to: 2 }),
+  }
 }
 
 test "a tie in a later pass is reported at its step, and again by each further run" {
@@ -31,7 +34,26 @@ test "a tie in a later pass is reported at its step, and again by each further r
   var attempt = OrderedChain(0, 5, by_rank(_, _, ranks), by_table(_, _, next)).start(7)
   expect attempt.run(2) is none
   for budget in [1, 1, 99] {
-    expect attempt.run(budget) fails OrderBroken { step: Step { seed: 7, steps_ago: 1 }, .. }
+    expect attempt.run(budget) fails OrderBroken {
+      step: Step { seed: 7, steps_ago: 1 },
+      breach: :tied(Move { from: 1, to: 2 }, Move { from: 4, to: 3 }),
+    }
+  }
+}
+
+fn by_sum(lower: List<Int>, upper: List<Int>) -> Bool { lower.sum() <= upper.sum() }
+fn scatter(pair: List<Int>, edit _numbers: Rng) -> List<Int> { [pair[0], 1 - pair[1]] }
+
+test "an attempt that has found a tie resumes, and reports it again" {
+  chain = OrderedChain<List<Int>>([0, 0], [1, 1], by_sum, scatter)
+  var attempt = chain.start(7)
+  for _ in 0..2 {
+    expect attempt.finish() fails OrderBroken {
+      breach: :tied(Move { from: [0, 0], to: [0, 1] }, Move { from: [1, 1], to: [1, 0] }),
+      ..,
+    }
+
+    attempt = chain.resume(attempt.checkpoint())
   }
 }
 
