@@ -15,6 +15,8 @@ internal spec fn moved<State: Owned + Copy>(
   state: State,
   steps_ago: Int,
 ) -> State {
+  opaque  // The generator's arithmetic would only slow the proofs that use this.
+
   if not (1 <= steps_ago <= Int.max_value()) { return state }
   if not (updated(update, seed, state, steps_ago) returns _) { return state }
   updated(update, seed, state, steps_ago)
