@@ -1,11 +1,7 @@
 # Notes
 
 ## Open questions
-- SPEC.md doesn't say whether an attempt has to outlive its process. Here it can: a checkpoint is plain data that the caller saves.
-- SPEC.md doesn't say what happens if the starts never meet. Here there's no built-in limit. The caller gives a budget of steps if it wants one, and decides what to do when that runs out.
-- SPEC.md doesn't say how far a checkpoint is to be trusted. Here `resume` makes the checks that need no step to be taken again, since a replay would cost the work that was saved. So a plausible edit or a changed update is accepted, and can give a wrong sample. A label that the caller gives its update, saved in the checkpoint, would catch the second.
-- SPEC.md doesn't say how hard to look for a broken order. Here a pass isn't compared with earlier ones. If an update takes 0, 1, 2, 3 and 4 to 1, 3, 3, 3 and 2, the first pass ends between 1 and 2, and the second returns 3 with no report. Comparing passes would mean saving more in a checkpoint, or replaying. On random five-state chains that break their order, it would catch about a tenth of the wrong samples.
-- SPEC.md doesn't say when two states are the same. Here they agree when they're `==`, so an update that tells 0.0 from -0.0, or depends on a Set's order, can get biased samples with no report. The caller could give its own test of sameness instead.
+None.
 
 ## Rules that must always hold
 1. A past step gets exactly the same random numbers whenever it's replayed, for every start.
@@ -30,3 +26,8 @@
 - An attempt that has failed fails in the same way if it's given another step, and one that has finished keeps its sample.
 - A checkpoint from more than 2^60 steps back is refused, since no attempt could have made it. That, or a depth that isn't a power of two, fails with `:impossible_time`.
 - A checkpoint fails with `:impossible_states` if its pass hasn't taken a step and isn't tracking the starts, if it tracks a state twice, or if its two tracked states tie. A bottom that's also the top is tracked twice until its first step.
+- An attempt outlives its process, as a checkpoint that the caller saves.
+- There's no built-in limit if the starts never meet. The caller gives a budget.
+- Resuming replays nothing, and an update has no label, so a changed update or a plausible edit isn't detected.
+- Passes aren't compared with each other.
+- States agree when they're `==`, and the caller gives no test of sameness.

@@ -104,8 +104,8 @@ If you store a checkpoint's fields in a format of your own, store `version` too,
 
 - **Use a different seed for each draw.** Count up, take them from a generator, or space them by any fixed amount, and their samples are unrelated. Only a seed's low 64 bits count, so seeds that differ by a multiple of 2^64 are the same seed.
 - **Resume a slow attempt, and don't swap it for a new seed.** Some states take longer to find than others, so giving up biases your samples.
-- **The starts have to be able to meet.** If they can't, as in a periodic chain, `draw` never returns and `run` keeps returning none. They meet soonest if every state uses its numbers in the same way.
-- **The order has to hold for all states.** Each step only compares the current pass's two tracked states, with each other and with the bounds. Any other breach goes unseen, and biases your samples. So try a small version of your chain as a `ListedChain` too, which should give the same sample for each seed.
+- **The starts have to be able to meet.** If they can't, as in a periodic chain, `draw` never returns and `run` keeps returning none. There's no built-in limit, so use `run` if you want a budget. The starts meet soonest if every state uses its numbers in the same way.
+- **The order has to hold for all states.** Each step only compares the current pass's two tracked states, with each other and with the bounds, and passes aren't compared with each other. Any other breach goes unseen, and biases your samples. So try a small version of your chain as a `ListedChain` too, which should give the same sample for each seed.
 - **Different states can't tie.** If two are each at most the other, as when lists are ordered by their sums, your samples can be biased. A tie between the bottom and the top is refused when you make the chain, and one between a pass's two tracked states is reported. Any other tie goes unseen.
 - **Resume with the same update, and an unedited checkpoint.** Other states or bounds are refused, and so is a checkpoint that plainly no attempt made. But `resume` doesn't take the saved steps again, so it can't detect a changed update, or an edit that leaves a plausible seed, time or state.
 - **Treat equal states alike.** States agree when they're `==`, so an update shouldn't tell 0.0 from -0.0, or depend on the order of a Set.
