@@ -96,7 +96,7 @@ A checkpoint has a `version`, which is 2. One that was saved without it, as JSON
 
     the checkpoint is from another version of perfectsample, so start its seed again
 
-Start that seed again, with `chain.start(saved.seed)`, and don't swap it for a new one.
+Start that seed again, with `chain.start(saved.seed)`, and don't swap it for a new one. In the example above, removing queue.json does that.
 
 If you store a checkpoint's fields in a format of your own, store `version` too, or it's taken for version 1. Don't give new JSON to a program that was built before checkpoints had versions, since it would skip that field and give a wrong sample.
 
