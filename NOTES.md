@@ -14,6 +14,9 @@ None.
 8. Samples from different seeds are unrelated, however evenly I space the seeds.
 9. An unedited checkpoint, resumed with its own chain, gives the sample that its seed draws, or is refused because it's from version 1, whose random numbers were different.
 10. If a pass's two tracked states are seen to tie, I get the states involved and no sample.
+11. A sample from a chain of sites is where every assignment of my values would be at the present, from that far back or any further. I promise only that the update keeps to my values, and then I never get a report.
+12. If a combination that's tried gives a value that I didn't list, I get the first step and site where that happens, and no sample.
+13. A site's numbers depend only on the seed, the step and the site, and are unrelated to those of other sites, steps and seeds.
 
 ## Other rules
 - Step n of a seed, counted back from 1 at the present, uses `random.stream(scrambled(seed) ^ scrambled(n), n)`, where `scrambled(x)` is the first number of `random.new(x)`. Users' samples and saved checkpoints depend on that. Each of a seed's low 64 bits counts, and no other does.
@@ -25,9 +28,16 @@ None.
 - A printed report has the whole of a state that's a list. A text or a record is cut off at 1,000 bytes, as in any log line, and the failure's fields have the rest.
 - An attempt that has failed fails in the same way if it's given another step, and one that has finished keeps its sample.
 - A checkpoint from more than 2^60 steps back is refused, since no attempt could have made it. That, or a depth that isn't a power of two, fails with `:impossible_time`.
-- A checkpoint fails with `:impossible_states` if its pass hasn't taken a step and isn't tracking the starts, if it tracks a state twice, or if its two tracked states tie. A bottom that's also the top is tracked twice until its first step.
+- A listed or ordered chain's checkpoint fails with `:impossible_states` if its pass hasn't taken a step and isn't tracking the starts, if it tracks a state twice, or if its two tracked states tie. A bottom that's also the top is tracked twice until its first step.
 - An attempt outlives its process, as a checkpoint that the caller saves.
 - There's no built-in limit if the starts never meet. The caller gives a budget.
 - Resuming replays nothing, and an update has no label, so a changed update or a plausible edit isn't detected.
 - Passes aren't compared with each other.
 - States agree when they're `==`, and the caller gives no test of sameness.
+- A step of a chain of sites draws just one number, `key`, from the step's generator, and site i uses `random.stream(key ^ scrambled(i), i)`. Users' samples and saved checkpoints depend on that too.
+- A chain of sites with several faults is refused for having no values, then for having no sites, and then for its lowest site at fault. Within a site, a neighbor that isn't a site comes before too many combinations.
+- Every combination of a site's neighbors' possible values is tried, even once they've given every value.
+- If several combinations give an unlisted value, which one is reported can depend on the order of the values. A failed attempt repeats the same one, even if it's resumed with them in another order.
+- A step that fails changes no site, so a failed attempt's undecided sites are those from just before that step.
+- Repeats among a site's possible values in a checkpoint count once, and aren't refused. Neighbors that are listed in another order are other neighbors.
+- The whole step passes on an unlisted value without a report. It panics unless it's given one value for each site.
