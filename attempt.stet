@@ -1,6 +1,6 @@
 // A draw that can be paused and resumed.
 
-import ./checkpoint { BadCheckpoint, Checkpoint }
+import ./checkpoint { BadCheckpoint }
 import ./past { can_only_end_in }
 import ./search { Coupling, Search, is_genuine, is_plausible }
 
@@ -14,10 +14,10 @@ internal fn Attempt.new(take chain: Chain, seed: i128) -> Attempt<Chain> {
   Attempt { chain, search }
 }
 
-internal fn Attempt.restore(take chain: Chain, saved: Checkpoint<Chain.State>) -> Attempt<Chain>
+internal fn Attempt.restore(take chain: Chain, saved: Chain.Saved) -> Attempt<Chain>
     fails BadCheckpoint {
-  claim if is_genuine(old chain, saved) and saved.depth <= 1 << 60 {
-    succeeds and result.is_drawing(old chain, saved.seed)
+  claim if is_genuine(old chain, saved) and saved.progress().depth <= 1 << 60 {
+    succeeds and result.is_drawing(old chain, saved.progress().seed)
   }
 
   claim if succeeds { result.is_at(saved) and is_plausible(old chain, saved) }
@@ -62,7 +62,7 @@ pub fn Attempt.depth(self) -> Int { @search.depth }
 
 // Returns all that the chain's `resume` needs to carry on from this very step. It can be written as
 // JSON or bytes if the states can.
-pub fn Attempt.checkpoint(self) -> Checkpoint<Chain.State> {
+pub fn Attempt.checkpoint(self) -> Chain.Saved {
   claim @is_at(result)
   claim if @is_on_track() { is_genuine(@chain, result) }
 
@@ -76,7 +76,7 @@ pub spec fn Attempt.is_drawing(self, chain: Chain, seed: i128) -> Bool {
   identical(@chain, chain) and @search.seed == seed and @is_on_track()
 }
 
-pub spec fn Attempt.is_at(self, saved: Checkpoint<Chain.State>) -> Bool { @search.is_at(saved) }
+pub spec fn Attempt.is_at(self, saved: Chain.Saved) -> Bool { @search.is_at(saved) }
 
 // How many steps it has taken, in all of its passes.
 pub spec fn Attempt.steps_taken(self) -> Int { @search.steps_taken() }

@@ -7,6 +7,17 @@ import json { Json }
 // to be raised if `Step.numbers` ever changes.
 internal const current_version = 2
 
+// How far an attempt has got. Every kind of checkpoint has these fields.
+internal data Progress { version: Int, seed: i128, depth: Int, steps_left: Int }
+
+// What a search reads from a checkpoint of any kind.
+internal trait SavedAttempt: Owned {
+  type State: Owned
+
+  progress(self) -> Progress uses nothing
+  tracked_states(self) -> [Self.State] uses nothing
+}
+
 // `tracked` is where `starts` have got to, in a pass that began `depth` steps ago and has
 // `steps_left` to go. The random numbers needn't be saved, since the seed gives them again.
 pub data Checkpoint<State: Owned> {
@@ -20,6 +31,16 @@ pub data Checkpoint<State: Owned> {
 
 pub Checkpoint<State: Owned + Json> is Json
 pub Checkpoint<State: Owned + Bytes<For>> is Bytes
+
+pub Checkpoint<State> is SavedAttempt {
+  State = State
+
+  fn progress(self) -> Progress {
+    Progress { version: @version, seed: @seed, depth: @depth, steps_left: @steps_left }
+  }
+
+  fn tracked_states(self) -> [State] { @tracked }
+}
 
 pub type BadCheckpoint = other_starts | impossible_time | impossible_states | other_version
 

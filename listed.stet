@@ -4,7 +4,7 @@ part proofs/listed
 
 import random { Rng }
 import ./attempt { Attempt }
-import ./checkpoint { BadCheckpoint, Checkpoint }
+import ./checkpoint { BadCheckpoint, Checkpoint, Progress }
 import ./past { ends_in_breach, ends_in_sample, moved, replayed }
 import ./printable { Printable }
 import ./search { Coupling, Search, is_genuine, is_plausible }
@@ -87,6 +87,7 @@ pub fn ListedChain.resume(self, saved: Checkpoint<State>) -> Attempt<ListedChain
 
 pub ListedChain<State> is Coupling {
   State = State
+  Saved = Checkpoint<State>
 
   // Positions in `states`, with no repeats. Starts that have met stay together, so one position
   // stands for them all, and the steps get cheaper as a pass goes on.
@@ -202,7 +203,12 @@ pub ListedChain<State> is Coupling {
       }
   }
 
-  fn saved_starts(self) -> List<State> { @states.keys() }
+  spec fn shares_starts(self, saved: Checkpoint<State>) -> Bool { @lists_starts(saved.starts) }
+
+  fn checkpoint_of(self, progress: Progress, take tracked: List<State>) -> Checkpoint<State> {
+    Progress { version, seed, depth, steps_left } = progress
+    Checkpoint { version, seed, depth, steps_left, starts: @states.keys(), tracked }
+  }
 
   fn saved_states(self, tracked: List<Int>) -> List<State> {
     tracked.map(position => @states.key_at(position))
@@ -233,7 +239,13 @@ pub ListedChain<State> is Coupling {
     without_repeats(positions)
   }
 
-  fn has_starts(self, starts: [State]) -> Bool { Set.of(starts) == @states }
+  fn has_starts_of(self, saved: Checkpoint<State>) -> Bool { @has_starts(saved.starts) }
+}
+
+fn ListedChain.has_starts(self, starts: [State]) -> Bool {
+  claim result == @lists_starts(starts)
+
+  Set.of(starts) == @states
 }
 
 fn ListedChain.position_after(self, position: Int, step: Step) -> Int fails UnlistedState<State> {

@@ -3,7 +3,7 @@
 
 import random { Rng }
 import ./attempt { Attempt }
-import ./checkpoint { BadCheckpoint, Checkpoint }
+import ./checkpoint { BadCheckpoint, Checkpoint, Progress }
 import ./past { ends_in_breach, ends_in_sample, moved, replayed }
 import ./printable { Printable }
 import ./search { Coupling, Search, is_genuine, is_plausible }
@@ -126,6 +126,7 @@ internal type Bounds<State: Owned> = apart(lower: State, upper: State) | met(Sta
 
 pub OrderedChain<State> is Coupling {
   State = State
+  Saved = Checkpoint<State>
   Tracked = Bounds<State>
 
   spec fn next_state(self, seed: i128, state: State, steps_ago: Int) -> State {
@@ -203,7 +204,12 @@ pub OrderedChain<State> is Coupling {
     }
   }
 
-  fn saved_starts(self) -> List<State> { [copy @bottom, copy @top] }
+  spec fn shares_starts(self, saved: Checkpoint<State>) -> Bool { @lists_starts(saved.starts) }
+
+  fn checkpoint_of(self, progress: Progress, take tracked: List<State>) -> Checkpoint<State> {
+    Progress { version, seed, depth, steps_left } = progress
+    Checkpoint { version, seed, depth, steps_left, starts: [copy @bottom, copy @top], tracked }
+  }
 
   fn saved_states(self, tracked: Bounds<State>) -> List<State> {
     match tracked {
@@ -228,9 +234,11 @@ pub OrderedChain<State> is Coupling {
     }
   }
 
-  fn has_starts(self, starts: [State]) -> Bool {
-    starts is [bottom, top] and bottom == @bottom and top == @top
-  }
+  fn has_starts_of(self, saved: Checkpoint<State>) -> Bool { @has_starts(saved.starts) }
+}
+
+fn OrderedChain.has_starts(self, starts: [State]) -> Bool {
+  starts is [bottom, top] and bottom == @bottom and top == @top
 }
 
 // Takes a step from two states that are in order, and checks that they still are.

@@ -1,6 +1,6 @@
 // The search further and further into the past, which is the same for each kind of chain.
 
-import ./checkpoint { BadCheckpoint, Checkpoint, current_version }
+import ./checkpoint { BadCheckpoint, Progress, SavedAttempt, current_version }
 import ./past { all_end_in, ends_in_breach, ends_in_sample, depths_double, gets_to, needs_pass }
 import ./steps { Step }
 
@@ -12,6 +12,7 @@ const max_saved_depth = 1 << 60
 pub trait Coupling: Owned {
   type State: Owned + Copy + Equal
   type Tracked: Owned + Copy
+  type Saved: SavedAttempt of Self.State
   type Failure
 
   // For claims: what the user's update does, and which states a pass starts from.
@@ -66,9 +67,13 @@ pub trait Coupling: Owned {
   spec could_track(self, states: [Self.State]) -> Bool
   spec lists_tracked(self, states: [Self.State], seed: i128, depth: Int, steps_left: Int) -> Bool
 
-  // The starts, as a checkpoint holds them.
-  saved_starts(self) -> List<Self.State> uses nothing
-    claim @lists_starts(result)
+  // For claims: whether a checkpoint is from a chain with the same starts.
+  spec shares_starts(self, saved: Self.Saved) -> Bool
+
+  // A checkpoint that holds these, and the chain's starts.
+  checkpoint_of(self, progress: Progress, take tracked: List<Self.State>) -> Self.Saved uses nothing
+    claim result.progress() == progress and @shares_starts(result)
+    claim identical(result.tracked_states(), old tracked)
 
   // The tracked states, as a checkpoint holds them.
   saved_states(self, tracked: Self.Tracked) -> List<Self.State> uses nothing
@@ -91,9 +96,9 @@ pub trait Coupling: Owned {
       }
     }
 
-  // Whether these are the chain's own starts.
-  has_starts(self, starts: [Self.State]) -> Bool uses nothing
-    claim result == @lists_starts(starts)
+  // Whether a checkpoint's starts are the chain's own.
+  has_starts_of(self, saved: Self.Saved) -> Bool uses nothing
+    claim result == @shares_starts(saved)
 }
 
 // A search makes passes, each of which runs every start from `depth` steps ago to the present. The
@@ -176,40 +181,38 @@ internal fn Search.finish(edit self, chain: Chain) -> Chain.State fails Chain.Fa
   }
 }
 
-internal fn Search.checkpoint(self, chain: Chain) -> Checkpoint<Chain.State> {
+internal fn Search.checkpoint(self, chain: Chain) -> Chain.Saved {
   claim @is_at(result)
   claim if @is_on_track(chain) { is_genuine(chain, result) }
 
-  Checkpoint {
+  progress = Progress {
     version: current_version,
     seed: @seed,
     depth: @depth,
     steps_left: @steps_left,
-    starts: chain.saved_starts(),
-    tracked: chain.saved_states(@tracked),
   }
+
+  chain.checkpoint_of(progress, chain.saved_states(@tracked))
 }
 
-internal fn Search.restore(chain: Chain, saved: Checkpoint<Chain.State>) -> Search<Chain>
-    fails BadCheckpoint {
-  claim if is_genuine(chain, saved) and saved.depth <= 1 << 60 {
+internal fn Search.restore(chain: Chain, saved: Chain.Saved) -> Search<Chain> fails BadCheckpoint {
+  claim if is_genuine(chain, saved) and saved.progress().depth <= 1 << 60 {
     succeeds and result.is_on_track(chain)
   }
 
   claim if succeeds { result.is_at(saved) and is_plausible(chain, saved) }
 
-  proof if needs_pass(chain, saved.seed, saved.depth) {
-    depths_double(chain, saved.seed, saved.depth)
-  }
+  Progress { version, seed, depth, steps_left } = saved.progress()
+  proof if needs_pass(chain, seed, depth) { depths_double(chain, seed, depth) }
 
-  if saved.version != current_version { fail :other_version }
-  if not chain.has_starts(saved.starts) { fail :other_starts }
-  is_possible_depth = saved.depth.is_power_of_two() and saved.depth <= max_saved_depth
-  if not (is_possible_depth and 0 <= saved.steps_left <= saved.depth) { fail :impossible_time }
+  if version != current_version { fail :other_version }
+  if not chain.has_starts_of(saved) { fail :other_starts }
+  is_possible_depth = depth.is_power_of_two() and depth <= max_saved_depth
+  if not (is_possible_depth and 0 <= steps_left <= depth) { fail :impossible_time }
 
-  has_stepped = saved.steps_left < saved.depth
-  tracked = chain.restored_states(saved.tracked, has_stepped) else fail :impossible_states
-  Search { seed: saved.seed, depth: saved.depth, steps_left: saved.steps_left, tracked }
+  has_stepped = steps_left < depth
+  tracked = chain.restored_states(saved.tracked_states(), has_stepped) else fail :impossible_states
+  Search { seed, depth, steps_left, tracked }
 }
 
 // The passes before this one took 1 + 2 + 4 + … steps, which is one less than its depth.
@@ -232,28 +235,31 @@ pub spec fn Search.has_failed(self, chain: Chain, report: Chain.Failure) -> Bool
     and chain.is_true_report(report, @seed, @depth, @steps_left)
 }
 
-pub spec fn Search.is_at(self, saved: Checkpoint<Chain.State>) -> Bool {
-  @seed == saved.seed and @depth == saved.depth and @steps_left == saved.steps_left
+pub spec fn Search.is_at(self, saved: Chain.Saved) -> Bool {
+  Progress { seed, depth, steps_left, .. } = saved.progress()
+  @seed == seed and @depth == depth and @steps_left == steps_left
 }
 
 // Whether a draw from this chain really gets to the checkpoint's point, with its states.
-pub spec fn is_genuine<Chain: Coupling>(chain: Chain, saved: Checkpoint<Chain.State>) -> Bool {
-  saved.version == 2
-    and gets_to(chain, saved.seed, saved.depth, saved.steps_left)
-    and chain.lists_starts(saved.starts)
-    and chain.lists_tracked(saved.tracked, saved.seed, saved.depth, saved.steps_left)
+pub spec fn is_genuine<Chain: Coupling>(chain: Chain, saved: Chain.Saved) -> Bool {
+  Progress { version, seed, depth, steps_left } = saved.progress()
+  version == 2
+    and gets_to(chain, seed, depth, steps_left)
+    and chain.shares_starts(saved)
+    and chain.lists_tracked(saved.tracked_states(), seed, depth, steps_left)
 }
 
 // Whether it could be genuine, as far as it shows without taking its steps again.
-pub spec fn is_plausible<Chain: Coupling>(chain: Chain, saved: Checkpoint<Chain.State>) -> Bool {
-  saved.version == 2
-    and saved.depth.is_power_of_two()
-    and saved.depth <= 1 << 60
-    and 0 <= saved.steps_left <= saved.depth
-    and chain.lists_starts(saved.starts)
-    and if saved.steps_left == saved.depth {
-      chain.lists_starts(saved.tracked)
+pub spec fn is_plausible<Chain: Coupling>(chain: Chain, saved: Chain.Saved) -> Bool {
+  Progress { version, depth, steps_left, .. } = saved.progress()
+  version == 2
+    and depth.is_power_of_two()
+    and depth <= 1 << 60
+    and 0 <= steps_left <= depth
+    and chain.shares_starts(saved)
+    and if steps_left == depth {
+      chain.lists_starts(saved.tracked_states())
     } else {
-      chain.could_track(saved.tracked)
+      chain.could_track(saved.tracked_states())
     }
 }
