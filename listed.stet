@@ -5,7 +5,7 @@ part proofs/listed
 import random { Rng }
 import ./attempt { Attempt }
 import ./checkpoint { BadCheckpoint, Checkpoint, Progress }
-import ./past { ends_in_breach, ends_in_sample, moved, replayed }
+import ./past { all_end_in, ends_in_breach, ends_in_sample, moved, replayed }
 import ./printable { Printable }
 import ./search { Coupling, Search, is_genuine, is_plausible }
 import ./steps { Move, Step, Update }
@@ -173,6 +173,10 @@ pub ListedChain<State> is Coupling {
     }
 
     without_repeats(positions)
+  }
+
+  spec fn settles_on(self, seed: i128, depth: Int, sample: State) -> Bool {
+    all_end_in(self, seed, depth, sample)
   }
 
   fn agreed_state(self, tracked: List<Int>) -> State? {

@@ -4,7 +4,7 @@
 import random { Rng }
 import ./attempt { Attempt }
 import ./checkpoint { BadCheckpoint, Checkpoint, Progress }
-import ./past { ends_in_breach, ends_in_sample, moved, replayed }
+import ./past { all_end_in, ends_in_breach, ends_in_sample, moved, replayed }
 import ./printable { Printable }
 import ./search { Coupling, Search, is_genuine, is_plausible }
 import ./steps { Move, Step, Update }
@@ -179,6 +179,10 @@ pub OrderedChain<State> is Coupling {
       :apart(lower, upper) => @checked_pair(lower, upper, step)
       :met(state) => :met(@checked_update(state, step))
     }
+  }
+
+  spec fn settles_on(self, seed: i128, depth: Int, sample: State) -> Bool {
+    all_end_in(self, seed, depth, sample)
   }
 
   fn agreed_state(self, tracked: Bounds<State>) -> State? {

@@ -84,7 +84,7 @@ pub spec fn needs_pass<Chain: Coupling>(chain: Chain, seed: i128, depth: Int) ->
 
 pub spec fn settles_nothing<Chain: Coupling>(chain: Chain, seed: i128, depth: Int) -> Bool {
   has_no_breach(chain, seed, depth, 0)
-    and every state: Chain.State { not all_end_in(chain, seed, depth, state) }
+    and every state: Chain.State { not chain.settles_on(seed, depth, state) }
 }
 
 // Whether a draw gets to this point of this pass, with no sample and no breach before it.
@@ -106,7 +106,7 @@ pub spec fn ends_in_sample<Chain: Coupling>(
   depth: Int,
   sample: Chain.State,
 ) -> Bool {
-  depth >= 1 and gets_to(chain, seed, depth, 0) and all_end_in(chain, seed, depth, sample)
+  depth >= 1 and gets_to(chain, seed, depth, 0) and chain.settles_on(seed, depth, sample)
 }
 
 // Whether a draw has to end with a breach, at its next step from this point.

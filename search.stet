@@ -1,7 +1,7 @@
 // The search further and further into the past, which is the same for each kind of chain.
 
 import ./checkpoint { BadCheckpoint, Progress, SavedAttempt, current_version }
-import ./past { all_end_in, ends_in_breach, ends_in_sample, depths_double, gets_to, needs_pass }
+import ./past { ends_in_breach, ends_in_sample, depths_double, gets_to, needs_pass }
 import ./steps { Step }
 
 // It would take decades to get this far back, even at a nanosecond a step. A checkpoint from deeper
@@ -53,11 +53,14 @@ pub trait Coupling: Owned {
       }
     }
 
-  // The state that all the starts are in, if they agree.
+  // For claims: whether the pass from `depth` shows that every start ends in `sample`.
+  spec settles_on(self, seed: i128, depth: Int, sample: Self.State) -> Bool
+
+  // The state that all the starts are in, if they're seen to agree.
   agreed_state(self, tracked: Self.Tracked) -> Self.State? uses nothing
     claim every seed: i128, depth: Int, state: Self.State {
       if depth >= 1 and @is_tracking(tracked, seed, depth, 0) {
-        (result == state) == all_end_in(self, seed, depth, state)
+        (result == state) == @settles_on(seed, depth, state)
       }
     }
 

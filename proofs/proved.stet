@@ -10,6 +10,10 @@ proof fn outcome_is_unique<Chain: Coupling>(
   start: Chain.State,
 ) {
   require is_outcome(chain, seed, outcome), chain.is_start(start)
+  require every depth: Int, sample: Chain.State {
+    if ends_in_sample(chain, seed, depth, sample) { all_end_in(chain, seed, depth, sample) }
+  }
+
   claim can_only_end_in(chain, seed, outcome)
 
   prove every earlier: Int, later: Int {
