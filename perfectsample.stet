@@ -14,6 +14,7 @@ import ./checkpoint
 import ./listed
 import ./ordered
 import ./search
+import ./sites
 import ./steps
 
 pub type Step = steps.Step
@@ -27,6 +28,9 @@ pub type OrderedChain<State: Owned + Copy + Equal> = ordered.OrderedChain<State>
 pub type InvalidOrder = ordered.InvalidOrder
 pub type OrderBroken<State: Owned> = ordered.OrderBroken<State>
 pub type Breach<State: Owned> = ordered.Breach<State>
+
+pub type SiteChain<Value: Owned + Copy + Key> = sites.SiteChain<Value>
+pub type InvalidSites = sites.InvalidSites
 
 pub type Attempt<Chain: search.Coupling> = attempt.Attempt<Chain>
 pub type Checkpoint<State: Owned> = checkpoint.Checkpoint<State>
