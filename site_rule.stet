@@ -1,9 +1,33 @@
 // One site's update, and the whole step that's made of it.
 
 import random { Rng }
+import ./steps { site_numbers }
 
 // A user's update, and for each site, the sites whose values it's given.
 internal data SiteRule<Value: Owned + Copy + Key> {
   neighbors: List<List<Int>>,
   update: fn(Int, List<Value>, edit Rng) -> Value,
+}
+
+// Returns a site's new value. Every call of a user's update goes through here.
+internal fn SiteRule.apply(self, key: u64, site: Int, given: List<Value>) -> Value {
+  var numbers = site_numbers(key, site)
+  @update(site, given, edit numbers)
+}
+
+// Updates every site once, from 0 upward.
+internal fn sweep<Value: Owned + Copy + Key>(
+  state: List<Value>,
+  edit numbers: Rng,
+  rule: SiteRule<Value>,
+) -> List<Value> {
+  if state.size != rule.neighbors.size { panic("a whole step needs one value for each site") }
+
+  key = numbers.next()
+  var next = copy state
+  for site, neighbors in rule.neighbors {
+    next[site] = rule.apply(key, site, neighbors.map(neighbor => next[neighbor]))
+  }
+
+  next
 }

@@ -1,7 +1,7 @@
 // Chains whose state is a value at each of many sites, and whose update needs no order.
 
 import random { Rng }
-import ./site_rule { SiteRule }
+import ./site_rule { SiteRule, sweep }
 
 // Updating a site may take a call of the update for each combination of its neighbors' values.
 const max_combinations = 1 << 20
@@ -52,6 +52,10 @@ pub fn SiteChain.new(
 
   SiteChain { values: Frozen.of(distinct), rule: SiteRule { neighbors, update } }
 }
+
+// Returns a whole step as an ordinary update, to run forward or to give to a listed chain. Its
+// state has to have one value for each site.
+pub fn SiteChain.whole_step(self) -> fn(List<Value>, edit Rng) -> List<Value> { sweep(_, _, @rule) }
 
 fn has_too_many_combinations(value_count: Size, neighbor_count: Size) -> Bool {
   var combinations = 1

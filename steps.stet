@@ -25,6 +25,10 @@ pub fn Step.numbers(self) -> Rng {
   random.stream(scrambled(@seed) ^ scrambled(@steps_ago), @steps_ago)
 }
 
+// Returns a site's generator, in the step whose first number is `key`. Each site has its own, since
+// how many numbers the sites before it drew can depend on their neighbors' values.
+internal fn site_numbers(key: u64, site: Int) -> Rng { random.stream(key ^ scrambled(site), site) }
+
 // Mixes a number's low 64 bits, and loses none of them.
 fn scrambled(number: i128) -> u64 {
   var numbers = random.new(number)

@@ -1,7 +1,7 @@
 // Different seeds give unrelated samples, however they're chosen.
 
-import perfectsample { OrderedChain, Step, at_most }
-import random
+import perfectsample { OrderedChain, SiteChain, Step, at_most }
+import random { Rng }
 import ./model { walk }
 
 // 2^64 divided by the golden ratio, which is often used to spread seeds.
@@ -97,4 +97,23 @@ test "seeds from generators share no numbers, with each other or with the genera
   }
 
   expect not repeat_a_number(seeds, 1)
+}
+
+fn first_numbers(_site: Int, _neighbors: [[u64; 3]], edit numbers: Rng) -> [u64; 3] {
+  [numbers.next(), numbers.next(), numbers.next()]
+}
+
+test "sites share no numbers with other sites, steps or seeds" {
+  spacing = each(spacings)
+  blank: [u64; 3] = [0, 0, 0]
+  step = SiteChain([blank], List.filled(24, List<Int>()), first_numbers).whole_step()
+  var seen = Set<u64>()
+  for k in 0..24 {
+    for steps_ago in 1..=24 {
+      var numbers = Step { seed: k * spacing, steps_ago }.numbers()
+      for drawn in step(List.filled(24, blank), edit numbers) { seen.extend(drawn) }
+    }
+  }
+
+  expect seen.size == 24 * 24 * 24 * 3
 }

@@ -1,8 +1,9 @@
 // Making a chain of sites, and taking its whole step.
 
-import perfectsample { InvalidSites, SiteChain }
+import perfectsample { InvalidSites, SiteChain, Step }
+import random { Rng }
 import ./model { states_below }
-import ./site_model { hard_core, ring }
+import ./site_model { Graph, generated, hard_core, ring }
 
 test "a chain needs values and sites" {
   expect SiteChain<Int>([], ring(3), hard_core) fails :no_values
@@ -43,4 +44,29 @@ test "a refusal names the site at fault" {
     == "site 1 lists 3 as a neighbor, which isn't a site"
   expect "{InvalidSites.too_many_combinations(3)}"
     == "the neighbors of site 3 have more than 1048576 combinations of values"
+}
+
+fn as_digits(site: Int, neighbors: [Int], edit _numbers: Rng) -> Int {
+  var number = site
+  for value in neighbors { number = number * 10 + value }
+  number
+}
+
+test "a site is given its neighbors in their order, with the new values of those before it" {
+  step = SiteChain([7, 8, 9], [[2, 0, 1, 2], [], [1, 2]], as_digits).whole_step()
+  var numbers = random.new(1)
+  expect step([7, 8, 9], edit numbers) == [9789, 1, 219]
+}
+
+test "a whole step agrees with the plain version" (graph: Graph, seed: i128) {
+  plain = generated(graph)
+  step = SiteChain(plain.values, plain.neighbors, plain.update).whole_step()
+  start = List.filled_by(graph.size, site => site % 3)
+  var state = copy start
+  for steps_ago in reverse 1..4 {
+    var numbers = Step { seed, steps_ago }.numbers()
+    state = step(state, edit numbers)
+  }
+
+  expect state == plain.present_state(seed, start, 3)
 }
