@@ -4,7 +4,7 @@ import bytes { Bytes }
 import json { Json }
 
 // A checkpoint's states only follow from its seed under the numbers that each step had. So this has
-// to be raised if `Step.numbers` ever changes.
+// to be raised if `Step.numbers` or `site_numbers` ever changes.
 internal const current_version = 2
 
 // How far an attempt has got. Every kind of checkpoint has these fields.
@@ -40,6 +40,28 @@ pub Checkpoint<State> is SavedAttempt {
   }
 
   fn tracked_states(self) -> [State] { @tracked }
+}
+
+// A chain of sites' checkpoint. `possible` has the values that each site may have got to. It lacks
+// fields that a Checkpoint needs, and the other way round, so neither can be read as the other.
+pub data SiteCheckpoint<Value: Owned> {
+  version: Int = 1,  // As for a Checkpoint, one that doesn't give its version is refused.
+  seed: i128,
+  depth: Int,
+  steps_left: Int,
+  values: List<Value>,
+  neighbors: List<List<Int>>,
+  possible: List<List<Value>>,
+}
+
+pub SiteCheckpoint<Value> is SavedAttempt {
+  State = List<Value>
+
+  fn progress(self) -> Progress {
+    Progress { version: @version, seed: @seed, depth: @depth, steps_left: @steps_left }
+  }
+
+  fn tracked_states(self) -> [List<Value>] { @possible }
 }
 
 pub type BadCheckpoint = other_starts | impossible_time | impossible_states | other_version

@@ -31,9 +31,11 @@ pub type Breach<State: Owned> = ordered.Breach<State>
 
 pub type SiteChain<Value: Owned + Copy + Key> = sites.SiteChain<Value>
 pub type InvalidSites = sites.InvalidSites
+pub type UnlistedValue<Value: Owned> = sites.UnlistedValue<Value>
 
 pub type Attempt<Chain: search.Coupling> = attempt.Attempt<Chain>
 pub type Checkpoint<State: Owned> = checkpoint.Checkpoint<State>
+pub type SiteCheckpoint<Value: Owned> = checkpoint.SiteCheckpoint<Value>
 pub type BadCheckpoint = checkpoint.BadCheckpoint
 
 // The usual order of numbers, for `is_at_most`.

@@ -1,13 +1,23 @@
-// Chains whose state is a value at each of many sites, and whose update needs no order.
+// Chains whose state is a value at each of many sites, and whose update needs no order. A pass
+// tracks the values that are still possible at each site, which is a bounding chain (Huber, 1998).
+
+part combinations
 
 import random { Rng }
+import ./checkpoint { Progress, SiteCheckpoint }
+import ./search { Coupling, Search }
+import ./site_past { gives, is_possible, is_tried, key_of, swept }
 import ./site_rule { SiteRule, sweep }
+import ./steps { Step }
 
 // Updating a site may take a call of the update for each combination of its neighbors' values.
 const max_combinations = 1 << 20
 
-pub type SiteChain<Value: Owned + Copy + Key> { values: Frozen<Set<Value>>, rule: SiteRule<Value> }
-  where values.size > 0
+pub type SiteChain<Value: Owned + Copy + Key> {
+  values: Choices<Value>,
+  internal rule: SiteRule<Value>,
+  first_places: List<List<Int>>,  // `first_places_in` each site's neighbors.
+} where values.size > 0
 
 pub type InvalidSites =
   | no_values
@@ -27,6 +37,9 @@ InvalidSites is Shown {
     }
   }
 }
+
+// The update gave a value that isn't listed, when it was given these values of a site's neighbors.
+pub data UnlistedValue<Value: Owned> { step: Step, site: Int, given: List<Value>, value: Value }
 
 // Makes a chain from the values that a site can take, each site's list of neighbors, and an update.
 // That's given a site's number and its neighbors' values, in the order that they're listed, and
@@ -50,12 +63,162 @@ pub fn SiteChain.new(
     }
   }
 
-  SiteChain { values: Frozen.of(distinct), rule: SiteRule { neighbors, update } }
+  first_places = neighbors.map(listed => first_places_in(listed))
+  SiteChain { values: Frozen.of(distinct), rule: SiteRule { neighbors, update }, first_places }
 }
 
 // Returns a whole step as an ordinary update, to run forward or to give to a listed chain. Its
 // state has to have one value for each site.
 pub fn SiteChain.whole_step(self) -> fn(List<Value>, edit Rng) -> List<Value> { sweep(_, _, @rule) }
+
+// Returns an exact sample, which has a value for each site. The same seed gives the same sample, so
+// use a new one for each draw. This never returns if every pass leaves a site undecided. To limit
+// the work, use `start`.
+pub fn SiteChain.draw(self, seed: i128) -> List<Value> fails UnlistedValue<Value> {
+  var search = Search.new(self, seed)
+  search.finish(self)
+}
+
+pub SiteChain<Value> is Coupling {
+  State = List<Value>
+  Saved = SiteCheckpoint<Value>
+
+  // Each site's possible values. A checkpoint has a list for each of these, in place of states.
+  Tracked = List<Choices<Value>>
+
+  spec fn next_state(self, seed: i128, state: List<Value>, steps_ago: Int) -> List<Value> {
+    swept(@rule, key_of(seed, steps_ago), state, state.size)
+  }
+
+  spec fn is_start(self, state: List<Value>) -> Bool {
+    state.size == @rule.neighbors.size and every value in state { @has_value(value) }
+  }
+
+  spec fn is_tracking(
+    self,
+    tracked: List<Choices<Value>>,
+    seed: i128,
+    depth: Int,
+    steps_left: Int,
+  ) -> Bool {
+    tracked.size == @rule.neighbors.size and every site, choices in tracked {
+      choices.size > 0 and every value: Value {
+        choices.has(value) == is_possible(self, seed, depth, steps_left, site, value)
+      }
+    }
+  }
+
+  spec fn keeps_promise(self, seed: i128, depth: Int, steps_left: Int) -> Bool {
+    @are_listed_below(@rule.neighbors.size, seed, depth, steps_left)
+  }
+
+  spec fn is_true_report(
+    self,
+    report: UnlistedValue<Value>,
+    seed: i128,
+    depth: Int,
+    steps_left: Int,
+  ) -> Bool {
+    report.step.seed == seed
+      and report.step.steps_ago == steps_left
+      and @are_listed_below(report.site, seed, depth, steps_left - 1)
+      and is_tried(self, seed, depth, steps_left, report.site, report.given)
+      and gives(@rule, key_of(seed, steps_left), report.site, report.given) == some(report.value)
+      and not @has_value(report.value)
+  }
+
+  fn every_start(self) -> List<Choices<Value>> { List.filled(@rule.neighbors.size, @values) }
+
+  fn after_step(self, tracked: List<Choices<Value>>, step: Step) -> List<Choices<Value>>
+      fails UnlistedValue<Value> {
+    var possible = copy tracked
+    for site in 0..possible.size { possible[site] = @choices_after(possible, step, site) }
+
+    possible
+  }
+
+  spec fn settles_on(self, seed: i128, depth: Int, sample: List<Value>) -> Bool {
+    sample.size == @rule.neighbors.size and every site, settled in sample {
+      every value: Value {
+        is_possible(self, seed, depth, 0, site, value) == (value == settled)
+      }
+    }
+  }
+
+  fn agreed_state(self, tracked: List<Choices<Value>>) -> List<Value>? {
+    if tracked.any(choices => choices.size != 1) { return none }
+    tracked.map(choices => choices.key_at(0))
+  }
+
+  spec fn lists_starts(self, states: [List<Value>]) -> Bool {
+    states.size == @rule.neighbors.size and every values in states { @lists_values(values) }
+  }
+
+  spec fn could_track(self, states: [List<Value>]) -> Bool {
+    states.size == @rule.neighbors.size and every values in states {
+      values.size > 0 and every value in values { @has_value(value) }
+    }
+  }
+
+  spec fn lists_tracked(
+    self,
+    states: [List<Value>],
+    seed: i128,
+    depth: Int,
+    steps_left: Int,
+  ) -> Bool {
+    states.size == @rule.neighbors.size and every site, values in states {
+      values.size > 0 and every value: Value {
+        values.has(value) == is_possible(self, seed, depth, steps_left, site, value)
+      }
+    }
+  }
+
+  spec fn shares_starts(self, saved: SiteCheckpoint<Value>) -> Bool {
+    @lists_values(saved.values) and saved.neighbors == @rule.neighbors
+  }
+
+  fn checkpoint_of(
+    self,
+    progress: Progress,
+    take tracked: List<List<Value>>,
+  ) -> SiteCheckpoint<Value> {
+    Progress { version, seed, depth, steps_left } = progress
+    SiteCheckpoint {
+      version,
+      seed,
+      depth,
+      steps_left,
+      values: @values.keys(),
+      neighbors: @rule.neighbors,
+      possible: tracked,
+    }
+  }
+
+  fn saved_states(self, tracked: List<Choices<Value>>) -> List<List<Value>> {
+    tracked.map(choices => choices.keys())
+  }
+
+  // The values keep the checkpoint's order, and don't take the chain's. That order decides which
+  // combination is tried first, and so which one a failed attempt reports.
+  fn restored_states(self, states: [List<Value>], has_stepped: Bool) -> List<Choices<Value>>? {
+    if states.size != @rule.neighbors.size { return none }
+    if not states.all(values => @could_leave(values, has_stepped)) { return none }
+    states.map(values => Frozen.of(Set.of(values)))
+  }
+
+  fn has_starts_of(self, saved: SiteCheckpoint<Value>) -> Bool {
+    @has_values(saved.values) and saved.neighbors == @rule.neighbors
+  }
+}
+
+// Whether a pass could leave just these values possible at a site.
+fn SiteChain.could_leave(self, values: [Value], has_stepped: Bool) -> Bool {
+  if not has_stepped { return @has_values(values) }
+  not values.is_empty() and values.all(value => @values.has(value))
+}
+
+fn SiteChain.has_values(self, values: [Value]) -> Bool { Set.of(values) == @values.value }
 
 fn has_too_many_combinations(value_count: Size, neighbor_count: Size) -> Bool {
   var combinations = 1
@@ -65,4 +228,25 @@ fn has_too_many_combinations(value_count: Size, neighbor_count: Size) -> Bool {
   }
 
   false
+}
+
+pub spec fn SiteChain.has_value(self, value: Value) -> Bool { @values.has(value) }
+
+spec fn SiteChain.lists_values(self, values: [Value]) -> Bool {
+  every value: Value { values.has(value) == @has_value(value) }
+}
+
+// Whether only listed values are possible at the first `count` sites, at this point of a pass.
+spec fn SiteChain.are_listed_below(
+  self,
+  count: Int,
+  seed: i128,
+  depth: Int,
+  steps_left: Int,
+) -> Bool {
+  every site in 0..count {
+    every value: Value {
+      if is_possible(self, seed, depth, steps_left, site, value) { @has_value(value) }
+    }
+  }
 }

@@ -25,6 +25,12 @@ pub fn Step.numbers(self) -> Rng {
   random.stream(scrambled(@seed) ^ scrambled(@steps_ago), @steps_ago)
 }
 
+// The step's first number, which is all that a chain of sites draws from it.
+internal fn Step.key(self) -> u64 {
+  var numbers = @numbers()
+  numbers.next()
+}
+
 // Returns a site's generator, in the step whose first number is `key`. Each site has its own, since
 // how many numbers the sites before it drew can depend on their neighbors' values.
 internal fn site_numbers(key: u64, site: Int) -> Rng { random.stream(key ^ scrambled(site), site) }

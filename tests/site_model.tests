@@ -29,6 +29,16 @@ pub fn PlainChain.present_state(self, seed: i128, start: [Int], depth: Int) -> L
   state
 }
 
+// Every way to take one of its possible values for each site.
+pub fn assignments(possible: [List<Int>]) -> List<List<Int>> {
+  var states: List<List<Int>> = [[]]
+  for values in possible {
+    states = states.flat_map(state => values.map(value => state + [value]))
+  }
+
+  states
+}
+
 // A generated chain has three values and up to four sites, each of which lists any of them.
 pub type Digit = Int where 0 <= it < 12
 pub type Links = List<Digit> where it.size <= 5
