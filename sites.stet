@@ -5,10 +5,11 @@ part combinations
 
 import random { Rng }
 import ./checkpoint { Progress, SiteCheckpoint }
+import ./printable { Printable }
 import ./search { Coupling, Search }
 import ./site_past { gives, is_possible, is_tried, key_of, swept }
 import ./site_rule { SiteRule, sweep }
-import ./steps { Step }
+import ./steps { Step, site_numbers }
 
 // Updating a site may take a call of the update for each combination of its neighbors' values.
 const max_combinations = 1 << 20
@@ -40,6 +41,16 @@ InvalidSites is Shown {
 
 // The update gave a value that isn't listed, when it was given these values of a site's neighbors.
 pub data UnlistedValue<Value: Owned> { step: Step, site: Int, given: List<Value>, value: Value }
+
+// Returns the generator that the update was given, so that the call can be made again.
+pub fn UnlistedValue.numbers(self) -> Rng { site_numbers(@step.key(), @site) }
+
+UnlistedValue<Value: Owned + Printable> is Shown {
+  fn text(self) -> LogLine {
+    call: LogLine = "site {@site} was given {@given.printed()}, and gave {@value.printed()}"
+    "at {@step}, {call}, which isn't a listed value"
+  }
+}
 
 // Makes a chain from the values that a site can take, each site's list of neighbors, and an update.
 // That's given a site's number and its neighbors' values, in the order that they're listed, and

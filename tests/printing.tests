@@ -1,7 +1,7 @@
 // Printing a report gives its step and all of its states. test/installed.sh runs this file against
 // an installed copy too.
 
-import perfectsample { Move, OrderBroken, Step, UnlistedState }
+import perfectsample { Move, OrderBroken, Step, UnlistedState, UnlistedValue }
 
 // A state as Stet prints it when it's a part of something. That covers bytes and optionals.
 fn part_of(list_of_one: LogLine) -> Text { list_of_one.text().trim_prefix("[").trim_suffix("]") }
@@ -99,4 +99,19 @@ test "a 256 by 256 lattice is printed whole" {
   to[to.size - 1] = 9
   message = "{Move { from: List.filled(256 * 256, u8(1)), to }}"
   expect message.count("1") == 256 * 256 and message.ends_with(", 0, 9]")
+}
+
+test "an unlisted value is printed with its step, its site and what that was given" {
+  step = Step { seed: 7, steps_ago: 3 }
+  expect "{UnlistedValue<u8> { step, site: 5, given: [2, 1], value: 4 }}"
+    == "at {step}, site 5 was given [2, 1], and gave 4, which isn't a listed value"
+
+  words = UnlistedValue<Text> { step, site: 5, given: ["a, b"], value: "" }
+  expect mentions("{words}", [`["a, b"]`, `""`])
+
+  named = UnlistedValue<Weather?> { step, site: 5, given: [none], value: :rain }
+  expect mentions("{named}", ["[none]", "rain"])
+
+  lists = UnlistedValue<List<u8>> { step, site: 5, given: [], value: [1, 2] }
+  expect mentions("{lists}", ["[]", "[1, 2]"])
 }

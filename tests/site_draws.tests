@@ -1,9 +1,9 @@
-// Samples from chains of sites.
+// Samples and reports from chains of sites.
 
-import perfectsample { ListedChain, SiteChain }
+import perfectsample { ListedChain, SiteChain, Step, UnlistedValue }
 import random { Rng }
 import ./model { states_below }
-import ./site_model { assignments, hard_core, ring }
+import ./site_model { assignments, hard_core, numbers_of_site, ring }
 
 fn frequencies(chain: SiteChain<Int>, draws: Int) -> Map<List<Int>, Int> {
   var counts = Map<List<Int>, Int>()
@@ -57,4 +57,38 @@ fn zero_if_equal(_site: Int, neighbors: [Int], edit _numbers: Rng) -> Int {
 
 test "a neighbor that's listed again has the same value in each place" {
   expect SiteChain([0, 1], [List.filled(each(2, 200_000), 0)], zero_if_equal).draw(1) == [0]
+}
+
+fn product(site: Int, neighbors: [Int], edit _numbers: Rng) -> Int {
+  if site == 0 { neighbors[0] * neighbors[1] } else { 0 }
+}
+
+// The other combinations have given all three values by the time that this one is tried.
+test "a combination that gives an unlisted value is reported" (seed: i128) {
+  chain = SiteChain([0, 1, 2], [[1, 2], [], []], product)
+  step = Step { seed, steps_ago: 1 }
+  expected = UnlistedValue<Int> { step, site: 0, given: [2, 2], value: 4 }
+  expect chain.draw(seed) fails report and report == expected
+}
+
+// Keeps its value, unless its first number is one of the triggers.
+fn trap(_site: Int, neighbors: [Int], edit numbers: Rng, triggers: [u64]) -> Int {
+  if triggers.has(numbers.next()) { -1 } else { neighbors[0] }
+}
+
+test "a report has the first step and site at fault, and that site's numbers" (seed: i128) {
+  triggers = [(3, 0), (4, 2), (4, 1), (5, 0)].map(((steps_ago, site)) => {
+    var numbers = numbers_of_site(seed, steps_ago, site)
+    numbers.next()
+  })
+
+  chain = SiteChain([0, 1], [[0], [1], [2]], trap(_, _, _, triggers))
+  _ = chain.draw(seed) catch report {
+    var numbers = report.numbers()
+    expect report.step == Step { seed, steps_ago: 4 } and report.site == 1
+    expect numbers.next() == triggers[2]
+    return
+  }
+
+  panic("there was no report")
 }
