@@ -2,7 +2,7 @@
 
 import ./checkpoint { BadCheckpoint }
 import ./past { can_only_end_in }
-import ./search { Coupling, Search, is_genuine, is_plausible }
+import ./search { Coupling, HasSites, Search, is_genuine, is_plausible }
 
 // An attempt keeps its chain, so that it can't be resumed with another.
 pub type Attempt<Chain: Coupling> { chain: Chain, search: Search<Chain> }
@@ -27,7 +27,8 @@ internal fn Attempt.restore(take chain: Chain, saved: Chain.Saved) -> Attempt<Ch
 }
 
 // Takes at most `max_steps` more steps, and returns the sample if it's been found. It's the one
-// that `draw` gives for the same seed. One step updates every start that's still distinct.
+// that `draw` gives for the same seed. One step updates every start that's still distinct, or in
+// a chain of sites, every site.
 //
 // If the result is none, call this again. Don't drop a slow attempt for a new seed, since some
 // states take longer to find than others, and you'd get too few of those.
@@ -59,6 +60,12 @@ pub fn Attempt.finish(edit self) -> Chain.State fails Chain.Failure {
 
 // Returns how many steps ago the current pass began.
 pub fn Attempt.depth(self) -> Int { @search.depth }
+
+// Returns how many sites have more than one possible value just now. That can go up as well as
+// down, and 0 only means that there's a sample if the pass has reached the present.
+pub fn Attempt.undecided_sites<Chain: HasSites>(self) -> Int {
+  @chain.undecided_sites(@search.tracked)
+}
 
 // Returns all that the chain's `resume` needs to carry on from this very step. It can be written as
 // JSON or bytes if the states can.

@@ -104,13 +104,18 @@ pub trait Coupling: Owned {
     claim result == @shares_starts(saved)
 }
 
+// A kind of chain whose state is settled a site at a time.
+pub trait HasSites: Coupling {
+  undecided_sites(self, tracked: Self.Tracked) -> Int uses nothing
+}
+
 // A search makes passes, each of which runs every start from `depth` steps ago to the present. The
 // current pass has `steps_left` to go.
 internal type Search<Chain: Coupling> {
   pub readonly seed: i128,
   pub readonly depth: Int,
   steps_left: Int,
-  tracked: Chain.Tracked,
+  pub readonly tracked: Chain.Tracked,
 } where 1 <= depth and 0 <= steps_left <= depth
 
 internal fn Search.new(chain: Chain, seed: i128) -> Search<Chain> {

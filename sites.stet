@@ -4,9 +4,10 @@
 part combinations
 
 import random { Rng }
+import ./attempt { Attempt }
 import ./checkpoint { Progress, SiteCheckpoint }
 import ./printable { Printable }
-import ./search { Coupling, Search }
+import ./search { Coupling, HasSites, Search }
 import ./site_past { gives, is_possible, is_tried, key_of, swept }
 import ./site_rule { SiteRule, sweep }
 import ./steps { Step, site_numbers }
@@ -88,6 +89,15 @@ pub fn SiteChain.whole_step(self) -> fn(List<Value>, edit Rng) -> List<Value> { 
 pub fn SiteChain.draw(self, seed: i128) -> List<Value> fails UnlistedValue<Value> {
   var search = Search.new(self, seed)
   search.finish(self)
+}
+
+// Begins a draw that can be run a few steps at a time.
+pub fn SiteChain.start(self, seed: i128) -> Attempt<SiteChain<Value>> { Attempt.new(self, seed) }
+
+pub SiteChain<Value> is HasSites {
+  fn undecided_sites(self, tracked: List<Choices<Value>>) -> Int {
+    tracked.count(choices => choices.size > 1)
+  }
 }
 
 pub SiteChain<Value> is Coupling {

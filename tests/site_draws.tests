@@ -69,6 +69,10 @@ test "a combination that gives an unlisted value is reported" (seed: i128) {
   step = Step { seed, steps_ago: 1 }
   expected = UnlistedValue<Int> { step, site: 0, given: [2, 2], value: 4 }
   expect chain.draw(seed) fails report and report == expected
+
+  var attempt = chain.start(seed)
+  for _ in 0..2 { expect attempt.run(1) fails report and report == expected }
+  expect attempt.undecided_sites() == 3
 }
 
 // Keeps its value, unless its first number is one of the triggers.

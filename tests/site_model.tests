@@ -39,6 +39,18 @@ pub fn assignments(possible: [List<Int>]) -> List<List<Int>> {
   states
 }
 
+// Updates a site's possible values, by trying every assignment of the whole chain.
+pub fn PlainChain.narrow(
+  self,
+  edit possible: List<List<Int>>,
+  seed: i128,
+  steps_ago: Int,
+  site: Int,
+) {
+  values = assignments(possible).map(state => @new_value(state, seed, steps_ago, site))
+  possible[site] = Set.of(values).keys()
+}
+
 // A generated chain has three values and up to four sites, each of which lists any of them.
 pub type Digit = Int where 0 <= it < 12
 pub type Links = List<Digit> where it.size <= 5
