@@ -54,6 +54,9 @@ pub data SiteCheckpoint<Value: Owned> {
   possible: List<List<Value>>,
 }
 
+pub SiteCheckpoint<Value: Owned + Json> is Json
+pub SiteCheckpoint<Value: Owned + Bytes<For>> is Bytes
+
 pub SiteCheckpoint<Value> is SavedAttempt {
   State = List<Value>
 

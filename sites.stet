@@ -5,7 +5,7 @@ part combinations
 
 import random { Rng }
 import ./attempt { Attempt }
-import ./checkpoint { Progress, SiteCheckpoint }
+import ./checkpoint { BadCheckpoint, Progress, SiteCheckpoint }
 import ./printable { Printable }
 import ./search { Coupling, HasSites, Search }
 import ./site_past { gives, is_possible, is_tried, key_of, swept }
@@ -93,6 +93,14 @@ pub fn SiteChain.draw(self, seed: i128) -> List<Value> fails UnlistedValue<Value
 
 // Begins a draw that can be run a few steps at a time.
 pub fn SiteChain.start(self, seed: i128) -> Attempt<SiteChain<Value>> { Attempt.new(self, seed) }
+
+// Carries on from an attempt's checkpoint. The update has to be the one that the attempt had, which
+// can't be checked. No step is taken again, so an edited checkpoint is only refused if it's plain
+// that no attempt made it.
+pub fn SiteChain.resume(self, saved: SiteCheckpoint<Value>) -> Attempt<SiteChain<Value>>
+    fails BadCheckpoint {
+  Attempt.restore(self, saved)
+}
 
 pub SiteChain<Value> is HasSites {
   fn undecided_sites(self, tracked: List<Choices<Value>>) -> Int {

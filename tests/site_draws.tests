@@ -3,7 +3,7 @@
 import perfectsample { ListedChain, SiteChain, Step, UnlistedValue }
 import random { Rng }
 import ./model { states_below }
-import ./site_model { assignments, hard_core, numbers_of_site, ring }
+import ./site_model { assignments, hard_core, numbers_of_site, product, ring }
 
 fn frequencies(chain: SiteChain<Int>, draws: Int) -> Map<List<Int>, Int> {
   var counts = Map<List<Int>, Int>()
@@ -57,10 +57,6 @@ fn zero_if_equal(_site: Int, neighbors: [Int], edit _numbers: Rng) -> Int {
 
 test "a neighbor that's listed again has the same value in each place" {
   expect SiteChain([0, 1], [List.filled(each(2, 200_000), 0)], zero_if_equal).draw(1) == [0]
-}
-
-fn product(site: Int, neighbors: [Int], edit _numbers: Rng) -> Int {
-  if site == 0 { neighbors[0] * neighbors[1] } else { 0 }
 }
 
 // The other combinations have given all three values by the time that this one is tried.

@@ -1,0 +1,162 @@
+// Saving and resuming attempts on chains of sites.
+
+import bytes
+import json
+import perfectsample {
+  BadCheckpoint, Checkpoint, ListedChain, OrderedChain, SiteChain, SiteCheckpoint, UnlistedValue,
+  each_at_most,
+}
+import random { Rng }
+import ./model { Budget }
+import ./site_model { Graph, assignments, generated, hard_core, product, ring }
+
+type Format = as_json | as_bytes
+
+fn read_back(saved: SiteCheckpoint<Int>, format: Format) -> SiteCheckpoint<Int> {
+  decoded = match format {
+    :as_json => json.try_decode<SiteCheckpoint<Int>>(json.encode(saved))
+    :as_bytes => bytes.try_decode<SiteCheckpoint<Int>>(bytes.encode(saved))
+  }
+
+  decoded else panic("the checkpoint didn't read back")
+}
+
+test "an attempt survives being saved after every step, and having its values listed another way" {
+  format = each(Format.all)
+  chain = SiteChain([0, 1], ring(9), hard_core)
+  var attempt = chain.start(7)
+  while attempt.run(0) is none {
+    _ = attempt.run(1)
+    attempt =
+      SiteChain([1, 0, 1], ring(9), hard_core).resume(read_back(attempt.checkpoint(), format))
+  }
+
+  expect attempt.finish() == chain.draw(7)
+}
+
+test "saving changes no sample, no report and no later checkpoint" (
+  graph: Graph,
+  seed: i128,
+  pauses: List<(Budget, Format)>,
+) {
+  plain = generated(graph, faults: each(0, 2))
+  chain = SiteChain(plain.values, plain.neighbors, plain.update)
+  var attempt = chain.start(seed), unsaved = chain.start(seed)
+  for (budget, format) in pauses {
+    attempt = chain.resume(read_back(attempt.checkpoint(), format))
+    expected = unsaved.run(budget) catch first {
+      expect attempt.run(budget) fails report and report == first
+      continue
+    }
+
+    expect attempt.run(budget) == expected and attempt.checkpoint() == unsaved.checkpoint()
+  }
+}
+
+test "a failed attempt repeats its report once it's resumed" (seed: i128) {
+  chain = SiteChain([0, 1, 2], [[1, 2], [], []], product)
+  var attempt = chain.start(seed)
+  for _ in 0..2 {
+    expect attempt.run(1) fails UnlistedValue { step, site: 0, given: [2, 2], value: 4 }
+      and step.steps_ago == 1
+    attempt = chain.resume(read_back(attempt.checkpoint(), each(Format.all)))
+  }
+}
+
+fn add_ten(_site: Int, neighbors: [Int], edit _numbers: Rng) -> Int { neighbors[0] + 10 }
+
+test "of several bad combinations it repeats the same one, whatever order the values now have" {
+  var attempt = SiteChain([0, 1, 2], [[0]], add_ten).start(7)
+  for _ in 0..3 {
+    expect attempt.run(1) fails UnlistedValue { given: [0], value: 10, .. }
+    attempt = SiteChain([2, 1, 0], [[0]], add_ten).resume(read_back(attempt.checkpoint(), :as_json))
+  }
+}
+
+// If this fails, the checkpoints that users have saved no longer mean what they did.
+test "a checkpoint of sites from version 2 still resumes" {
+  text = `{"version":2,"seed":"7","depth":2,"steps_left":1,"values":[0,1],`
+    + `"neighbors":[[3,1],[0,2],[1,3],[2,0]],"possible":[[0],[1,0],[0,1],[0]]}`
+  chain = SiteChain([0, 1], ring(4), hard_core)
+  var attempt = chain.start(7)
+  _ = attempt.run(2)
+  expect json.encode(attempt.checkpoint()) == text
+
+  var resumed = chain.resume(json.decode<SiteCheckpoint<Int>>(text))
+  expect resumed.finish() == chain.draw(7)
+}
+
+test "a chain with other values, sites or neighbors refuses a checkpoint" {
+  var attempt = SiteChain([0, 1], ring(9), hard_core).start(7)
+  _ = attempt.run(each(0..8))
+  saved = attempt.checkpoint()
+
+  var row = ring(9), swapped = ring(9)
+  (row[0], row[8]) = ([1], [7])
+  swapped[4].reverse()
+  for neighbors in [ring(10), row, swapped] {
+    expect SiteChain([0, 1], neighbors, hard_core).resume(saved) fails :other_starts
+  }
+
+  other_values: List<List<Int>> = [[0, 1, 2], [0], [0, 2]]
+  for values in other_values {
+    expect SiteChain(values, ring(9), hard_core).resume(saved) fails :other_starts
+  }
+}
+
+test "a checkpoint needs the right count of sites, each with some listed values and no others" {
+  chain = SiteChain([0, 1], ring(9), hard_core)
+  saved = SiteCheckpoint { ..chain.start(7).checkpoint(), steps_left: each(0, 1) }
+  endings: List<List<List<Int>>> = [[], [[0, 1], [0, 1]], [[]], [[2]], [[0, 1, 2]]]
+  for ending in endings {
+    possible = saved.possible[..8] + ending
+    expect chain.resume(SiteCheckpoint { ..saved, possible }) fails :impossible_states
+  }
+}
+
+test "a site can only lack a value once its pass has taken a step, and repeats count once" {
+  chain = SiteChain([0, 1], ring(9), hard_core)
+  var saved = SiteCheckpoint { ..chain.start(7).checkpoint(), depth: 4, steps_left: 4 }
+  saved.possible[2] = [1, 0, 1]
+  expect chain.resume(saved).undecided_sites() == 9
+
+  saved.possible[5] = List.filled(each(1, 2), 0)
+  expect chain.resume(saved) fails :impossible_states
+  expect chain.resume(SiteCheckpoint { ..saved, steps_left: 3 }).undecided_sites() == 8
+}
+
+test "a checkpoint of sites has its version and its time checked" {
+  chain = SiteChain([0, 1], ring(9), hard_core)
+  saved = chain.start(7).checkpoint()
+  for version in [0, 1, 3] {
+    expect chain.resume(SiteCheckpoint { ..saved, version, values: [] }) fails :other_version
+  }
+
+  for (depth, steps_left) in [(0, 0), (3, 1), (4, 5), (4, -1), (1 << 61, 1)] {
+    expect chain.resume(SiteCheckpoint { ..saved, depth, steps_left }) fails :impossible_time
+  }
+}
+
+test "no checkpoint of sites causes a panic" (saved: SiteCheckpoint<Int>) {
+  neighbors = ring(max(saved.possible.size, 1))
+  chain = SiteChain([0, 1], neighbors, hard_core)
+  near_miss = SiteCheckpoint { ..saved, version: 2, depth: 2, values: [0, 1], neighbors }
+  var attempt = chain.resume(each(saved, near_miss)) catch BadCheckpoint(_) { return }
+  expect attempt.finish().size == neighbors.size
+}
+
+test "chains of sites and the older kinds can't read each other's checkpoints" {
+  sites = SiteChain([0, 1], ring(2), hard_core)
+  saved = sites.start(7).checkpoint()
+  expect json.decode<Checkpoint<List<Int>>>(json.encode(saved)) fails json.Error { .. }
+  expect json.decode<Checkpoint<Int>>(json.encode(saved)) fails json.Error { .. }
+  expect bytes.try_decode<Checkpoint<List<Int>>>(bytes.encode(saved)) is none
+  expect bytes.try_decode<Checkpoint<Int>>(bytes.encode(saved)) is none
+
+  listed = ListedChain(assignments([[0, 1], [0, 1]]), sites.whole_step())
+  ordered = OrderedChain<List<Int>>([0, 0], [1, 1], each_at_most, sites.whole_step())
+  for older in [listed.start(7).checkpoint(), ordered.start(7).checkpoint()] {
+    expect json.decode<SiteCheckpoint<Int>>(json.encode(older)) fails json.Error { .. }
+    expect bytes.try_decode<SiteCheckpoint<Int>>(bytes.encode(older)) is none
+  }
+}
