@@ -2,7 +2,7 @@
 // without the package.
 
 import json
-import perfectsample { Checkpoint, ListedChain, OrderedChain, at_most, each_at_most }
+import perfectsample { Checkpoint, ListedChain, OrderedChain, SiteChain, at_most, each_at_most }
 import random { Rng }
 
 const side = 256
@@ -93,6 +93,51 @@ fn saved_walk_ends_like_one_from_further_back() -> Bool {
   attempt.depth() > 1_000_000 and attempt.finish() == position
 }
 
+fn hard_core(_site: Int, neighbors: [Int], edit numbers: Rng) -> Int {
+  if numbers.below(2) == 1 and not neighbors.has(1) { 1 } else { 0 }
+}
+
+// Hard squares at activity 1 have a density of 0.2266 (Baxter, Enting and Tsang, 1980).
+fn gas_has_baxters_density_within_ten_seconds() -> Bool {
+  neighbors: List<List<Int>> = List.filled_by(side * side, at => {
+    (row, column) = (at / side, at % side)
+    [site(row - 1, column), site(row + 1, column), site(row, column - 1), site(row, column + 1)]
+  })
+
+  began = Clock.monotonic()
+  gas = SiteChain([0, 1], neighbors, hard_core).draw(1)
+  is_in_time = Clock.monotonic() - began < 10s
+  for at, value in gas {
+    if value == 1 and neighbors[at].any(neighbor => gas[neighbor] == 1) { return false }
+  }
+
+  is_in_time and 0.221 < F64(gas.sum()) / F64(side * side) < 0.232
+}
+
+fn copy_or_roll(_site: Int, neighbors: [Int], edit numbers: Rng) -> Int {
+  neighbors.first() else numbers.below(6)
+}
+
+// Each site tries one combination. If it took any time for each value, this wouldn't end.
+fn many_values_cost_nothing_unless_they_are_tried() -> Bool {
+  row: List<List<Int>> = List.filled_by(state_count, at => if at == 0 { [] } else { [at - 1] })
+  sample = SiteChain(List.filled_by(1 << 20, value => value), row, copy_or_roll).draw(1)
+  sample == List.filled(state_count, sample[0])
+}
+
+fn seven_if_all_ones(_site: Int, neighbors: [Int], edit _numbers: Rng) -> Int {
+  if neighbors.has(0) { neighbors[19] } else { 7 }
+}
+
+fn last_of_the_most_combinations_is_reported() -> Bool {
+  chain = SiteChain([0, 1], List.filled(20, List.filled_by(20, at => at)), seven_if_all_ones)
+  _ = chain.draw(1) catch report {
+    return report.site == 0 and report.given == List.filled(20, 1)
+  }
+
+  false
+}
+
 fn passes<E>(title: Str, check: fn() -> Bool fails E) -> Bool {
   began = Clock.monotonic()
   is_right = check() catch _ { false }
@@ -105,6 +150,9 @@ fn main() -> u8 {
     passes("a 256 by 256 magnet", magnet_has_onsagers_energy),
     passes("a million listed states", million_states_end_in_the_last_six_digits),
     passes("a long walk", saved_walk_ends_like_one_from_further_back),
+    passes("a 256 by 256 hard-core gas", gas_has_baxters_density_within_ten_seconds),
+    passes("a million sites and values", many_values_cost_nothing_unless_they_are_tried),
+    passes("2^20 combinations", last_of_the_most_combinations_is_reported),
   ]
 
   if results.has(false) { 1 } else { 0 }
