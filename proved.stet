@@ -17,6 +17,7 @@ import ./past {
 }
 import ./perfectsample { each_at_most }
 import ./search { Coupling }
+import ./sites { SiteChain }
 
 // What a user promises of a listed chain: the update never leaves the list.
 spec fn is_complete<State: Owned + Copy + Key>(chain: ListedChain<State>, seed: i128) -> Bool {

@@ -1,14 +1,15 @@
 // Chains whose state is a value at each of many sites, and whose update needs no order. A pass
 // tracks the values that are still possible at each site, which is a bounding chain (Huber, 1998).
 
-part combinations
+part combinations, proofs/sites
 
 import random { Rng }
 import ./attempt { Attempt }
 import ./checkpoint { BadCheckpoint, Progress, SiteCheckpoint }
+import ./past { ends_in_breach, ends_in_sample }
 import ./printable { Printable }
-import ./search { Coupling, HasSites, Search }
-import ./site_past { gives, is_possible, is_tried, key_of, swept }
+import ./search { Coupling, HasSites, Search, is_genuine, is_plausible }
+import ./site_past { gives, is_possible, is_tried, key_of, repeats_agree, swept }
 import ./site_rule { SiteRule, sweep }
 import ./steps { Step, site_numbers }
 
@@ -17,9 +18,15 @@ const max_combinations = 1 << 20
 
 pub type SiteChain<Value: Owned + Copy + Key> {
   values: Choices<Value>,
-  internal rule: SiteRule<Value>,
+  pub readonly rule: SiteRule<Value>,
   first_places: List<List<Int>>,  // `first_places_in` each site's neighbors.
 } where values.size > 0
+  claim @first_places.size == @rule.neighbors.size and every site, neighbors in @rule.neighbors {
+    are_first_places(@first_places[site], neighbors)
+  }
+  claim every neighbors in @rule.neighbors {
+    every neighbor in neighbors { 0 <= neighbor < @rule.neighbors.size }
+  }
 
 pub type InvalidSites =
   | no_values
@@ -87,18 +94,39 @@ pub fn SiteChain.whole_step(self) -> fn(List<Value>, edit Rng) -> List<Value> { 
 // use a new one for each draw. This never returns if every pass leaves a site undecided. To limit
 // the work, use `start`.
 pub fn SiteChain.draw(self, seed: i128) -> List<Value> fails UnlistedValue<Value> {
+  claim if succeeds {
+    any depth: Int { ends_in_sample(self, seed, depth, result) }
+  }
+
+  claim if fails report {
+    any depth: Int {
+      ends_in_breach(self, seed, depth, report.step.steps_ago)
+        and @is_true_report(report, seed, depth, report.step.steps_ago)
+    }
+  }
+
   var search = Search.new(self, seed)
   search.finish(self)
 }
 
 // Begins a draw that can be run a few steps at a time.
-pub fn SiteChain.start(self, seed: i128) -> Attempt<SiteChain<Value>> { Attempt.new(self, seed) }
+pub fn SiteChain.start(self, seed: i128) -> Attempt<SiteChain<Value>> {
+  claim result.is_drawing(self, seed) and result.steps_taken() == 0
+
+  Attempt.new(self, seed)
+}
 
 // Carries on from an attempt's checkpoint. The update has to be the one that the attempt had, which
 // can't be checked. No step is taken again, so an edited checkpoint is only refused if it's plain
 // that no attempt made it.
 pub fn SiteChain.resume(self, saved: SiteCheckpoint<Value>) -> Attempt<SiteChain<Value>>
     fails BadCheckpoint {
+  claim if is_genuine(self, saved) and saved.depth <= 1 << 60 {
+    succeeds and result.is_drawing(self, saved.seed)
+  }
+
+  claim if succeeds { result.is_at(saved) and is_plausible(self, saved) }
+
   Attempt.restore(self, saved)
 }
 
@@ -160,8 +188,36 @@ pub SiteChain<Value> is Coupling {
 
   fn after_step(self, tracked: List<Choices<Value>>, step: Step) -> List<Choices<Value>>
       fails UnlistedValue<Value> {
+    claim every depth: Int {
+      if depth >= step.steps_ago and @is_tracking(tracked, step.seed, depth, step.steps_ago) {
+        if fails report {
+          @is_true_report(report, step.seed, depth, step.steps_ago)
+            and is_possible(self, step.seed, depth, step.steps_ago - 1, report.site, report.value)
+        } else {
+          succeeds and @has_updated(tracked.size, result, step, depth)
+        }
+      }
+    }
+
     var possible = copy tracked
-    for site in 0..possible.size { possible[site] = @choices_after(possible, step, site) }
+    for site in 0..@rule.neighbors.size {
+      invariant possible.size == tracked.size
+      invariant every depth: Int {
+        if depth >= step.steps_ago and @is_tracking(tracked, step.seed, depth, step.steps_ago) {
+          @has_updated(site, possible, step, depth)
+        }
+      }
+
+      prove every depth: Int {
+        if depth >= step.steps_ago and @has_updated(site, possible, step, depth) {
+          @tries_what_it_should(site, possible, step, depth)
+        }
+      } by {
+        combinations_are_tried(self, site, possible, step, depth)
+      }
+
+      possible[site] = @choices_after(possible, step, site)
+    }
 
     possible
   }

@@ -3,6 +3,7 @@
 import random { Rng }
 import ./past { moved }
 import ./printable { Printable }
+import ./site_past { key_of }
 
 // One step in a seed's past. The step that ends at the present is 1 step ago.
 pub data Step { seed: i128, steps_ago: Int } where steps_ago >= 1
@@ -27,6 +28,8 @@ pub fn Step.numbers(self) -> Rng {
 
 // The step's first number, which is all that a chain of sites draws from it.
 internal fn Step.key(self) -> u64 {
+  claim result == key_of(@seed, @steps_ago)
+
   var numbers = @numbers()
   numbers.next()
 }

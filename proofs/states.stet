@@ -9,6 +9,8 @@ pub data Inputs<State: Owned + Copy + Key> {
   top: State,
   is_at_most: fn(State, State) -> Bool,
   update: fn(State, edit Rng) -> State,
+  neighbors: List<List<Int>>,
+  site_update: fn(Int, List<State>, edit Rng) -> State,
   seed: i128,
   actions: List<Action>,
   saved: Checkpoint<State>,
@@ -23,6 +25,9 @@ fn follow_laws<State: Owned + Copy + Key + Json + Bytes<bytes.Anywhere>>(inputs:
     _ = listed_pauses_agree(listed, inputs.seed, inputs.actions)
     ordered = OrderedChain(inputs.bottom, inputs.top, inputs.is_at_most, inputs.update)
     _ = ordered_pauses_agree(ordered, inputs.seed, inputs.actions)
+    sites = SiteChain(inputs.states, inputs.neighbors, inputs.site_update)
+    _ = sites.draw(inputs.seed)
+    _ = sites.resume(sites.start(inputs.seed).checkpoint())
   } catch _ {}
 }
 
