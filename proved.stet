@@ -8,7 +8,7 @@ import bytes { Bytes }
 import json { Json }
 import random { Rng }
 import ./attempt { Attempt }
-import ./checkpoint { BadCheckpoint, Checkpoint }
+import ./checkpoint { BadCheckpoint, Checkpoint, SiteCheckpoint }
 import ./listed { ListedChain }
 import ./ordered { OrderedChain }
 import ./past {
@@ -17,6 +17,7 @@ import ./past {
 }
 import ./perfectsample { each_at_most }
 import ./search { Coupling }
+import ./site_past { around, gives, is_possible, is_tried, key_of, left_for, repeats_agree, swept }
 import ./sites { SiteChain }
 
 // What a user promises of a listed chain: the update never leaves the list.
@@ -43,6 +44,21 @@ spec fn is_monotone<State: Owned + Copy + Equal>(chain: OrderedChain<State>, see
         chain.precedes(chain.next_state(seed, a, steps_ago), chain.next_state(seed, b, steps_ago))
       }
     }
+}
+
+// What a user promises of a chain of sites: given values that its neighbors could have, the update
+// gives a listed value.
+spec fn keeps_to_values<Value: Owned + Copy + Key>(chain: SiteChain<Value>, seed: i128) -> Bool {
+  every site, neighbors in chain.rule.neighbors {
+    every given: List<Value>, steps_ago: Int {
+      if given.size == neighbors.size
+          and repeats_agree(neighbors, given)
+          and (every value in given { chain.has_value(value) }) {
+        gives(chain.rule, key_of(seed, steps_ago), site, given) is some(value)
+          and chain.has_value(value)
+      }
+    }
+  }
 }
 
 // However much further back a listed chain had begun, and in whichever state, it would be in the
@@ -82,6 +98,25 @@ pub proof fn ordered_sample_is_exact<State: Owned + Copy + Equal>(
   spec between = replayed(chain, seed, start, further, depth)
   stays_in_order(chain, seed, chain.bottom, between, depth, 0)
   stays_in_order(chain, seed, between, chain.top, depth, 0)
+}
+
+// The same for a chain of sites, and any assignment of its values.
+pub proof fn site_sample_is_exact<Value: Owned + Copy + Key>(
+  chain: SiteChain<Value>,
+  seed: i128,
+  depth: Int,
+  sample: List<Value>,
+  start: List<Value>,
+  further: Int,
+) {
+  require keeps_to_values(chain, seed), chain.settles_on(seed, depth, sample)
+  require chain.is_start(start), 0 <= depth <= further
+  claim replayed(chain, seed, start, further, 0) == sample
+
+  stays_possible(chain, seed, start, further, depth)
+  site_update_keeps_promise(chain, seed, further, depth)
+  passes_through(chain, seed, start, further, depth, 0)
+  stays_possible(chain, seed, replayed(chain, seed, start, further, depth), depth, 0)
 }
 
 // A listed chain that keeps its promise is never reported, and what `draw` returns is where every
@@ -154,6 +189,42 @@ pub fn ordered_draw<State: Owned + Copy + Equal>(chain: OrderedChain<State>, see
   sample
 }
 
+// The same for a chain of sites, and every assignment of its values.
+pub fn site_draw<Value: Owned + Copy + Key>(chain: SiteChain<Value>, seed: i128) -> List<Value>? {
+  claim is_outcome(chain, seed, result)
+  claim if keeps_to_values(chain, seed) {
+    result is some(sample) and any depth: Int {
+      ends_in_sample(chain, seed, depth, sample) and every start: List<Value>, further: Int {
+        if chain.is_start(start) and further >= depth {
+          replayed(chain, seed, start, further, 0) == sample
+        }
+      }
+    }
+  }
+
+  prove every depth: Int, steps_left: Int {
+    if keeps_to_values(chain, seed) { not ends_in_breach(chain, seed, depth, steps_left) }
+  } by {
+    if steps_left >= 1 {
+      site_update_keeps_promise(chain, seed, depth, steps_left - 1)
+    }
+  }
+
+  sample = chain.draw(seed) catch _ { return none }
+  prove every depth: Int, start: List<Value>, further: Int {
+    if keeps_to_values(chain, seed)
+        and ends_in_sample(chain, seed, depth, sample)
+        and chain.is_start(start)
+        and further >= depth {
+      replayed(chain, seed, start, further, 0) == sample
+    }
+  } by {
+    site_sample_is_exact(chain, seed, depth, sample, start, further)
+  }
+
+  sample
+}
+
 // What a user may do with an attempt before finishing it.
 pub type Action = run(max_steps: Size) | save_and_resume
 
@@ -168,7 +239,8 @@ pub fn listed_pauses_agree<State: Owned + Copy + Key>(
   claim succeeds and result
 
   drawn = listed_draw(chain, seed)
-  proof outcome_is_unique(chain, seed, drawn, chain.any_start())
+  prove chain.is_start(chain.any_start())
+  proof outcome_is_unique(chain, seed, drawn)
   var attempt = chain.start(seed)
   for action in actions {
     invariant attempt.is_drawing(chain, seed)
@@ -193,7 +265,39 @@ pub fn ordered_pauses_agree<State: Owned + Copy + Equal>(
   claim succeeds and result
 
   drawn = ordered_draw(chain, seed)
-  proof outcome_is_unique(chain, seed, drawn, chain.top)
+  prove chain.is_start(chain.top)
+  proof outcome_is_unique(chain, seed, drawn)
+  var attempt = chain.start(seed)
+  for action in actions {
+    invariant attempt.is_drawing(chain, seed)
+
+    match action {
+      :run(max_steps) => if not run_agrees(edit attempt, max_steps, drawn) { return false }
+      :save_and_resume => if attempt.depth() <= 1 << 60 {
+        attempt = chain.resume(attempt.checkpoint())
+      }
+    }
+  }
+
+  finish_agrees(edit attempt, drawn)
+}
+
+// The same for a chain of sites.
+pub fn site_pauses_agree<Value: Owned + Copy + Key>(
+  chain: SiteChain<Value>,
+  seed: i128,
+  actions: [Action],
+) -> Bool fails BadCheckpoint {
+  claim succeeds and result
+
+  drawn = site_draw(chain, seed)
+  prove every depth: Int, a: List<Value>, b: List<Value> {
+    if chain.settles_on(seed, depth, a) and chain.settles_on(seed, depth, b) { a == b }
+  } by {
+    sites_settle_once(chain, seed, depth, a, b)
+  }
+
+  proof outcome_is_unique(chain, seed, drawn)
   var attempt = chain.start(seed)
   for action in actions {
     invariant attempt.is_drawing(chain, seed)
@@ -215,6 +319,14 @@ pub proof fn checkpoint_reads_back<State: Owned + Copy + Equal + Json + Bytes<by
 ) {
   claim json.try_decode<Checkpoint<State>>(json.encode(saved)) == saved
   claim bytes.try_decode<Checkpoint<State>>(bytes.encode(saved)) == saved
+}
+
+// So does a chain of sites' checkpoint.
+pub proof fn site_checkpoint_reads_back<Value: Owned + Copy + Equal + Json + Bytes<bytes.Anywhere>>(
+  saved: SiteCheckpoint<Value>,
+) {
+  claim json.try_decode<SiteCheckpoint<Value>>(json.encode(saved)) == saved
+  claim bytes.try_decode<SiteCheckpoint<Value>>(bytes.encode(saved)) == saved
 }
 
 // `each_at_most` is a partial order, so a lattice that's squeezed between two equal ones is that

@@ -93,7 +93,7 @@ internal spec fn is_possible<Value: Owned + Copy + Key>(
 }
 
 // Whether this is a combination of the values that are possible for a site's neighbors, when its
-// turn comes in a step. The sites before it have had theirs by then.
+// turn comes in a step.
 internal spec fn is_tried<Value: Owned + Copy + Key>(
   chain: SiteChain<Value>,
   seed: i128,
@@ -109,15 +109,13 @@ internal spec fn is_tried<Value: Owned + Copy + Key>(
   given.size == neighbors.size
     and repeats_agree(neighbors, given)
     and every place, neighbor in neighbors {
-      is_possible(
-        chain,
-        seed,
-        depth,
-        if neighbor < site { steps_ago - 1 } else { steps_ago },
-        neighbor,
-        given[place],
-      )
+      is_possible(chain, seed, depth, left_for(neighbor, site, steps_ago), neighbor, given[place])
     }
+}
+
+// How many steps a site has left, once the step at `steps_ago` has updated its first `count` sites.
+internal spec fn left_for(site: Int, count: Int, steps_ago: Int) -> Int {
+  if site < count { steps_ago - 1 } else { steps_ago }
 }
 
 // Whether a neighbor that's listed twice has the same value in both places.

@@ -9,7 +9,7 @@ import ./checkpoint { BadCheckpoint, Progress, SiteCheckpoint }
 import ./past { ends_in_breach, ends_in_sample }
 import ./printable { Printable }
 import ./search { Coupling, HasSites, Search, is_genuine, is_plausible }
-import ./site_past { gives, is_possible, is_tried, key_of, repeats_agree, swept }
+import ./site_past { gives, is_possible, is_tried, key_of, left_for, repeats_agree, swept }
 import ./site_rule { SiteRule, sweep }
 import ./steps { Step, site_numbers }
 
@@ -275,7 +275,7 @@ pub SiteChain<Value> is Coupling {
       depth,
       steps_left,
       values: @values.keys(),
-      neighbors: @rule.neighbors,
+      neighbors: copy @rule.neighbors,
       possible: tracked,
     }
   }

@@ -3,15 +3,10 @@
 part of proved
 
 // A chain and a seed decide how a draw ends.
-proof fn outcome_is_unique<Chain: Coupling>(
-  chain: Chain,
-  seed: i128,
-  outcome: Chain.State?,
-  start: Chain.State,
-) {
-  require is_outcome(chain, seed, outcome), chain.is_start(start)
-  require every depth: Int, sample: Chain.State {
-    if ends_in_sample(chain, seed, depth, sample) { all_end_in(chain, seed, depth, sample) }
+proof fn outcome_is_unique<Chain: Coupling>(chain: Chain, seed: i128, outcome: Chain.State?) {
+  require is_outcome(chain, seed, outcome)
+  require every depth: Int, a: Chain.State, b: Chain.State {
+    if chain.settles_on(seed, depth, a) and chain.settles_on(seed, depth, b) { a == b }
   }
 
   claim can_only_end_in(chain, seed, outcome)
@@ -169,4 +164,131 @@ proof fn stays_in_order<State: Owned + Copy + Equal>(
     stays_within(chain, seed, lower, depth, steps_left + 1)
     stays_within(chain, seed, upper, depth, steps_left + 1)
   }
+}
+
+proof fn site_update_keeps_promise<Value: Owned + Copy + Key>(
+  chain: SiteChain<Value>,
+  seed: i128,
+  depth: Int,
+  steps_left: Int,
+) {
+  require keeps_to_values(chain, seed), 0 <= steps_left, depth <= Int.max_value()
+  claim chain.keeps_promise(seed, depth, steps_left)
+
+  prove every site in 0..chain.rule.neighbors.size {
+    every value: Value {
+      if is_possible(chain, seed, depth, steps_left, site, value) { chain.has_value(value) }
+    }
+  } by {
+    possible_values_are_listed(chain, seed, depth, steps_left, site)
+  }
+}
+
+proof fn possible_values_are_listed<Value: Owned + Copy + Key>(
+  chain: SiteChain<Value>,
+  seed: i128,
+  depth: Int,
+  steps_left: Int,
+  site: Int,
+) {
+  require keeps_to_values(chain, seed), 0 <= steps_left, depth <= Int.max_value()
+  require 0 <= site < chain.rule.neighbors.size
+  decreases (depth - steps_left, site)
+  claim every value: Value {
+    if is_possible(chain, seed, depth, steps_left, site, value) { chain.has_value(value) }
+  }
+
+  if steps_left < depth {
+    prove every neighbor in chain.rule.neighbors[site] {
+      every value: Value {
+        if is_possible(
+          chain,
+          seed,
+          depth,
+          left_for(neighbor, site, steps_left + 1),
+          neighbor,
+          value,
+        ) {
+          chain.has_value(value)
+        }
+      }
+    } by {
+      possible_values_are_listed(
+        chain,
+        seed,
+        depth,
+        left_for(neighbor, site, steps_left + 1),
+        neighbor,
+      )
+    }
+  }
+}
+
+// Wherever an assignment starts, the value that each of its sites really has is a possible one.
+proof fn stays_possible<Value: Owned + Copy + Key>(
+  chain: SiteChain<Value>,
+  seed: i128,
+  start: List<Value>,
+  depth: Int,
+  steps_left: Int,
+) {
+  require keeps_to_values(chain, seed),
+    chain.is_start(start),
+    0 <= steps_left,
+    depth <= Int.max_value()
+  decreases depth - steps_left
+  claim replayed(chain, seed, start, depth, steps_left).size == start.size
+  claim every site, value in replayed(chain, seed, start, depth, steps_left) {
+    is_possible(chain, seed, depth, steps_left, site, value)
+  }
+
+  if steps_left < depth {
+    stays_possible(chain, seed, start, depth, steps_left + 1)
+    spec state = replayed(chain, seed, start, depth, steps_left + 1)
+    sweep_stays_possible(chain, seed, state, depth, steps_left + 1, state.size)
+  }
+}
+
+// The same within one step, once it has updated `count` sites.
+proof fn sweep_stays_possible<Value: Owned + Copy + Key>(
+  chain: SiteChain<Value>,
+  seed: i128,
+  state: [Value],
+  depth: Int,
+  steps_ago: Int,
+  count: Int,
+) {
+  require keeps_to_values(chain, seed), 1 <= steps_ago <= depth <= Int.max_value()
+  require 0 <= count <= state.size, state.size == chain.rule.neighbors.size
+  require every site, value in state { is_possible(chain, seed, depth, steps_ago, site, value) }
+  decreases count
+  claim every site, value in swept(chain.rule, key_of(seed, steps_ago), state, count) {
+    is_possible(chain, seed, depth, left_for(site, count, steps_ago), site, value)
+  }
+
+  if count > 0 {
+    spec site = count - 1
+    sweep_stays_possible(chain, seed, state, depth, steps_ago, site)
+    site_update_keeps_promise(chain, seed, depth, steps_ago)
+    site_update_keeps_promise(chain, seed, depth, steps_ago - 1)
+    spec given = around(chain.rule, swept(chain.rule, key_of(seed, steps_ago), state, site), site)
+    prove is_tried(chain, seed, depth, steps_ago, site, given)
+    prove every value in given { chain.has_value(value) }
+    prove gives(chain.rule, key_of(seed, steps_ago), site, given) is some(value)
+      and is_possible(chain, seed, depth, steps_ago - 1, site, value)
+  }
+}
+
+proof fn sites_settle_once<Value: Owned + Copy + Key>(
+  chain: SiteChain<Value>,
+  seed: i128,
+  depth: Int,
+  a: List<Value>,
+  b: List<Value>,
+) {
+  require chain.settles_on(seed, depth, a), chain.settles_on(seed, depth, b)
+  claim a == b
+
+  prove every site, value in a { is_possible(chain, seed, depth, 0, site, value) }
+  prove every site, value in a { value == b[site] }
 }

@@ -15,14 +15,8 @@ spec fn SiteChain.has_updated(
     and @are_listed_below(count, step.seed, depth, step.steps_ago - 1)
     and every site, choices in possible {
       every value: Value {
-        choices.has(value) == is_possible(
-          self,
-          step.seed,
-          depth,
-          if site < count { step.steps_ago - 1 } else { step.steps_ago },
-          site,
-          value,
-        )
+        choices.has(value)
+          == is_possible(self, step.seed, depth, left_for(site, count, step.steps_ago), site, value)
       }
     }
 }

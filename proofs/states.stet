@@ -14,11 +14,15 @@ pub data Inputs<State: Owned + Copy + Key> {
   seed: i128,
   actions: List<Action>,
   saved: Checkpoint<State>,
+  saved_sites: SiteCheckpoint<State>,
 }
 
 fn follow_laws<State: Owned + Copy + Key + Json + Bytes<bytes.Anywhere>>(inputs: Inputs<State>) {
   // This is only cited to have it proved for State.
   proof checkpoint_reads_back(inputs.saved)
+
+  // So is this.
+  proof site_checkpoint_reads_back(inputs.saved_sites)
 
   {
     listed = ListedChain(inputs.states, inputs.update)
@@ -26,8 +30,7 @@ fn follow_laws<State: Owned + Copy + Key + Json + Bytes<bytes.Anywhere>>(inputs:
     ordered = OrderedChain(inputs.bottom, inputs.top, inputs.is_at_most, inputs.update)
     _ = ordered_pauses_agree(ordered, inputs.seed, inputs.actions)
     sites = SiteChain(inputs.states, inputs.neighbors, inputs.site_update)
-    _ = sites.draw(inputs.seed)
-    _ = sites.resume(sites.start(inputs.seed).checkpoint())
+    _ = site_pauses_agree(sites, inputs.seed, inputs.actions)
   } catch _ {}
 }
 
