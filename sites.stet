@@ -68,11 +68,34 @@ pub fn SiteChain.new(
   take neighbors: List<List<Int>>,
   take update: fn(Int, List<Value>, edit Rng) -> Value,
 ) -> SiteChain<Value> fails InvalidSites {
+  spec lists = old neighbors
+  spec value_count = Set.of(values).size
+
+  claim succeeds
+    == (values.size > 0 and lists.size > 0 and are_valid_below(lists.size, lists, value_count))
+  claim if fails refusal {
+    match refusal {
+      :no_values => values.is_empty()
+      :no_sites => lists.is_empty()
+      :unknown_neighbor(site, neighbor) =>
+        lists[site].has(neighbor) and not (0 <= neighbor < lists.size)
+      :too_many_combinations(site) => value_count.power(Set.of(lists[site]).size) > 1 << 20
+    }
+  }
+
+  claim if succeeds {
+    result.lists_values(values) and result.rule.neighbors == lists
+  }
+
+  claim if succeeds { identical(result.rule.update, old update) }
+
   if values.is_empty() { fail :no_values }
   if neighbors.is_empty() { fail :no_sites }
 
   distinct = Set.of(values)
   for site, listed in neighbors {
+    invariant are_valid_below(site, neighbors, distinct.size)
+
     if listed.first_where(neighbor => not (0 <= neighbor < neighbors.size)) is some(neighbor) {
       fail :unknown_neighbor(site, neighbor)
     }
@@ -306,13 +329,29 @@ fn SiteChain.could_leave(self, values: [Value], has_stepped: Bool) -> Bool {
 fn SiteChain.has_values(self, values: [Value]) -> Bool { Set.of(values) == @values.value }
 
 fn has_too_many_combinations(value_count: Size, neighbor_count: Size) -> Bool {
+  proved require value_count >= 1
+  claim result == (value_count.power(neighbor_count) > 1 << 20)
+
   var combinations = 1
-  for _ in 0..neighbor_count {
+  for counted in 0..neighbor_count {
+    invariant combinations == value_count.power(counted) and 1 <= combinations <= max_combinations
+
+    prove value_count.power(counted + 1) <= value_count.power(neighbor_count)
     combinations = combinations.checked_mul(value_count) else return true
     if combinations > max_combinations { return true }
   }
 
   false
+}
+
+// Whether the first `count` sites have only sites for neighbors, and few enough of them.
+spec fn are_valid_below(count: Int, neighbors: [List<Int>], value_count: Int) -> Bool {
+  every site, listed in neighbors {
+    if site < count {
+      value_count.power(Set.of(listed).size) <= 1 << 20
+        and every neighbor in listed { 0 <= neighbor < neighbors.size }
+    }
+  }
 }
 
 pub spec fn SiteChain.has_value(self, value: Value) -> Bool { @values.has(value) }
