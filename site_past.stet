@@ -1,7 +1,7 @@
 // What the claims mean by running a chain of sites through a seed's past, and by a value being
 // possible. This calls none of the code that it's used to check.
 
-import random
+import random { Rng }
 import ./site_rule { SiteRule }
 import ./sites { SiteChain }
 
@@ -14,8 +14,12 @@ internal spec fn key_of(seed: i128, steps_ago: Int) -> u64 {
 
 fn first_number(seed: i128, steps_ago: Int) -> u64 {
   var of_seed = random.new(seed), of_step = random.new(steps_ago)
-  var numbers = random.stream(of_seed.next() ^ of_step.next(), steps_ago)
-  numbers.next()
+  next_number(random.stream(of_seed.next() ^ of_step.next(), steps_ago))
+}
+
+internal fn next_number(numbers: Rng) -> u64 {
+  var rest = copy numbers
+  rest.next()
 }
 
 // What the update gives for these values of a site's neighbors, or none if it doesn't return. Its

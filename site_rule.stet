@@ -1,6 +1,7 @@
 // One site's update, and the whole step that's made of it.
 
 import random { Rng }
+import ./site_past { around, next_number, swept }
 import ./steps { site_numbers }
 
 // A user's update, and for each site, the sites whose values it's given.
@@ -21,12 +22,18 @@ internal fn sweep<Value: Owned + Copy + Key>(
   edit numbers: Rng,
   rule: SiteRule<Value>,
 ) -> List<Value> {
+  claim result == swept(rule, next_number(old numbers), state, state.size)
+
   if state.size != rule.neighbors.size { panic("a whole step needs one value for each site") }
 
   key = numbers.next()
   var next = copy state
   for site, neighbors in rule.neighbors {
-    next[site] = rule.apply(key, site, neighbors.map(neighbor => next[neighbor]))
+    invariant identical(next, swept(rule, key, state, site))
+
+    given = neighbors.map(neighbor => next[neighbor])
+    prove identical(given, around(rule, next, site))
+    next[site] = rule.apply(key, site, given)
   }
 
   next
