@@ -6,6 +6,14 @@ It uses coupling from the past (Propp and Wilson, 1996). The chain is run from e
 
 Add it to a Stet program with `stet add PATH_TO_THIS_FOLDER local/perfectsample`.
 
+## Which kind of chain
+
+| Choose | If | A step costs |
+|-|-|-|
+| `OrderedChain` | The update keeps an order that has a bottom and a top, as for a queue or a ferromagnet. Prefer this where it applies. | At most two updates. |
+| `ListedChain` | There's no such order, but you can list every state, up to a few million. | An update for each start that's still distinct. |
+| `SiteChain` | Neither is so, and a state is a value at each of many sites that depend on a few neighbors, as for a hard-core gas, an antiferromagnet or a coloring. Strong interactions can keep it from finding a sample. | At each site, an update for each combination of its neighbors' possible values. |
+
 ## A chain whose states you can list
 
 Write an update that takes a state and some random numbers, and returns the next state.
@@ -76,6 +84,41 @@ fn main() {
 
 Both failures have a `step`, and `step.numbers()` is the generator that the update was given, so you can make the same move again. Printing or logging a failure gives its step and its states. If Stet warns that it can't show one, make your type of state `Shown`. A function can't pass on the same failure for two types of state, so if it draws from two such chains, catch one of them.
 
+## A chain of sites
+
+Give the values that a site can take, each site's list of neighbors, and one site's update. That takes the site's number, from 0, its neighbors' values in the order that you listed them, and some random numbers, and returns the site's new value.
+
+```stet
+import local/perfectsample { SiteChain }
+import random { Rng }
+
+// A hard-core gas, in which no two neighbors both hold a particle.
+fn hard_core(_site: Int, neighbors: [Int], edit numbers: Rng) -> Int {
+  if numbers.below(2) == 1 and not neighbors.has(1) { 1 } else { 0 }
+}
+
+fn main() {
+  ring: List<List<Int>> = List.filled_by(30, site => [(site + 29) % 30, (site + 1) % 30])
+  chain = SiteChain(values: [0, 1], neighbors: ring, update: hard_core)
+  var attempt = chain.start(2027)
+  while attempt.run(max_steps: 2) is none {
+    Console.print("undecided sites: {attempt.undecided_sites()}")
+  }
+
+  Console.print("{attempt.finish()}")
+}
+```
+
+Neighbors needn't be mutual. A site may have none, list itself, or list one twice, which then has the same value in both places. Making the chain fails with `InvalidSites` if it has `:no_values`, `:no_sites`, an `:unknown_neighbor(site, neighbor)`, or `:too_many_combinations(site)`, which means more than 2^20 combinations of values for that site's different neighbors.
+
+A step updates every site once, from 0 upward, and each sees the new values of those before it. Each site has its own numbers, so an update can draw as many as it likes. `chain.whole_step()` returns the step as an ordinary update of a list with one value for each site, to run forward or to give to a `ListedChain`, which then draws the same samples.
+
+A pass begins with every value possible at every site. Updating a site leaves just the values that the update gives for some combination of its neighbors' possible values. The first pass that leaves one value at every site at the present gives the sample, which lists them by site. If sites interact strongly, that may never happen, even though the starts do meet. So try a new chain with `run`, and watch `undecided_sites`.
+
+The update has to keep to your values for every combination, even one that the chain would never reach. If it doesn't for one that's tried, the draw fails with `UnlistedValue`. That has the first such `step` and `site`, the values that the update was `given` and the `value` that it gave, and prints them all. Its `numbers()` is that site's generator.
+
+Its checkpoints have their own type, such as `SiteCheckpoint<Int>`, which holds the chain's `values` and `neighbors`, and each site's `possible` values. Neither type of checkpoint can be read as the other: `json.decode` fails with a `json.Error`, and `bytes.try_decode` returns none.
+
 ## Calls
 
 | Call | What it does |
@@ -85,6 +128,7 @@ Both failures have a `step`, and `step.numbers()` is the generator that the upda
 | `attempt.run(max_steps)` | Takes at most that many steps, and returns the sample, or none so far. |
 | `attempt.finish()` | Runs until it has the sample. |
 | `attempt.depth()` | Says how far back the current pass began. |
+| `attempt.undecided_sites()` | For a chain of sites, says how many have more than one possible value just now. |
 | `attempt.checkpoint()` | Returns its progress as data, which can be written as JSON or bytes if the states can. |
 | `chain.resume(checkpoint)` | Carries on from that very step, or fails with `BadCheckpoint`. |
 
@@ -107,15 +151,15 @@ If you store a checkpoint's fields in a format of your own, store `version` too,
 - **The starts have to be able to meet.** If they can't, as in a periodic chain, `draw` never returns and `run` keeps returning none. There's no built-in limit, so use `run` if you want a budget. The starts meet soonest if every state uses its numbers in the same way.
 - **The order has to hold for all states.** Each step only compares the current pass's two tracked states, with each other and with the bounds, and passes aren't compared with each other. Any other breach goes unseen, and biases your samples. So try a small version of your chain as a `ListedChain` too, which should give the same sample for each seed.
 - **Different states can't tie.** If two are each at most the other, as when lists are ordered by their sums, your samples can be biased. A tie between the bottom and the top is refused when you make the chain, and one between a pass's two tracked states is reported. Any other tie goes unseen.
-- **Resume with the same update, and an unedited checkpoint.** Other states or bounds are refused, and so is a checkpoint that plainly no attempt made. But `resume` doesn't take the saved steps again, so it can't detect a changed update, or an edit that leaves a plausible seed, time or state.
+- **Resume with the same update, and an unedited checkpoint.** Other states, bounds, values or neighbors are refused, and so is a checkpoint that plainly no attempt made. But `resume` doesn't take the saved steps again, so it can't detect a changed update, or an edit that leaves a plausible seed, time or state.
 - **Treat equal states alike.** States agree when they're `==`, so an update shouldn't tell 0.0 from -0.0, or depend on the order of a Set.
 - **Make a step worth its cost.** Each one compares whole states, so on a lattice, update every site in one step.
 
-The numbers come from `random`'s seeded generator, so samples are as exact as those numbers are random. None are stored, and memory doesn't grow with the depth. On one core, a 256 by 256 magnet at temperature 3 takes about 0.2 s, and a list of a million states that meet within six steps about 0.5 s.
+The numbers come from `random`'s seeded generator, so samples are as exact as those numbers are random. None are stored, and memory doesn't grow with the depth. On one core, a 256 by 256 magnet at temperature 3 takes about 0.2 s, and a list of a million states that meet within six steps about 0.5 s. A 256 by 256 hard-core gas takes about 1.2 s and 25 MB.
 
 ## What's proved
 
-These hold for any update and any order. proved.stet has the main laws.
+These hold for any update and any order. proved.stet has the main laws. Budgets, pauses and checkpoints are proved for all three kinds, and the other items in this list are about listed and ordered chains.
 
 - **Samples.** A sample is the state that every tracked start reaches at the present, when each step's numbers depend only on the seed and how long ago the step is. It comes from the first pass in which they agree.
 - **Exactness.** If the list of states is complete, or the update does preserve a partial order and its bounds, then the chain is never reported. Starting in any of its states, however much further back, ends in the same sample.
@@ -125,11 +169,19 @@ These hold for any update and any order. proved.stet has the main laws.
 - **Refusals.** `resume` only accepts a checkpoint that has version 2, the chain's starts, a depth of 1, 2, 4, … or 2^60, and from none to that many steps left. If its pass hasn't taken a step, it has to be tracking the starts. Otherwise it has to be tracking distinct states that are listed, or that are within the bounds, in order and not tied.
 - **Orders.** `each_at_most` is true just when two lists have the same size and are in order at every place, and that's a partial order. An ordered chain is refused just when its bottom and top show that its order is wrong.
 
+For a chain of sites:
+
+- **Samples.** A pass tracks just the possible values that are described above, when a site's numbers depend only on the seed, the step and the site. The sample comes from the first pass that leaves one at every site.
+- **Exactness.** If the update returns one of your values whenever it's given a combination of them, the chain is never reported. Every assignment of your values ends in the sample, from that pass's depth or any further back. The function that `whole_step` stores takes the steps that this is about.
+- **Reports.** `draw`, `run` and `finish` fail at the first step and site where a combination that's tried gives an unlisted value, and nowhere else. The report has such a combination and its real result.
+- **Making one.** It's refused just when it has one of the four faults, and the fault and the site that are named are real ones.
+- **Refusals.** `resume` checks versions and times as above. It only accepts a checkpoint that has the chain's values and neighbors, and for each site some listed values and no others, or all of them if its pass hasn't taken a step.
+
 Where the proofs stop:
 
-- Stet proves generic code for one type at a time. These are checked for states that are Int, Text, `List<u8>`, `List<Int>`, one type of named states and one record, and `each_at_most` for those two kinds of list. Another such type takes a line in proofs/states.stet. Floats, Sets and Maps aren't covered, since two of those can be `==` and still differ.
+- Stet proves generic code for one type at a time. These are checked for states, and sites' values, that are Int, Text, `List<u8>`, `List<Int>`, one type of named states and one record, and `each_at_most` for those two kinds of list. Another such type takes a line in proofs/states.stet. Floats, Sets and Maps aren't covered, since two of those can be `==` and still differ.
 - They're about calls that return or fail. They don't show that a draw ends, or that nothing panics. A few indexes and sums are checked at run time.
 - They say nothing of the sample from a checkpoint that was edited, or that's resumed with another update.
 - They don't show that `random`'s numbers are random, or that different seeds give independent samples.
 
-The rest is only tested: that draws end, states that are floats, resuming with the states listed in another order, which reason a refusal gives, that an older checkpoint reads as version 1, that different seeds share no numbers and give uncorrelated samples, that a failed attempt repeats the very same report, how a report is printed, what `depth` and `at_most` return, and that only a seed's low 64 bits count. The tests also compare draws with a plain version, and their frequencies with known distributions.
+The rest is only tested: that draws end, states that are floats, resuming with the states listed in another order, which reason a refusal gives, that an older checkpoint reads as version 1, that different seeds share no numbers and give uncorrelated samples, that a failed attempt repeats the very same report, how a report is printed, what `depth` and `at_most` return, and that only a seed's low 64 bits count. For a chain of sites, so are the count of undecided sites, that sites share no numbers, a report's `numbers()`, that the order of the values changes nothing, that a listed chain of its whole step draws the same samples, and that the two types of checkpoint can't be read as each other. The tests also compare draws with a plain version, and their frequencies with known distributions.

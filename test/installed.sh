@@ -45,6 +45,11 @@ build_example() {
 build_example 1 2027
 [ "$(tmp/main | grep -cxE 'sun|rain')" = 5 ] || wrong "the first example didn't draw five days"
 
+build_example 3 2027
+gas=$(tmp/main | tail -n 1)
+echo "$gas" | grep -qxE '\[([01], ){29}[01]\]' || wrong "the third example gave '$gas'"
+if echo "$gas" | grep -qE '1, 1|^\[1.*1\]$'; then wrong "two neighbors are both 1 in $gas"; fi
+
 # The example that saves its progress gives a seed's own sample, whatever was drawn before it.
 sed 's/^  may run nothing$/  may edit queue.json/' package.stet > limits && mv limits package.stet
 build_example 2 2028
