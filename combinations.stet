@@ -72,12 +72,9 @@ fn SiteChain.try_combinations(
     } else {
       for choice in 0..choices.size {
         invariant prefix.is_prefix_of(given)
-        invariant @only_adds_results(possible, step, site, old results, results)
         invariant every done in 0..choice {
           @has_all_results(possible, step, site, prefix + [choices.key_at(done)], results)
         }
-
-        invariant if choice > 0 and have_choices(possible) { results.size > 0 }
 
         given.truncate(place)
         given.push(choices.key_at(choice))
@@ -101,7 +98,6 @@ fn first_places_in(neighbors: [Int]) -> List<Int> {
 
   var seen = Map<Int, Int>(), first_places = List<Int>()
   for place, neighbor in neighbors {
-    invariant are_first_places(first_places, neighbors[..place])
     invariant every done in 0..place { seen.get(neighbors[done]) == first_places[done] }
     invariant every other, first in seen { 0 <= first < place and neighbors[first] == other }
 

@@ -202,6 +202,7 @@ pub fn site_draw<Value: Owned + Copy + Key>(chain: SiteChain<Value>, seed: i128)
     }
   }
 
+  // `draw` only fails if an unlisted value is possible, and the promise rules that out.
   prove every depth: Int, steps_left: Int {
     if keeps_to_values(chain, seed) { not ends_in_breach(chain, seed, depth, steps_left) }
   } by {
@@ -239,6 +240,8 @@ pub fn listed_pauses_agree<State: Owned + Copy + Key>(
   claim succeeds and result
 
   drawn = listed_draw(chain, seed)
+
+  // With no start, a pass would settle on every state.
   prove chain.is_start(chain.any_start())
   proof outcome_is_unique(chain, seed, drawn)
   var attempt = chain.start(seed)

@@ -1,7 +1,7 @@
 // One site's update, and the whole step that's made of it.
 
 import random { Rng }
-import ./site_past { around, next_number, swept }
+import ./site_past { next_number, swept }
 import ./steps { site_numbers }
 
 // A user's update, and for each site, the sites whose values it's given.
@@ -32,7 +32,6 @@ internal fn sweep<Value: Owned + Copy + Key>(
     invariant identical(next, swept(rule, key, state, site))
 
     given = neighbors.map(neighbor => next[neighbor])
-    prove identical(given, around(rule, next, site))
     next[site] = rule.apply(key, site, given)
   }
 

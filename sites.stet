@@ -94,8 +94,6 @@ pub fn SiteChain.new(
 
   distinct = Set.of(values)
   for site, listed in neighbors {
-    invariant are_valid_below(site, neighbors, distinct.size)
-
     if listed.first_where(neighbor => not (0 <= neighbor < neighbors.size)) is some(neighbor) {
       fail :unknown_neighbor(site, neighbor)
     }
@@ -224,7 +222,6 @@ pub SiteChain<Value> is Coupling {
 
     var possible = copy tracked
     for site in 0..@rule.neighbors.size {
-      invariant possible.size == tracked.size
       invariant every depth: Int {
         if depth >= step.steps_ago and @is_tracking(tracked, step.seed, depth, step.steps_ago) {
           @has_updated(site, possible, step, depth)
@@ -233,10 +230,8 @@ pub SiteChain<Value> is Coupling {
 
       prove every depth: Int {
         if depth >= step.steps_ago and @has_updated(site, possible, step, depth) {
-          @tries_what_it_should(site, possible, step, depth)
+          @tries_just_the_possible(site, possible, step, depth)
         }
-      } by {
-        combinations_are_tried(self, site, possible, step, depth)
       }
 
       possible[site] = @choices_after(possible, step, site)
@@ -334,8 +329,6 @@ fn has_too_many_combinations(value_count: Size, neighbor_count: Size) -> Bool {
 
   var combinations = 1
   for counted in 0..neighbor_count {
-    invariant combinations == value_count.power(counted) and 1 <= combinations <= max_combinations
-
     prove value_count.power(counted + 1) <= value_count.power(neighbor_count)
     combinations = combinations.checked_mul(value_count) else return true
     if combinations > max_combinations { return true }

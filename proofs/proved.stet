@@ -269,13 +269,8 @@ proof fn sweep_stays_possible<Value: Owned + Copy + Key>(
   if count > 0 {
     spec site = count - 1
     sweep_stays_possible(chain, seed, state, depth, steps_ago, site)
-    site_update_keeps_promise(chain, seed, depth, steps_ago)
-    site_update_keeps_promise(chain, seed, depth, steps_ago - 1)
     spec given = around(chain.rule, swept(chain.rule, key_of(seed, steps_ago), state, site), site)
     prove is_tried(chain, seed, depth, steps_ago, site, given)
-    prove every value in given { chain.has_value(value) }
-    prove gives(chain.rule, key_of(seed, steps_ago), site, given) is some(value)
-      and is_possible(chain, seed, depth, steps_ago - 1, site, value)
   }
 }
 
@@ -290,5 +285,4 @@ proof fn sites_settle_once<Value: Owned + Copy + Key>(
   claim a == b
 
   prove every site, value in a { is_possible(chain, seed, depth, 0, site, value) }
-  prove every site, value in a { value == b[site] }
 }

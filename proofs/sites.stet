@@ -1,4 +1,4 @@
-// Lemmas that tie the values that a step tracks to those that are really possible.
+// Terms that tie the values that a step tracks to those that are really possible.
 
 part of sites
 
@@ -21,7 +21,7 @@ spec fn SiteChain.has_updated(
     }
 }
 
-spec fn SiteChain.tries_what_it_should(
+spec fn SiteChain.tries_just_the_possible(
   self,
   site: Int,
   possible: [Choices<Value>],
@@ -36,22 +36,4 @@ spec fn SiteChain.tries_what_it_should(
       @can_give(possible, step, site, value)
         == is_possible(self, step.seed, depth, step.steps_ago - 1, site, value)
     }
-}
-
-proof fn combinations_are_tried<Value: Owned + Copy + Key>(
-  chain: SiteChain<Value>,
-  site: Int,
-  possible: [Choices<Value>],
-  step: Step,
-  depth: Int,
-) {
-  require depth >= step.steps_ago,
-    0 <= site < possible.size,
-    chain.has_updated(site, possible, step, depth)
-  claim chain.tries_what_it_should(site, possible, step, depth)
-
-  prove every given: List<Value> {
-    chain.is_combination(possible, site, given)
-      == is_tried(chain, step.seed, depth, step.steps_ago, site, given)
-  }
 }
