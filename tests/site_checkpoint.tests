@@ -160,3 +160,33 @@ test "chains of sites and the older kinds can't read each other's checkpoints" {
     expect bytes.try_decode<SiteCheckpoint<Int>>(bytes.encode(older)) is none
   }
 }
+
+type Color = red | green | blue | black | white
+
+fn unlike<Value: Copy + Equal>(
+  _site: Int,
+  neighbors: [Value],
+  edit numbers: Rng,
+  values: [Value],
+) -> Value {
+  loop {
+    value = values[numbers.below(values.size)]
+    if not neighbors.has(value) { return value }
+  }
+}
+
+test "named values and texts survive being saved after every step" (seed: i128) {
+  names: List<Text> = Color.all.map(color => "{color.name}")
+  colors = SiteChain(Color.all, ring(3), unlike<Color>(_, _, _, Color.all))
+  texts = SiteChain(names, ring(3), unlike<Text>(_, _, _, names))
+  var on_colors = colors.start(seed), on_texts = texts.start(seed)
+  while on_colors.run(1) is none {
+    expect on_texts.run(1) is none
+    on_colors =
+      colors.resume(json.decode<SiteCheckpoint<Color>>(json.encode(on_colors.checkpoint())))
+    on_texts = texts.resume(json.decode<SiteCheckpoint<Text>>(json.encode(on_texts.checkpoint())))
+  }
+
+  expect on_colors.finish() == colors.draw(seed)
+  expect on_texts.finish() == colors.draw(seed).map(color => names[Int(color)])
+}
