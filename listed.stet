@@ -6,6 +6,7 @@ import random { Rng }
 import ./attempt { Attempt }
 import ./checkpoint { BadCheckpoint, Checkpoint, Progress }
 import ./past { all_end_in, ends_in_breach, ends_in_sample, moved, replayed }
+import ./path { find_path }
 import ./printable { Printable }
 import ./search { Coupling, Search, is_genuine, is_plausible }
 import ./steps { Move, Step, Update }
@@ -62,6 +63,13 @@ pub fn ListedChain.draw(self, seed: i128) -> State fails UnlistedState<State> {
 
   var search = Search.new(self, seed)
   search.finish(self)
+}
+
+// Returns the last `length` states, oldest first, which end in the sample that `draw` gives. Unless
+// `length` is 0, this gives any report that `draw` would, and like `draw` it may never return.
+pub fn ListedChain.draw_path(self, seed: i128, length: Size) -> List<State>
+    fails UnlistedState<State> {
+  find_path(self, seed, length)
 }
 
 // Begins a draw that can be run a few steps at a time.

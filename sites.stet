@@ -7,6 +7,7 @@ import random { Rng }
 import ./attempt { Attempt }
 import ./checkpoint { BadCheckpoint, Progress, SiteCheckpoint }
 import ./past { ends_in_breach, ends_in_sample }
+import ./path { find_path }
 import ./printable { Printable }
 import ./search { Coupling, HasSites, Search, is_genuine, is_plausible }
 import ./site_past { gives, is_possible, is_tried, key_of, left_for, repeats_agree, swept }
@@ -128,6 +129,13 @@ pub fn SiteChain.draw(self, seed: i128) -> List<Value> fails UnlistedValue<Value
 
   var search = Search.new(self, seed)
   search.finish(self)
+}
+
+// Returns the last `length` states, oldest first, which end in the sample that `draw` gives. Unless
+// `length` is 0, this gives any report that `draw` would, and like `draw` it may never return.
+pub fn SiteChain.draw_path(self, seed: i128, length: Size) -> List<List<Value>>
+    fails UnlistedValue<Value> {
+  find_path(self, seed, length)
 }
 
 // Begins a draw that can be run a few steps at a time.
