@@ -11,13 +11,15 @@ pub fn numbers_at(seed: i128, steps_ago: Int) -> Rng {
   random.stream(of_seed.next() ^ of_step.next(), steps_ago)
 }
 
+pub fn next_state(update: Update, seed: i128, state: Int, steps_ago: Int) -> Int {
+  var numbers = numbers_at(seed, steps_ago)
+  update(state, edit numbers)
+}
+
 // Runs one start from `depth` steps ago to the present.
 pub fn present_state(take update: Update, seed: i128, start: Int, depth: Int) -> Int {
   var state = start
-  for steps_ago in reverse 1..depth + 1 {
-    var numbers = numbers_at(seed, steps_ago)
-    state = update(state, edit numbers)
-  }
+  for steps_ago in reverse 1..depth + 1 { state = next_state(update, seed, state, steps_ago) }
 
   state
 }
@@ -28,6 +30,29 @@ pub fn plain_draw(states: [Int], take update: Update, seed: i128) -> Int {
   loop {
     ends = states.map(start => present_state(update, seed, start, depth))
     if ends.all(end => end == ends[0]) { return ends[0] }
+    depth += 1
+  }
+}
+
+// Goes back one step at a time, until every start has the same last `length` states. `step` takes a
+// state and how many steps ago it is.
+pub fn plain_path<State: Owned + Copy + Equal>(
+  starts: [State],
+  length: Size,
+  step: fn(State, Int) -> State,
+) -> List<State> {
+  var depth = length
+  loop {
+    paths = starts.map(start => {
+      var states: List<State> = [start]
+      for steps_ago in reverse 1..depth + 1 {
+        states.push(step(states[states.size - 1], steps_ago))
+      }
+
+      copy states.last_items(length)
+    })
+
+    if paths.all(path => path == paths[0]) { return paths[0] }
     depth += 1
   }
 }

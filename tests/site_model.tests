@@ -19,12 +19,16 @@ pub fn PlainChain.new_value(self, state: [Int], seed: i128, steps_ago: Int, site
   @update(site, @neighbors[site].map(neighbor => state[neighbor]), edit numbers)
 }
 
+pub fn PlainChain.next_state(self, seed: i128, state: [Int], steps_ago: Int) -> List<Int> {
+  var next = copy state
+  for site in 0..next.size { next[site] = @new_value(next, seed, steps_ago, site) }
+  next
+}
+
 // Runs one assignment from `depth` steps ago to the present.
 pub fn PlainChain.present_state(self, seed: i128, start: [Int], depth: Int) -> List<Int> {
   var state = copy start
-  for steps_ago in reverse 1..depth + 1 {
-    for site in 0..state.size { state[site] = @new_value(state, seed, steps_ago, site) }
-  }
+  for steps_ago in reverse 1..depth + 1 { state = @next_state(seed, state, steps_ago) }
 
   state
 }
