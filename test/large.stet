@@ -97,13 +97,16 @@ fn hard_core(_site: Int, neighbors: [Int], edit numbers: Rng) -> Int {
   if numbers.below(2) == 1 and not neighbors.has(1) { 1 } else { 0 }
 }
 
-// Hard squares at activity 1 have a density of 0.2266 (Baxter, Enting and Tsang, 1980).
-fn gas_has_baxters_density_within_ten_seconds() -> Bool {
-  neighbors: List<List<Int>> = List.filled_by(side * side, at => {
+fn grid_neighbors() -> List<List<Int>> {
+  List.filled_by(side * side, at => {
     (row, column) = (at / side, at % side)
     [site(row - 1, column), site(row + 1, column), site(row, column - 1), site(row, column + 1)]
   })
+}
 
+// Hard squares at activity 1 have a density of 0.2266 (Baxter, Enting and Tsang, 1980).
+fn gas_has_baxters_density_within_ten_seconds() -> Bool {
+  neighbors = grid_neighbors()
   began = Clock.monotonic()
   gas = SiteChain([0, 1], neighbors, hard_core).draw(1)
   is_in_time = Clock.monotonic() - began < 10s
@@ -138,6 +141,35 @@ fn last_of_the_most_combinations_is_reported() -> Bool {
   false
 }
 
+// Whether each state after the first is what the update makes of the one before.
+fn follows<State: Equal>(path: [State], seed: i128, update: fn(State, edit Rng) -> State) -> Bool {
+  for at in 1..path.size {
+    var numbers = numbers_at(seed, path.size - at)
+    if update(path[at - 1], edit numbers) != path[at] { return false }
+  }
+
+  true
+}
+
+fn long_path_follows_the_walk() -> Bool {
+  chain = OrderedChain(0, length, at_most, walk)
+  path = chain.draw_path(1, 5_000_000)
+  path.size == 5_000_000 and path.last() == chain.draw(1) and follows(path, 1, walk)
+}
+
+// If each state of the path took any time for each start, this wouldn't end.
+fn long_path_follows_a_million_states() -> Bool {
+  chain = ListedChain(List.filled_by(state_count, state => state), shift_digit)
+  path = chain.draw_path(1, 1_000_000)
+  path.size == 1_000_000 and path.last() == chain.draw(1) and follows(path, 1, shift_digit)
+}
+
+fn path_of_a_gas_follows_its_whole_step() -> Bool {
+  chain = SiteChain([0, 1], grid_neighbors(), hard_core)
+  path = chain.draw_path(1, 20)
+  path.size == 20 and path.last() == chain.draw(1) and follows(path, 1, chain.whole_step())
+}
+
 fn passes<E>(title: Str, check: fn() -> Bool fails E) -> Bool {
   began = Clock.monotonic()
   is_right = check() catch _ { false }
@@ -153,6 +185,9 @@ fn main() -> u8 {
     passes("a 256 by 256 hard-core gas", gas_has_baxters_density_within_ten_seconds),
     passes("a million sites and values", many_values_cost_nothing_unless_they_are_tried),
     passes("2^20 combinations", last_of_the_most_combinations_is_reported),
+    passes("a long walk's path", long_path_follows_the_walk),
+    passes("a million listed states' path", long_path_follows_a_million_states),
+    passes("a hard-core gas's path", path_of_a_gas_follows_its_whole_step),
   ]
 
   if results.has(false) { 1 } else { 0 }
