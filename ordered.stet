@@ -4,7 +4,7 @@
 import random { Rng }
 import ./attempt { Attempt }
 import ./checkpoint { BadCheckpoint, Checkpoint, Progress }
-import ./past { all_end_in, ends_in_breach, ends_in_sample, moved, replayed }
+import ./past { all_are_in, ends_in_breach, ends_in_sample, moved, replayed }
 import ./path { find_path }
 import ./printable { Printable }
 import ./search { Coupling, Search, is_genuine, is_plausible }
@@ -189,8 +189,8 @@ pub OrderedChain<State> is Coupling {
     }
   }
 
-  spec fn settles_on(self, seed: i128, depth: Int, sample: State) -> Bool {
-    all_end_in(self, seed, depth, sample)
+  spec fn settles_on(self, seed: i128, depth: Int, steps_left: Int, state: State) -> Bool {
+    all_are_in(self, seed, depth, steps_left, state)
   }
 
   fn agreed_state(self, tracked: Bounds<State>) -> State? {

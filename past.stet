@@ -48,15 +48,16 @@ pub spec fn replayed<Chain: Coupling>(
   chain.next_state(seed, replayed(chain, seed, start, depth, steps_left + 1), steps_left + 1)
 }
 
-// Whether every start, if it's run from `depth` steps ago, is in `sample` at the present.
-pub spec fn all_end_in<Chain: Coupling>(
+// Whether every start, if it's run from `depth` steps ago, is in `state` with `steps_left` to go.
+pub spec fn all_are_in<Chain: Coupling>(
   chain: Chain,
   seed: i128,
   depth: Int,
-  sample: Chain.State,
+  steps_left: Int,
+  state: Chain.State,
 ) -> Bool {
   every start: Chain.State {
-    if chain.is_start(start) { replayed(chain, seed, start, depth, 0) == sample }
+    if chain.is_start(start) { replayed(chain, seed, start, depth, steps_left) == state }
   }
 }
 
@@ -84,7 +85,7 @@ pub spec fn needs_pass<Chain: Coupling>(chain: Chain, seed: i128, depth: Int) ->
 
 pub spec fn settles_nothing<Chain: Coupling>(chain: Chain, seed: i128, depth: Int) -> Bool {
   has_no_breach(chain, seed, depth, 0)
-    and every state: Chain.State { not chain.settles_on(seed, depth, state) }
+    and every state: Chain.State { not chain.settles_on(seed, depth, 0, state) }
 }
 
 // Whether a draw gets to this point of this pass, with no sample and no breach before it.
@@ -106,7 +107,7 @@ pub spec fn ends_in_sample<Chain: Coupling>(
   depth: Int,
   sample: Chain.State,
 ) -> Bool {
-  depth >= 1 and gets_to(chain, seed, depth, 0) and chain.settles_on(seed, depth, sample)
+  depth >= 1 and gets_to(chain, seed, depth, 0) and chain.settles_on(seed, depth, 0, sample)
 }
 
 // Whether a draw has to end with a breach, at its next step from this point.

@@ -12,7 +12,7 @@ import ./checkpoint { BadCheckpoint, Checkpoint, SiteCheckpoint }
 import ./listed { ListedChain }
 import ./ordered { OrderedChain }
 import ./past {
-  all_end_in, can_only_end_in, ends_in_breach, ends_in_sample, has_no_breach, needs_pass, replayed,
+  all_are_in, can_only_end_in, ends_in_breach, ends_in_sample, has_no_breach, needs_pass, replayed,
   settles_nothing,
 }
 import ./perfectsample { each_at_most }
@@ -62,21 +62,22 @@ spec fn keeps_to_values<Value: Owned + Copy + Key>(chain: SiteChain<Value>, seed
 }
 
 // However much further back a listed chain had begun, and in whichever state, it would be in the
-// sample now.
+// state that a pass agrees on, at that same time. For a draw's sample, that's the present.
 pub proof fn listed_sample_is_exact<State: Owned + Copy + Key>(
   chain: ListedChain<State>,
   seed: i128,
   depth: Int,
+  steps_left: Int,
   sample: State,
   start: State,
   further: Int,
 ) {
-  require is_complete(chain, seed), all_end_in(chain, seed, depth, sample)
-  require chain.is_start(start), 0 <= depth <= further
-  claim replayed(chain, seed, start, further, 0) == sample
+  require is_complete(chain, seed), all_are_in(chain, seed, depth, steps_left, sample)
+  require chain.is_start(start), 0 <= steps_left <= depth <= further
+  claim replayed(chain, seed, start, further, steps_left) == sample
 
   stays_listed(chain, seed, start, further, depth)
-  passes_through(chain, seed, start, further, depth, 0)
+  passes_through(chain, seed, start, further, depth, steps_left)
 }
 
 // The same for an ordered chain, and any state between its bottom and top, though only those two
@@ -85,19 +86,20 @@ pub proof fn ordered_sample_is_exact<State: Owned + Copy + Equal>(
   chain: OrderedChain<State>,
   seed: i128,
   depth: Int,
+  steps_left: Int,
   sample: State,
   start: State,
   further: Int,
 ) {
-  require is_monotone(chain, seed), all_end_in(chain, seed, depth, sample)
-  require chain.is_within(start), 0 <= depth <= further
-  claim replayed(chain, seed, start, further, 0) == sample
+  require is_monotone(chain, seed), all_are_in(chain, seed, depth, steps_left, sample)
+  require chain.is_within(start), 0 <= steps_left <= depth <= further
+  claim replayed(chain, seed, start, further, steps_left) == sample
 
   stays_within(chain, seed, start, further, depth)
-  passes_through(chain, seed, start, further, depth, 0)
+  passes_through(chain, seed, start, further, depth, steps_left)
   spec between = replayed(chain, seed, start, further, depth)
-  stays_in_order(chain, seed, chain.bottom, between, depth, 0)
-  stays_in_order(chain, seed, between, chain.top, depth, 0)
+  stays_in_order(chain, seed, chain.bottom, between, depth, steps_left)
+  stays_in_order(chain, seed, between, chain.top, depth, steps_left)
 }
 
 // The same for a chain of sites, and any assignment of its values.
@@ -105,18 +107,19 @@ pub proof fn site_sample_is_exact<Value: Owned + Copy + Key>(
   chain: SiteChain<Value>,
   seed: i128,
   depth: Int,
+  steps_left: Int,
   sample: List<Value>,
   start: List<Value>,
   further: Int,
 ) {
-  require keeps_to_values(chain, seed), chain.settles_on(seed, depth, sample)
-  require chain.is_start(start), 0 <= depth <= further
-  claim replayed(chain, seed, start, further, 0) == sample
+  require keeps_to_values(chain, seed), chain.settles_on(seed, depth, steps_left, sample)
+  require chain.is_start(start), 0 <= steps_left <= depth <= further
+  claim replayed(chain, seed, start, further, steps_left) == sample
 
   stays_possible(chain, seed, start, further, depth)
   site_update_keeps_promise(chain, seed, further, depth)
-  passes_through(chain, seed, start, further, depth, 0)
-  stays_possible(chain, seed, replayed(chain, seed, start, further, depth), depth, 0)
+  passes_through(chain, seed, start, further, depth, steps_left)
+  stays_possible(chain, seed, replayed(chain, seed, start, further, depth), depth, steps_left)
 }
 
 // A listed chain that keeps its promise is never reported, and what `draw` returns is where every
@@ -149,7 +152,7 @@ pub fn listed_draw<State: Owned + Copy + Key>(chain: ListedChain<State>, seed: i
       replayed(chain, seed, start, further, 0) == sample
     }
   } by {
-    listed_sample_is_exact(chain, seed, depth, sample, start, further)
+    listed_sample_is_exact(chain, seed, depth, 0, sample, start, further)
   }
 
   sample
@@ -183,7 +186,7 @@ pub fn ordered_draw<State: Owned + Copy + Equal>(chain: OrderedChain<State>, see
       replayed(chain, seed, start, further, 0) == sample
     }
   } by {
-    ordered_sample_is_exact(chain, seed, depth, sample, start, further)
+    ordered_sample_is_exact(chain, seed, depth, 0, sample, start, further)
   }
 
   sample
@@ -220,7 +223,7 @@ pub fn site_draw<Value: Owned + Copy + Key>(chain: SiteChain<Value>, seed: i128)
       replayed(chain, seed, start, further, 0) == sample
     }
   } by {
-    site_sample_is_exact(chain, seed, depth, sample, start, further)
+    site_sample_is_exact(chain, seed, depth, 0, sample, start, further)
   }
 
   sample
@@ -295,7 +298,7 @@ pub fn site_pauses_agree<Value: Owned + Copy + Key>(
 
   drawn = site_draw(chain, seed)
   prove every depth: Int, a: List<Value>, b: List<Value> {
-    if chain.settles_on(seed, depth, a) and chain.settles_on(seed, depth, b) { a == b }
+    if chain.settles_on(seed, depth, 0, a) and chain.settles_on(seed, depth, 0, b) { a == b }
   } by {
     sites_settle_once(chain, seed, depth, a, b)
   }

@@ -53,14 +53,14 @@ pub trait Coupling: Owned {
       }
     }
 
-  // For claims: whether the pass from `depth` shows that every start ends in `sample`.
-  spec settles_on(self, seed: i128, depth: Int, sample: Self.State) -> Bool
+  // For claims: whether the pass from `depth` shows that every start is in `state` at this point.
+  spec settles_on(self, seed: i128, depth: Int, steps_left: Int, state: Self.State) -> Bool
 
   // The state that all the starts are in, if they're seen to agree.
   agreed_state(self, tracked: Self.Tracked) -> Self.State? uses nothing
-    claim every seed: i128, depth: Int, state: Self.State {
-      if depth >= 1 and @is_tracking(tracked, seed, depth, 0) {
-        (result == state) == @settles_on(seed, depth, state)
+    claim every seed: i128, depth: Int, steps_left: Int, state: Self.State {
+      if steps_left < depth and @is_tracking(tracked, seed, depth, steps_left) {
+        (result == state) == @settles_on(seed, depth, steps_left, state)
       }
     }
 

@@ -248,10 +248,10 @@ pub SiteChain<Value> is Coupling {
     possible
   }
 
-  spec fn settles_on(self, seed: i128, depth: Int, sample: List<Value>) -> Bool {
-    sample.size == @rule.neighbors.size and every site, settled in sample {
+  spec fn settles_on(self, seed: i128, depth: Int, steps_left: Int, state: List<Value>) -> Bool {
+    state.size == @rule.neighbors.size and every site, settled in state {
       every value: Value {
-        is_possible(self, seed, depth, 0, site, value) == (value == settled)
+        is_possible(self, seed, depth, steps_left, site, value) == (value == settled)
       }
     }
   }

@@ -6,7 +6,7 @@ part of proved
 proof fn outcome_is_unique<Chain: Coupling>(chain: Chain, seed: i128, outcome: Chain.State?) {
   require is_outcome(chain, seed, outcome)
   require every depth: Int, a: Chain.State, b: Chain.State {
-    if chain.settles_on(seed, depth, a) and chain.settles_on(seed, depth, b) { a == b }
+    if chain.settles_on(seed, depth, 0, a) and chain.settles_on(seed, depth, 0, b) { a == b }
   }
 
   claim can_only_end_in(chain, seed, outcome)
@@ -281,7 +281,7 @@ proof fn sites_settle_once<Value: Owned + Copy + Key>(
   a: List<Value>,
   b: List<Value>,
 ) {
-  require chain.settles_on(seed, depth, a), chain.settles_on(seed, depth, b)
+  require chain.settles_on(seed, depth, 0, a), chain.settles_on(seed, depth, 0, b)
   claim a == b
 
   prove every site, value in a { is_possible(chain, seed, depth, 0, site, value) }
