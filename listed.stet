@@ -5,7 +5,9 @@ part proofs/listed
 import random { Rng }
 import ./attempt { Attempt }
 import ./checkpoint { BadCheckpoint, Checkpoint, Progress }
-import ./past { all_are_in, ends_in_breach, ends_in_sample, moved, replayed }
+import ./past {
+  all_are_in, ends_in_breach, ends_in_path, ends_in_sample, is_path_report, moved, replayed,
+}
 import ./path { find_path }
 import ./printable { Printable }
 import ./search { Coupling, Search, is_genuine, is_plausible }
@@ -69,6 +71,12 @@ pub fn ListedChain.draw(self, seed: i128) -> State fails UnlistedState<State> {
 // `length` is 0, this gives any report that `draw` would, and like `draw` it may never return.
 pub fn ListedChain.draw_path(self, seed: i128, length: Size) -> List<State>
     fails UnlistedState<State> {
+  claim if succeeds {
+    result.size == length and (length == 0 or ends_in_path(self, seed, result))
+  }
+
+  claim if fails report { is_path_report(self, seed, length, report) }
+
   find_path(self, seed, length)
 }
 

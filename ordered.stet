@@ -4,7 +4,9 @@
 import random { Rng }
 import ./attempt { Attempt }
 import ./checkpoint { BadCheckpoint, Checkpoint, Progress }
-import ./past { all_are_in, ends_in_breach, ends_in_sample, moved, replayed }
+import ./past {
+  all_are_in, ends_in_breach, ends_in_path, ends_in_sample, is_path_report, moved, replayed,
+}
 import ./path { find_path }
 import ./printable { Printable }
 import ./search { Coupling, Search, is_genuine, is_plausible }
@@ -105,6 +107,12 @@ pub fn OrderedChain.draw(self, seed: i128) -> State fails OrderBroken<State> {
 // `length` is 0, this gives any report that `draw` would, and like `draw` it may never return.
 pub fn OrderedChain.draw_path(self, seed: i128, length: Size) -> List<State>
     fails OrderBroken<State> {
+  claim if succeeds {
+    result.size == length and (length == 0 or ends_in_path(self, seed, result))
+  }
+
+  claim if fails report { is_path_report(self, seed, length, report) }
+
   find_path(self, seed, length)
 }
 

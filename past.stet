@@ -136,6 +136,60 @@ pub spec fn can_only_end_in<Chain: Coupling>(
     }
 }
 
+// Whether the pass from `depth` has no breach, and shows that every start ends by following `path`.
+pub spec fn settles_on_path<Chain: Coupling>(
+  chain: Chain,
+  seed: i128,
+  depth: Int,
+  path: [Chain.State],
+) -> Bool {
+  path.size <= depth
+    and has_no_breach(chain, seed, depth, 0)
+    and every at, state in path { chain.settles_on(seed, depth, path.size - 1 - at, state) }
+}
+
+// Whether a draw has to end with a sample, and a pass from at least as far back settles on `path`.
+// For a path of one state, that's the draw's own pass.
+pub spec fn ends_in_path<Chain: Coupling>(chain: Chain, seed: i128, path: [Chain.State]) -> Bool {
+  any depth: Int, sample: Chain.State, further: Int {
+    ends_in_sample(chain, seed, depth, sample)
+      and settles_on_path(chain, seed, further, path)
+      and if path.size == 1 { further == depth } else { further >= depth }
+  }
+}
+
+// Whether the report tells truly of the first breach in some pass.
+pub spec fn reports_first_breach<Chain: Coupling>(
+  chain: Chain,
+  seed: i128,
+  report: Chain.Failure,
+) -> Bool {
+  any depth: Int, steps_left: Int {
+    1 <= steps_left <= depth
+      and has_no_breach(chain, seed, depth, steps_left)
+      and not chain.keeps_promise(seed, depth, steps_left - 1)
+      and chain.is_true_report(report, seed, depth, steps_left)
+  }
+}
+
+// Whether a path may fail with this report. It has to be true of the breach that the draw ends in,
+// unless the draw has a sample and the path needs more than that.
+pub spec fn is_path_report<Chain: Coupling>(
+  chain: Chain,
+  seed: i128,
+  length: Int,
+  report: Chain.Failure,
+) -> Bool {
+  is_from_draw = any depth: Int, steps_left: Int {
+    ends_in_breach(chain, seed, depth, steps_left)
+      and chain.is_true_report(report, seed, depth, steps_left)
+  }
+
+  has_sample = any depth: Int, sample: Chain.State { ends_in_sample(chain, seed, depth, sample) }
+  (length > 0 and is_from_draw)
+    or (length > 1 and has_sample and reports_first_breach(chain, seed, report))
+}
+
 internal proof fn depths_double<Chain: Coupling>(chain: Chain, seed: i128, depth: Int) {
   require needs_pass(chain, seed, depth), depth <= Int.max_value()
   decreases depth

@@ -6,7 +6,7 @@ part combinations, proofs/sites
 import random { Rng }
 import ./attempt { Attempt }
 import ./checkpoint { BadCheckpoint, Progress, SiteCheckpoint }
-import ./past { ends_in_breach, ends_in_sample }
+import ./past { ends_in_breach, ends_in_path, ends_in_sample, is_path_report }
 import ./path { find_path }
 import ./printable { Printable }
 import ./search { Coupling, HasSites, Search, is_genuine, is_plausible }
@@ -135,6 +135,12 @@ pub fn SiteChain.draw(self, seed: i128) -> List<Value> fails UnlistedValue<Value
 // `length` is 0, this gives any report that `draw` would, and like `draw` it may never return.
 pub fn SiteChain.draw_path(self, seed: i128, length: Size) -> List<List<Value>>
     fails UnlistedValue<Value> {
+  claim if succeeds {
+    result.size == length and (length == 0 or ends_in_path(self, seed, result))
+  }
+
+  claim if fails report { is_path_report(self, seed, length, report) }
+
   find_path(self, seed, length)
 }
 

@@ -12,6 +12,7 @@ pub data Inputs<State: Owned + Copy + Key> {
   neighbors: List<List<Int>>,
   site_update: fn(Int, List<State>, edit Rng) -> State,
   seed: i128,
+  length: Size,
   actions: List<Action>,
   saved: Checkpoint<State>,
   saved_sites: SiteCheckpoint<State>,
@@ -27,10 +28,13 @@ fn follow_laws<State: Owned + Copy + Key + Json + Bytes<bytes.Anywhere>>(inputs:
   {
     listed = ListedChain(inputs.states, inputs.update)
     _ = listed_pauses_agree(listed, inputs.seed, inputs.actions)
+    _ = listed.draw_path(inputs.seed, inputs.length)
     ordered = OrderedChain(inputs.bottom, inputs.top, inputs.is_at_most, inputs.update)
     _ = ordered_pauses_agree(ordered, inputs.seed, inputs.actions)
+    _ = ordered.draw_path(inputs.seed, inputs.length)
     sites = SiteChain(inputs.states, inputs.neighbors, inputs.site_update)
     _ = site_pauses_agree(sites, inputs.seed, inputs.actions)
+    _ = sites.draw_path(inputs.seed, inputs.length)
   } catch _ {}
 }
 
