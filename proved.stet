@@ -1,6 +1,6 @@
-// This file is only here for its proofs, which say why a sample is exact, and that pausing or
-// saving an attempt changes nothing. They're checked with any update and any order, for the types
-// of state in proofs/states.stet.
+// This file is only here for its proofs, which say why a sample or a path is exact, and that
+// pausing or saving an attempt changes nothing. They're checked with any update and any order, for
+// the types of state in proofs/states.stet.
 
 part proofs/proved, proofs/states
 
@@ -12,8 +12,8 @@ import ./checkpoint { BadCheckpoint, Checkpoint, SiteCheckpoint }
 import ./listed { ListedChain }
 import ./ordered { OrderedChain }
 import ./past {
-  all_are_in, can_only_end_in, ends_in_breach, ends_in_sample, has_no_breach, needs_pass, replayed,
-  settles_nothing,
+  all_are_in, can_only_end_in, ends_in_breach, ends_in_path, ends_in_sample, has_no_breach,
+  needs_pass, replayed, settles_nothing, settles_on_path,
 }
 import ./perfectsample { each_at_most }
 import ./search { Coupling }
@@ -229,6 +229,121 @@ pub fn site_draw<Value: Owned + Copy + Key>(chain: SiteChain<Value>, seed: i128)
   sample
 }
 
+// A listed chain that keeps its promise is given a path, which leads by its update to the seed's
+// sample. Every start follows that path, from far enough back.
+pub fn listed_path<State: Owned + Copy + Key>(
+  chain: ListedChain<State>,
+  seed: i128,
+  length: Size,
+) -> List<State>? {
+  claim if is_complete(chain, seed) {
+    result is some(path) and path.size == length and leads_to_sample(chain, seed, path)
+  }
+
+  claim if is_complete(chain, seed) and result is some(path) {
+    any depth: Int {
+      every start: State, further: Int {
+        if chain.is_start(start) and further >= depth { follows(chain, seed, start, further, path) }
+      }
+    }
+  }
+
+  prove every depth: Int, steps_left: Int {
+    if is_complete(chain, seed) and steps_left >= 0 { chain.keeps_promise(seed, depth, steps_left) }
+  } by {
+    complete_list_keeps_promise(chain, seed, depth, steps_left)
+  }
+
+  prove every start: State {
+    if is_complete(chain, seed) and chain.is_start(start) { is_covered(chain, seed, start) }
+  } by {
+    listed_start_is_covered(chain, seed, start)
+  }
+
+  path = chain.draw_path(seed, length) catch _ { return none }
+  proof if is_complete(chain, seed) and length > 0 {
+    path_is_exact(chain, seed, chain.any_start(), path)
+  }
+
+  path
+}
+
+// The same for an ordered chain, and every state between its bottom and top.
+pub fn ordered_path<State: Owned + Copy + Equal>(
+  chain: OrderedChain<State>,
+  seed: i128,
+  length: Size,
+) -> List<State>? {
+  claim if is_monotone(chain, seed) {
+    result is some(path) and path.size == length and leads_to_sample(chain, seed, path)
+  }
+
+  claim if is_monotone(chain, seed) and result is some(path) {
+    any depth: Int {
+      every start: State, further: Int {
+        if chain.is_within(start) and further >= depth {
+          follows(chain, seed, start, further, path)
+        }
+      }
+    }
+  }
+
+  prove every depth: Int, steps_left: Int {
+    if is_monotone(chain, seed) and steps_left >= 0 { chain.keeps_promise(seed, depth, steps_left) }
+  } by {
+    monotone_update_keeps_promise(chain, seed, depth, steps_left)
+  }
+
+  prove every start: State {
+    if is_monotone(chain, seed) and chain.is_within(start) { is_covered(chain, seed, start) }
+  } by {
+    ordered_start_is_covered(chain, seed, start)
+  }
+
+  path = chain.draw_path(seed, length) catch _ { return none }
+  proof if is_monotone(chain, seed) and length > 0 { path_is_exact(chain, seed, chain.top, path) }
+
+  path
+}
+
+// The same for a chain of sites, and every assignment of its values.
+pub fn site_path<Value: Owned + Copy + Key>(
+  chain: SiteChain<Value>,
+  seed: i128,
+  length: Size,
+) -> List<List<Value>>? {
+  claim if keeps_to_values(chain, seed) {
+    result is some(path) and path.size == length and leads_to_sample(chain, seed, path)
+  }
+
+  claim if keeps_to_values(chain, seed) and result is some(path) {
+    any depth: Int {
+      every start: List<Value>, further: Int {
+        if chain.is_start(start) and further >= depth { follows(chain, seed, start, further, path) }
+      }
+    }
+  }
+
+  prove every depth: Int, steps_left: Int {
+    if keeps_to_values(chain, seed) and steps_left >= 0 {
+      chain.keeps_promise(seed, depth, steps_left)
+    }
+  } by {
+    site_update_keeps_promise(chain, seed, depth, steps_left)
+  }
+
+  prove every start: List<Value> {
+    if keeps_to_values(chain, seed) and chain.is_start(start) { is_covered(chain, seed, start) }
+  } by {
+    site_start_is_covered(chain, seed, start)
+  }
+
+  path = chain.draw_path(seed, length) catch _ { return none }
+  proof if keeps_to_values(chain, seed) and length > 0 { path_is_exact(chain, seed, path[0], path) }
+
+  path
+}
+
 // What a user may do with an attempt before finishing it.
 pub type Action = run(max_steps: Size) | save_and_resume
 
@@ -371,5 +486,27 @@ spec fn is_outcome<Chain: Coupling>(chain: Chain, seed: i128, outcome: Chain.Sta
     any depth: Int { ends_in_sample(chain, seed, depth, sample) }
   } else {
     any depth: Int, steps_left: Int { ends_in_breach(chain, seed, depth, steps_left) }
+  }
+}
+
+// Whether a path ends in the seed's sample, unless it's empty, and each of its states after the
+// first is what the update makes of the one before, with that step's numbers.
+spec fn leads_to_sample<Chain: Coupling>(chain: Chain, seed: i128, path: [Chain.State]) -> Bool {
+  (path.is_empty() or is_outcome(chain, seed, some(path[path.size - 1])))
+    and every at in 1..path.size {
+      path[at] == chain.next_state(seed, path[at - 1], path.size - at)
+    }
+}
+
+// Whether `path` is the last states of a chain that was in `start` at `depth` steps ago.
+spec fn follows<Chain: Coupling>(
+  chain: Chain,
+  seed: i128,
+  start: Chain.State,
+  depth: Int,
+  path: [Chain.State],
+) -> Bool {
+  every at, state in path {
+    replayed(chain, seed, start, depth, path.size - 1 - at) == state
   }
 }

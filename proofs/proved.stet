@@ -286,3 +286,114 @@ proof fn sites_settle_once<Value: Owned + Copy + Key>(
 
   prove every site, value in a { is_possible(chain, seed, depth, 0, site, value) }
 }
+
+// Whether this start, from as far back or further, is in each state that any pass settles on.
+spec fn is_covered<Chain: Coupling>(chain: Chain, seed: i128, start: Chain.State) -> Bool {
+  opaque
+
+  every further: Int, depth: Int, steps_left: Int, state: Chain.State {
+    if 0 <= steps_left <= depth <= further and chain.settles_on(seed, depth, steps_left, state) {
+      replayed(chain, seed, start, further, steps_left) == state
+    }
+  }
+}
+
+proof fn listed_start_is_covered<State: Owned + Copy + Key>(
+  chain: ListedChain<State>,
+  seed: i128,
+  start: State,
+) {
+  require is_complete(chain, seed), chain.is_start(start)
+  claim is_covered(chain, seed, start)
+
+  prove every further: Int, depth: Int, steps_left: Int, state: State {
+    if 0 <= steps_left <= depth <= further and chain.settles_on(seed, depth, steps_left, state) {
+      replayed(chain, seed, start, further, steps_left) == state
+    }
+  } by {
+    listed_sample_is_exact(chain, seed, depth, steps_left, state, start, further)
+  }
+}
+
+proof fn ordered_start_is_covered<State: Owned + Copy + Equal>(
+  chain: OrderedChain<State>,
+  seed: i128,
+  start: State,
+) {
+  require is_monotone(chain, seed), chain.is_within(start)
+  claim is_covered(chain, seed, start)
+
+  prove every further: Int, depth: Int, steps_left: Int, state: State {
+    if 0 <= steps_left <= depth <= further and chain.settles_on(seed, depth, steps_left, state) {
+      replayed(chain, seed, start, further, steps_left) == state
+    }
+  } by {
+    ordered_sample_is_exact(chain, seed, depth, steps_left, state, start, further)
+  }
+}
+
+proof fn site_start_is_covered<Value: Owned + Copy + Key>(
+  chain: SiteChain<Value>,
+  seed: i128,
+  start: List<Value>,
+) {
+  require keeps_to_values(chain, seed), chain.is_start(start)
+  claim is_covered(chain, seed, start)
+
+  prove every further: Int, depth: Int, steps_left: Int, state: List<Value> {
+    if 0 <= steps_left <= depth <= further and chain.settles_on(seed, depth, steps_left, state) {
+      replayed(chain, seed, start, further, steps_left) == state
+    }
+  } by {
+    site_sample_is_exact(chain, seed, depth, steps_left, state, start, further)
+  }
+}
+
+// One covered start is enough to link a path's states to each other, and to the sample, which may
+// come from another pass.
+proof fn path_is_exact<Chain: Coupling>(
+  chain: Chain,
+  seed: i128,
+  covered: Chain.State,
+  path: [Chain.State],
+) {
+  require ends_in_path(chain, seed, path), is_covered(chain, seed, covered)
+  claim leads_to_sample(chain, seed, path)
+  claim any depth: Int {
+    every start: Chain.State, further: Int {
+      if is_covered(chain, seed, start) and further >= depth {
+        follows(chain, seed, start, further, path)
+      }
+    }
+  }
+
+  prove every depth: Int, start: Chain.State, further: Int {
+    if settles_on_path(chain, seed, depth, path)
+        and is_covered(chain, seed, start)
+        and further >= depth {
+      follows(chain, seed, start, further, path)
+    }
+  }
+
+  prove every depth: Int, sample: Chain.State, further: Int {
+    if ends_in_sample(chain, seed, depth, sample)
+        and settles_on_path(chain, seed, further, path)
+        and further >= depth {
+      leads_to_sample(chain, seed, path)
+    }
+  } by {
+    followed_path_leads_to_sample(chain, seed, covered, further, path)
+  }
+}
+
+proof fn followed_path_leads_to_sample<Chain: Coupling>(
+  chain: Chain,
+  seed: i128,
+  start: Chain.State,
+  depth: Int,
+  path: [Chain.State],
+) {
+  require follows(chain, seed, start, depth, path), path.size <= depth
+  require is_outcome(chain, seed, some(replayed(chain, seed, start, depth, 0)))
+  claim leads_to_sample(chain, seed, path)
+}

@@ -28,13 +28,13 @@ fn follow_laws<State: Owned + Copy + Key + Json + Bytes<bytes.Anywhere>>(inputs:
   {
     listed = ListedChain(inputs.states, inputs.update)
     _ = listed_pauses_agree(listed, inputs.seed, inputs.actions)
-    _ = listed.draw_path(inputs.seed, inputs.length)
+    _ = listed_path(listed, inputs.seed, inputs.length)
     ordered = OrderedChain(inputs.bottom, inputs.top, inputs.is_at_most, inputs.update)
     _ = ordered_pauses_agree(ordered, inputs.seed, inputs.actions)
-    _ = ordered.draw_path(inputs.seed, inputs.length)
+    _ = ordered_path(ordered, inputs.seed, inputs.length)
     sites = SiteChain(inputs.states, inputs.neighbors, inputs.site_update)
     _ = site_pauses_agree(sites, inputs.seed, inputs.actions)
-    _ = sites.draw_path(inputs.seed, inputs.length)
+    _ = site_path(sites, inputs.seed, inputs.length)
   } catch _ {}
 }
 
