@@ -140,6 +140,7 @@ pub fn listed_draw<State: Owned + Copy + Key>(chain: ListedChain<State>, seed: i
   prove every depth: Int, steps_left: Int {
     if is_complete(chain, seed) { not ends_in_breach(chain, seed, depth, steps_left) }
   } by {
+    // A breach would show in the states after its step.
     complete_list_keeps_promise(chain, seed, depth, steps_left - 1)
   }
 
@@ -248,6 +249,7 @@ pub fn listed_path<State: Owned + Copy + Key>(
     }
   }
 
+  // `draw_path` can fail in passes that a draw doesn't make, so this is about every depth.
   prove every depth: Int, steps_left: Int {
     if is_complete(chain, seed) and steps_left >= 0 { chain.keeps_promise(seed, depth, steps_left) }
   } by {
