@@ -119,11 +119,36 @@ The update has to keep to your values for every combination, even one that the c
 
 Its checkpoints have their own type, such as `SiteCheckpoint<Int>`, which holds the chain's `values` and `neighbors`, and each site's `possible` values. Neither type of checkpoint can be read as the other: `json.decode` fails with a `json.Error`, and `bytes.try_decode` returns none.
 
+## The states that led up to a sample
+
+`chain.draw_path(seed, length)` returns a list of any kind of chain's last `length` states, oldest first. The last is the seed's sample, and the one before it is where the chain was just before the step that's 1 step ago. The whole path is drawn exactly, so it shows how the chain moves in the long run.
+
+```stet
+import local/perfectsample { OrderedChain, at_most }
+import random { Rng }
+
+fn queue(waiting: Int, edit numbers: Rng) -> Int {
+  if numbers.chance(0.5) { min(waiting + 1, 20) } else { max(waiting - 1, 0) }
+}
+
+fn main() {
+  chain = OrderedChain(bottom: 0, top: 20, is_at_most: at_most, update: queue)
+  Console.print("{chain.draw_path(2027, length: 5)} led up to {chain.draw(2027)}")
+}
+```
+
+A step that changes nothing still counts, so a path can have repeats. A chain of sites' states list the values by site, and are a whole step apart. A length of 1 gives just the sample, and 0 gives an empty list without taking a step. Like a budget, a length is a `Size`, so it can't be negative.
+
+If `draw` would give a report, so does a path of any length but 0, and it's the same one. The starts have to agree on a path's oldest state, so a path of 2 or more goes further back than `draw` does. It checks those steps too, and can report a broken promise that `draw` never meets.
+
+A path has no limit on its time, and can't be paused or saved. Its memory grows with its length, and not with the depth.
+
 ## Calls
 
 | Call | What it does |
 |-|-|
 | `chain.draw(seed)` | Returns a sample, however long that takes. |
+| `chain.draw_path(seed, length)` | Returns that many states, oldest first, which end in the same sample. |
 | `chain.start(seed)` | Returns an `Attempt` at the same sample. |
 | `attempt.run(max_steps)` | Takes at most that many steps, and returns the sample, or none so far. |
 | `attempt.finish()` | Runs until it has the sample. |
@@ -149,7 +174,7 @@ If you store a checkpoint's fields in a format of your own, store `version` too,
 - **Use a different seed for each draw.** Count up, take them from a generator, or space them by any fixed amount, and their samples are unrelated. Only a seed's low 64 bits count, so seeds that differ by a multiple of 2^64 are the same seed.
 - **Resume a slow attempt, and don't swap it for a new seed.** Some states take longer to find than others, so giving up biases your samples.
 - **The starts have to be able to meet.** If they can't, as in a periodic chain, `draw` never returns and `run` keeps returning none. There's no built-in limit, so use `run` if you want a budget. The starts meet soonest if every state uses its numbers in the same way.
-- **The order has to hold for all states.** Each step only compares the current pass's two tracked states, with each other and with the bounds, and passes aren't compared with each other. Any other breach goes unseen, and biases your samples. So try a small version of your chain as a `ListedChain` too, which should give the same sample for each seed.
+- **The order has to hold for all states.** Each step only compares the current pass's two tracked states, with each other and with the bounds, and passes aren't compared with each other. Any other breach goes unseen, and biases your samples. It can also make a path end in a state other than its seed's sample. So try a small version of your chain as a `ListedChain` too, which should give the same sample for each seed.
 - **Different states can't tie.** If two are each at most the other, as when lists are ordered by their sums, your samples can be biased. A tie between the bottom and the top is refused when you make the chain, and one between a pass's two tracked states is reported. Any other tie goes unseen.
 - **Resume with the same update, and an unedited checkpoint.** Other states, bounds, values or neighbors are refused, and so is a checkpoint that plainly no attempt made. But `resume` doesn't take the saved steps again, so it can't detect a changed update, or an edit that leaves a plausible seed, time or state.
 - **Treat equal states alike.** States agree when they're `==`, so an update shouldn't tell 0.0 from -0.0, or depend on the order of a Set.
@@ -177,6 +202,12 @@ For a chain of sites:
 - **Making one.** It's refused just when it has one of the four faults, and the fault and the site that are named are real ones.
 - **Refusals.** `resume` checks versions and times as above. It only accepts a checkpoint that has the chain's values and neighbors, and for each site some listed values and no others, or all of them if its pass hasn't taken a step.
 
+For a path, on all three kinds of chain:
+
+- **Its states.** It has just the length that you asked for, and in one pass with no breach, the tracked starts agree on each of its states at that state's time. A path of one state comes from the draw's own pass.
+- **Exactness.** If the chain keeps its promises, a path is never reported. Unless it's empty, it ends in its seed's sample. Each of its states after the first is what the update makes of the one before, with that step's numbers. Starting in any state, from far enough back or any further, the chain follows that very path.
+- **Reports.** A length of 0 gives none. For any other, if the draw ends in a breach, the path fails with a true report of that same step of that same pass. Otherwise only a path of 2 or more can fail, with a true report of some pass's first breach.
+
 Where the proofs stop:
 
 - Stet proves generic code for one type at a time. These are checked for states, and sites' values, that are Int, Text, `List<u8>`, `List<Int>`, one type of named states and one record, and `each_at_most` for those two kinds of list. Another such type takes a line in proofs/states.stet. Floats, Sets and Maps aren't covered, since two of those can be `==` and still differ.
@@ -184,4 +215,4 @@ Where the proofs stop:
 - They say nothing of the sample from a checkpoint that was edited, or that's resumed with another update.
 - They don't show that `random`'s numbers are random, or that different seeds give independent samples.
 
-The rest is only tested: that draws end, states that are floats, resuming with the states listed in another order, which reason a refusal gives, that an older checkpoint reads as version 1, that different seeds share no numbers and give uncorrelated samples, that a failed attempt repeats the very same report, how a report is printed, what `depth` and `at_most` return, and that only a seed's low 64 bits count. For a chain of sites, so are the count of undecided sites, that sites share no numbers, a report's `numbers()`, that the order of the values changes nothing, that a listed chain of its whole step draws the same samples, and that the two types of checkpoint can't be read as each other. The tests also compare draws with a plain version, and their frequencies with known distributions.
+The rest is only tested: that draws end, states that are floats, resuming with the states listed in another order, which reason a refusal gives, that an older checkpoint reads as version 1, that different seeds share no numbers and give uncorrelated samples, that a failed attempt repeats the very same report, how a report is printed, what `depth` and `at_most` return, and that only a seed's low 64 bits count. For a chain of sites, so are the count of undecided sites, that sites share no numbers, a report's `numbers()`, that the order of the values changes nothing, that a listed chain of its whole step draws the same samples, and that the two types of checkpoint can't be read as each other. For a path, so are that it ends, that a length of 0 takes no step, and that its report is the very same as the draw's where several would be true. The tests also compare draws and paths with a plain version, and their frequencies with known distributions.

@@ -50,6 +50,10 @@ gas=$(tmp/main | tail -n 1)
 echo "$gas" | grep -qxE '\[([01], ){29}[01]\]' || wrong "the third example gave '$gas'"
 if echo "$gas" | grep -qE '1, 1|^\[1.*1\]$'; then wrong "two neighbors are both 1 in $gas"; fi
 
+build_example 4 2027
+path=$(tmp/main)
+echo "$path" | grep -qxE '\[([0-9]+, ){4}([0-9]+)\] led up to \2' || wrong "the path was '$path'"
+
 # The example that saves its progress gives a seed's own sample, whatever was drawn before it.
 sed 's/^  may run nothing$/  may edit queue.json/' package.stet > limits && mv limits package.stet
 build_example 2 2028
