@@ -184,29 +184,34 @@ The numbers come from `random`'s seeded generator, so samples are as exact as th
 
 ## What's proved
 
-These hold for any update and any order. proved.stet has the main laws. Budgets, pauses and checkpoints are proved for all three kinds, and the other items in this list are about listed and ordered chains.
+These hold for any update and any order, and proved.stet has the main laws. A *pass* is one run from some depth in the past to the present. Its *tracked starts* are all of a listed chain's states, or an ordered chain's bottom and top.
+
+For all three kinds of chain:
+
+- **Budgets.** `run` takes at most the steps that it's given. If it returns none, it took them all, and they didn't find the sample.
+- **Pauses and checkpoints.** A chain accepts its own attempts' checkpoints, up to 2^60 steps back, and carries on from the same step. However often an attempt is paused, saved and resumed, it gives the sample that `draw` does, or a report if `draw` does. A checkpoint reads back unchanged from JSON and from bytes.
+
+For listed and ordered chains:
 
 - **Samples.** A sample is the state that every tracked start reaches at the present, when each step's numbers depend only on the seed and how long ago the step is. It comes from the first pass in which they agree.
 - **Exactness.** If the list of states is complete, or the update does preserve a partial order and its bounds, then the chain is never reported. Starting in any of its states, however much further back, ends in the same sample.
 - **Reports.** `draw`, `run` and `finish` fail at the first step that takes a tracked state out of the list or the bounds, or leaves a pass's two tracked states crossed or tied, and at no other. The caller gets that step, its real moves and a kind of breach that's true of them. A crossing or a tie is only reported if both states stayed within the bounds.
-- **Budgets.** `run` takes at most the steps that it's given. If it returns none, it took them all, and they didn't find the sample.
-- **Pauses and checkpoints.** A chain accepts its own attempts' checkpoints, up to 2^60 steps back, and carries on from the same step. However often an attempt is paused, saved and resumed, it gives the sample that `draw` does, or a report if `draw` does. A checkpoint reads back unchanged from JSON and from bytes.
 - **Refusals.** `resume` only accepts a checkpoint that has version 2, the chain's starts, a depth of 1, 2, 4, … or 2^60, and from none to that many steps left. If its pass hasn't taken a step, it has to be tracking the starts. Otherwise it has to be tracking distinct states that are listed, or that are within the bounds, in order and not tied.
 - **Orders.** `each_at_most` is true just when two lists have the same size and are in order at every place, and that's a partial order. An ordered chain is refused just when its bottom and top show that its order is wrong.
 
 For a chain of sites:
 
 - **Samples.** A pass tracks just the possible values that are described above, when a site's numbers depend only on the seed, the step and the site. The sample comes from the first pass that leaves one at every site.
-- **Exactness.** If the update returns one of your values whenever it's given a combination of them, the chain is never reported. Every assignment of your values ends in the sample, from that pass's depth or any further back. The function that `whole_step` stores takes the steps that this is about.
+- **Exactness.** If the update returns one of your values whenever it's given a combination of them, the chain is never reported. Every assignment of your values ends in the sample, from that pass's depth or any further back.
 - **Reports.** `draw`, `run` and `finish` fail at the first step and site where a combination that's tried gives an unlisted value, and nowhere else. The report has such a combination and its real result.
 - **Making one.** It's refused just when it has one of the four faults, and the fault and the site that are named are real ones.
 - **Refusals.** `resume` checks versions and times as above. It only accepts a checkpoint that has the chain's values and neighbors, and for each site some listed values and no others, or all of them if its pass hasn't taken a step.
 
 For a path, on all three kinds of chain:
 
-- **Its states.** It has just the length that you asked for, and in one pass with no breach, the tracked starts agree on each of its states at that state's time. A path of one state comes from the draw's own pass.
-- **Exactness.** If the chain keeps its promises, a path is never reported. Unless it's empty, it ends in its seed's sample. Each of its states after the first is what the update makes of the one before, with that step's numbers. Starting in any state, from far enough back or any further, the chain follows that very path.
-- **Reports.** A length of 0 gives none. For any other, if the draw ends in a breach, the path fails with a true report of that same step of that same pass. Otherwise only a path of 2 or more can fail, with a true report of some pass's first breach.
+- **Its states.** A path has just the length that you asked for. It comes from one pass that saw no broken promise, and in which the starts agreed on every state of the path.
+- **Exactness.** If the chain keeps to its list, its order or its values, as above, a path is never reported. Unless it's empty, it ends in its seed's sample. Each of its states after the first is what the update makes of the one before, with that step's numbers. Whichever state the chain starts in, from far enough back, it follows that very path.
+- **Reports.** A path of length 0 never fails. Any other fails if its seed's draw does, with a true report of the same step. If the draw gives a sample, only a path of 2 or more can fail, with a true report of the first broken promise in some pass.
 
 Where the proofs stop:
 
@@ -215,4 +220,14 @@ Where the proofs stop:
 - They say nothing of the sample from a checkpoint that was edited, or that's resumed with another update.
 - They don't show that `random`'s numbers are random, or that different seeds give independent samples.
 
-The rest is only tested: that draws end, states that are floats, resuming with the states listed in another order, which reason a refusal gives, that an older checkpoint reads as version 1, that different seeds share no numbers and give uncorrelated samples, that a failed attempt repeats the very same report, how a report is printed, what `depth` and `at_most` return, and that only a seed's low 64 bits count. For a chain of sites, so are the count of undecided sites, that sites share no numbers, a report's `numbers()`, that the order of the values changes nothing, that a listed chain of its whole step draws the same samples, and that the two types of checkpoint can't be read as each other. For a path, so are that it ends, that a length of 0 takes no step, and that its report is the very same as the draw's where several would be true. The tests also compare draws and paths with a plain version, and their frequencies with known distributions.
+These are only tested:
+
+- **Draws.** That they end, that states can be floats, and what `depth` and `at_most` return.
+- **Seeds.** That different seeds share no numbers and give uncorrelated samples, and that only a seed's low 64 bits count.
+- **Reports.** How one is printed. Where several would be true, that a failed attempt repeats the very same one, and that a path gives the very one that its draw does.
+- **Checkpoints.** Resuming with the states listed in another order, that an older checkpoint reads as version 1, and that the two types of checkpoint can't be read as each other.
+- **Refusals.** Which reason is given for refusing a checkpoint or an order, or a chain of sites with several faults.
+- **Chains of sites.** That `whole_step` returns the step that samples and paths are proved to follow, and that a listed chain of it draws the same samples. Also the count of undecided sites, a report's `numbers()`, that sites share no numbers, and that the order of the values changes no sample.
+- **Paths.** That they end, and that a length of 0 takes no step.
+
+The tests also compare draws and paths with a plain version, and their frequencies with known distributions. Memory use is only measured by hand.
