@@ -148,11 +148,12 @@ pub spec fn settles_on_path<Chain: Coupling>(
     and every at, state in path { chain.settles_on(seed, depth, path.size - 1 - at, state) }
 }
 
-// Whether a draw has to end with a sample, and a pass from at least as far back settles on `path`.
-// For a path of one state, that's the draw's own pass.
+// Whether a draw has to end with the last state of `path`, and a pass from at least as far back
+// settles on all of it. For a path of one state, that's the draw's own pass.
 pub spec fn ends_in_path<Chain: Coupling>(chain: Chain, seed: i128, path: [Chain.State]) -> Bool {
   any depth: Int, sample: Chain.State, further: Int {
     ends_in_sample(chain, seed, depth, sample)
+      and path.last() == sample
       and settles_on_path(chain, seed, further, path)
       and if path.size == 1 { further == depth } else { further >= depth }
   }

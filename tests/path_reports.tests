@@ -2,6 +2,7 @@
 
 import perfectsample { Move, OrderBroken, OrderedChain, Step, at_most }
 import random { Rng }
+import ./model { Rule, Update, by_rules, next_state }
 
 // A queue that's served in pairs, which breaks the order at 1 and 2.
 fn in_pairs(waiting: Int, edit numbers: Rng) -> Int {
@@ -65,4 +66,96 @@ test "a path that would end in a state that ties with its sample reports a tie" 
   }
 
   expect paths == 9112
+}
+
+// Any relation in which 0 is a bottom and 4 is a top. It needn't be transitive, and other states
+// can tie, even with those two.
+fn related(lower: Int, upper: Int, also: [[Bool; 5]; 5]) -> Bool {
+  lower == upper or lower == 0 or upper == 4 or ((lower, upper) != (4, 0) and also[lower][upper])
+}
+
+type Passes = path(List<Int>) | breach(steps_ago: Int, from: (Int, Int))
+
+// What a path's own passes find, after a draw that ended at `depth`.
+fn plain_passes(
+  is_at_most: fn(Int, Int) -> Bool,
+  take update: Update,
+  seed: i128,
+  depth: Int,
+  length: Size,
+) -> Passes {
+  var lower = 0, upper = 4, path = List<Int>()
+  for steps_ago in reverse 1..length + depth {
+    from = (lower, upper)
+    lower = next_state(update, seed, lower, steps_ago)
+    upper = next_state(update, seed, upper, steps_ago)
+    is_below = is_at_most(lower, upper) and not is_at_most(upper, lower)
+    if lower != upper and not is_below { return :breach(steps_ago, from) }
+    if steps_ago > length { continue }
+    if lower != upper {
+      return plain_passes(is_at_most, update, seed, 2 * depth, length)
+    }
+
+    path.push(lower)
+  }
+
+  :path(path)
+}
+
+// Whether it's a crossing or a tie that the update really makes, from states that were in order.
+fn is_real(report: OrderBroken<Int>, is_at_most: fn(Int, Int) -> Bool, update: Update) -> Bool {
+  (lower, upper, is_tie) = match report.breach {
+    :crossed(low, high) => (low, high, false)
+    :tied(low, high) => (low, high, true)
+    else => return false
+  }
+
+  Step { seed, steps_ago } = report.step
+  [lower, upper].all(move => move.to == next_state(update, seed, move.from, steps_ago))
+    and is_at_most(lower.from, upper.from)
+    and lower.to != upper.to
+    and is_at_most(lower.to, upper.to) == is_tie
+    and (is_at_most(upper.to, lower.to) or not is_tie)
+}
+
+test "with any update and order, a path is as its passes find it, unless it misses its sample" (
+  rules: List<Rule>,
+  also: [[Bool; 5]; 5],
+  first_seed: Int,
+) {
+  length = each(2, 3, 9)
+  order = related(_, _, also)
+  update = by_rules(_, _, rules)
+  chain = OrderedChain(0, 4, order, update)
+  for offset in 0..10 {
+    seed = i128(first_seed) + offset
+    var attempt = chain.start(seed)
+    sample = attempt.finish() catch _ { continue }
+    match plain_passes(order, update, seed, attempt.depth(), length) {
+      :path(path) if path.last() == sample => expect chain.draw_path(seed, length) == path
+      :path(_) => expect chain.draw_path(seed, length) fails report
+        and report.step.seed == seed
+        and is_real(report, order, update)
+      :breach(steps_ago, from) => expect chain.draw_path(seed, length) fails report
+        and report.step == Step { seed, steps_ago }
+        and is_real(report, order, update)
+        and report.breach is :crossed(lower, upper) | :tied(lower, upper)
+        and (lower.from, upper.from) == from
+    }
+  }
+}
+
+// Treats 0.0 as the rules' state 0, and -0.0 as their state 1, though the two are `==`.
+fn by_sign(state: F64, edit numbers: Rng, rules: [Rule]) -> F64 {
+  states = [0.0, -0.0, 1.0, 2.0, 3.0]
+  from = states.find_where(other => other.bits() == state.bits()) else panic("an unknown state")
+  states[by_rules(from, edit numbers, rules)]
+}
+
+test "a path ends in its sample even if the update tells equal states apart" (rules: List<Rule>) {
+  chain = OrderedChain(0.0, 3.0, at_most, by_sign(_, _, rules))
+  for seed in 0..20 {
+    path = chain.draw_path(seed, 3) catch _ { continue }
+    expect path.last() == chain.draw(seed)
+  }
 }
