@@ -141,6 +141,8 @@ A step that changes nothing still counts, so a path can have repeats. A chain of
 
 If `draw` would give a report, so does a path of any length but 0, and it's the same one. The starts have to agree on a path's oldest state, so a path of 2 or more goes further back than `draw` does. It checks those steps too, and can report a broken promise that `draw` never meets.
 
+You're never given a path that ends in a state other than its seed's sample. Only a broken order can lead to one, and then the path fails with `OrderBroken`, which has a crossing or a tie between a state of the path's pass and one of the draw's. `draw` still gives that seed's sample, but none of the chain's samples can be trusted.
+
 A path has no limit on its time, and can't be paused or saved. Its memory grows with its length, and not with the depth.
 
 ## Calls
@@ -174,10 +176,10 @@ If you store a checkpoint's fields in a format of your own, store `version` too,
 - **Use a different seed for each draw.** Count up, take them from a generator, or space them by any fixed amount, and their samples are unrelated. Only a seed's low 64 bits count, so seeds that differ by a multiple of 2^64 are the same seed.
 - **Resume a slow attempt, and don't swap it for a new seed.** Some states take longer to find than others, so giving up biases your samples.
 - **The starts have to be able to meet.** If they can't, as in a periodic chain, `draw` never returns and `run` keeps returning none. There's no built-in limit, so use `run` if you want a budget. The starts meet soonest if every state uses its numbers in the same way.
-- **The order has to hold for all states.** Each step only compares the current pass's two tracked states, with each other and with the bounds, and passes aren't compared with each other. Any other breach goes unseen, and biases your samples. It can also make a path end in a state other than its seed's sample. So try a small version of your chain as a `ListedChain` too, which should give the same sample for each seed.
-- **Different states can't tie.** If two are each at most the other, as when lists are ordered by their sums, your samples can be biased. A tie between the bottom and the top is refused when you make the chain, and one between a pass's two tracked states is reported. Any other tie goes unseen.
+- **The order has to hold for all states.** Each step only compares the current pass's two tracked states, with each other and with the bounds. Two passes are only compared if a path would contradict its sample. Any other breach goes unseen, and biases your samples. So try a small version of your chain as a `ListedChain` too, which should give the same sample for each seed.
+- **Different states can't tie.** If two are each at most the other, as when lists are ordered by their sums, your samples can be biased. A tie between the bottom and the top is refused when you make the chain, and one between a pass's two tracked states is reported. Any other tie goes unseen, unless it makes a path contradict its sample.
 - **Resume with the same update, and an unedited checkpoint.** Other states, bounds, values or neighbors are refused, and so is a checkpoint that plainly no attempt made. But `resume` doesn't take the saved steps again, so it can't detect a changed update, or an edit that leaves a plausible seed, time or state.
-- **Treat equal states alike.** States agree when they're `==`, so an update shouldn't tell 0.0 from -0.0, or depend on the order of a Set.
+- **Treat equal states alike.** States agree when they're `==`, so an update or an order shouldn't tell 0.0 from -0.0, or depend on the order of a Set.
 - **Make a step worth its cost.** Each one compares whole states, so on a lattice, update every site in one step.
 
 The numbers come from `random`'s seeded generator, so samples are as exact as those numbers are random. None are stored, and memory doesn't grow with the depth. On one core, a 256 by 256 magnet at temperature 3 takes about 0.2 s, and a list of a million states that meet within six steps about 0.5 s. A 256 by 256 hard-core gas takes about 1.2 s and 25 MB.
@@ -210,8 +212,9 @@ For a chain of sites:
 For a path, on all three kinds of chain:
 
 - **Its states.** A path has just the length that you asked for. It comes from one pass that saw no broken promise, and in which the starts agreed on every state of the path.
-- **Exactness.** If the chain keeps to its list, its order or its values, as above, a path is never reported. Unless it's empty, it ends in its seed's sample. Each of its states after the first is what the update makes of the one before, with that step's numbers. Whichever state the chain starts in, from far enough back, it follows that very path.
-- **Reports.** A path of length 0 never fails. Any other fails if its seed's draw does, with a true report of the same step. If the draw gives a sample, only a path of 2 or more can fail, with a true report of the first broken promise in some pass.
+- **Its end.** Unless it's empty, it ends in its seed's sample, even if the chain breaks its promises. That's checked on every call. It's proved that the check can only fail on an ordered chain, and that a report is then found.
+- **Exactness.** If the chain keeps to its list, its order or its values, as above, a path is never reported. Each of its states after the first is what the update makes of the one before, with that step's numbers. Whichever state the chain starts in, from far enough back, it follows that very path.
+- **Reports.** A path of length 0 never fails. Any other fails if its seed's draw does, with a true report of the same step. If the draw gives a sample, only a path of 2 or more can fail, with a true report of the first broken promise in some pass. Or else, on an ordered chain, a pass from further back ends in another state, and the report is a true one of two moves at one of the seed's steps, from a state and one that it's at most.
 
 Where the proofs stop:
 

@@ -6,7 +6,8 @@ import random { Rng }
 import ./attempt { Attempt }
 import ./checkpoint { BadCheckpoint, Checkpoint, Progress }
 import ./past {
-  all_are_in, ends_in_breach, ends_in_path, ends_in_sample, is_path_report, moved, replayed,
+  all_are_in, are_unbreached, breach_stays_seen, end_alike, ends_in_breach, ends_in_path,
+  ends_in_sample, is_path_report, moved, passes_through, replayed,
 }
 import ./path { find_path }
 import ./printable { Printable }
@@ -197,6 +198,15 @@ pub ListedChain<State> is Coupling {
 
   fn agreed_state(self, tracked: List<Int>) -> State? {
     if tracked.size == 1 { @states.key_at(tracked[0]) } else { none }
+  }
+
+  spec fn is_true_of_a_pair(self, _report: UnlistedState<State>, _seed: i128) -> Bool { false }
+
+  // There's nothing to find, since the deeper pass goes through one of the other's starts.
+  fn compare_passes(self, seed: i128, depth: Int, further: Int) {
+    proof if are_unbreached(self, seed, depth, further) {
+      passes_end_alike(self, seed, depth, further)
+    }
   }
 
   spec fn lists_starts(self, states: [State]) -> Bool {

@@ -5,7 +5,8 @@ import random { Rng }
 import ./attempt { Attempt }
 import ./checkpoint { BadCheckpoint, Checkpoint, Progress }
 import ./past {
-  all_are_in, ends_in_breach, ends_in_path, ends_in_sample, is_path_report, moved, replayed,
+  all_are_in, are_unbreached, breach_stays_seen, ends_in_breach, ends_in_path, ends_in_sample,
+  is_path_report, moved, replayed,
 }
 import ./path { find_path }
 import ./printable { Printable }
@@ -104,7 +105,8 @@ pub fn OrderedChain.draw(self, seed: i128) -> State fails OrderBroken<State> {
 }
 
 // Returns the last `length` states, oldest first, which end in the sample that `draw` gives. Unless
-// `length` is 0, this gives any report that `draw` would, and like `draw` it may never return.
+// `length` is 0, this gives any report that `draw` would, and like `draw` it may never return. If a
+// broken order would make them end in another state, it reports a crossing or a tie.
 pub fn OrderedChain.draw_path(self, seed: i128, length: Size) -> List<State>
     fails OrderBroken<State> {
   claim if succeeds {
@@ -205,6 +207,51 @@ pub OrderedChain<State> is Coupling {
     if tracked is :met(state) { state } else { none }
   }
 
+  spec fn is_true_of_a_pair(self, report: OrderBroken<State>, seed: i128) -> Bool {
+    report.step.seed == seed
+      and report.breach is :crossed(lower, upper) | :tied(lower, upper)
+      and @precedes(lower.from, upper.from)
+      and @reports_breach(report, lower.from, upper.from, report.step)
+  }
+
+  // The deeper pass is between the bottom and the top when they set out from `depth`. If it stays
+  // between them, it has to end where they meet.
+  fn compare_passes(self, seed: i128, depth: Int, further: Int) fails OrderBroken<State> {
+    spec unbreached = are_unbreached(self, seed, depth, further)
+
+    claim if unbreached and fails report { @is_true_of_a_pair(report, seed) }
+    claim if unbreached and succeeds {
+      @is_between(replayed(self, seed, @bottom, further, 0), @ends_at(seed, depth, 0))
+    }
+
+    var between = copy @bottom
+    for steps_left in reverse depth..further {
+      invariant identical(between, replayed(self, seed, @bottom, further, steps_left))
+
+      proof if unbreached { breach_stays_seen(self, seed, further, steps_left, 0) }
+      between = @checked_update(between, Step { seed, steps_ago: steps_left + 1 })
+    }
+
+    proof if unbreached { breach_stays_seen(self, seed, further, depth, 0) }
+    var bounds = @every_start()
+    for steps_left in reverse 0..depth {
+      invariant @is_tracking(bounds, seed, depth, steps_left)
+      invariant steps_left == depth or @is_between(between, bounds.ends())
+      invariant if unbreached {
+        identical(between, replayed(self, seed, @bottom, further, steps_left))
+      }
+
+      proof if unbreached {
+        breach_stays_seen(self, seed, depth, steps_left, 0)
+        breach_stays_seen(self, seed, further, steps_left, 0)
+      }
+
+      step = Step { seed, steps_ago: steps_left + 1 }
+      between = @checked_between(between, bounds, step)
+      bounds = @after_step(bounds, step)
+    }
+  }
+
   spec fn lists_starts(self, states: [State]) -> Bool { states == [@bottom, @top] }
 
   spec fn could_track(self, states: [State]) -> Bool {
@@ -261,8 +308,9 @@ fn OrderedChain.has_starts(self, starts: [State]) -> Bool {
   starts is [bottom, top] and bottom == @bottom and top == @top
 }
 
-// Takes a step from two states that are in order, and checks that they still are.
-fn OrderedChain.checked_pair(self, lower: State, upper: State, step: Step) -> Bounds<State>
+// Takes a step from two states that are in order, and checks that they still are. Without `inline`,
+// a draw from a simple chain would do a tenth more work.
+inline fn OrderedChain.checked_pair(self, lower: State, upper: State, step: Step) -> Bounds<State>
     fails OrderBroken<State> {
   next_lower = @checked_update(lower, step)
   next_upper = @checked_update(upper, step)
@@ -276,6 +324,31 @@ fn OrderedChain.checked_pair(self, lower: State, upper: State, step: Step) -> Bo
   }
 
   fail OrderBroken { step, breach: :crossed(lower_move, upper_move) }
+}
+
+// Takes a step from a state that's between the bounds, and checks that it stays between them.
+fn OrderedChain.checked_between(self, state: State, bounds: Bounds<State>, step: Step) -> State
+    fails OrderBroken<State> {
+  spec lowest = bounds.ends().0
+  spec highest = bounds.ends().1
+  spec next = moved(@update, step.seed, state, step.steps_ago)
+  spec was_between = (lowest == state or @precedes(lowest, state))
+    and (state == highest or @precedes(state, highest))
+
+  claim succeeds == (@keeps_order(lowest, state, step) and @keeps_order(state, highest, step))
+  claim if succeeds { identical(result, next) }
+  claim if was_between and @is_within(next) and @keeps_order(lowest, highest, step) {
+    if fails report { @is_true_of_a_pair(report, step.seed) }
+  }
+
+  (lower, upper) = match bounds {
+    :apart(low, high) => (low, high)
+    :met(both) => (both, both)
+  }
+
+  _ = @checked_pair(lower, state, step)
+  _ = @checked_pair(state, upper, step)
+  @checked_update(state, step)
 }
 
 fn OrderedChain.is_below(self, lower: State, upper: State) -> Bool {
@@ -334,6 +407,10 @@ spec fn OrderedChain.ends_at(self, seed: i128, depth: Int, steps_left: Int) -> (
 spec fn OrderedChain.are_in_order(self, lower: State, upper: State) -> Bool {
   is_below = @precedes(lower, upper) and not @precedes(upper, lower)
   (lower == upper or is_below) and @is_within(lower) and @is_within(upper)
+}
+
+spec fn OrderedChain.is_between(self, state: State, ends: (State, State)) -> Bool {
+  @are_in_order(ends.0, state) and @are_in_order(state, ends.1)
 }
 
 spec fn OrderedChain.keeps_order(self, lower: State, upper: State, step: Step) -> Bool {

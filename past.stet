@@ -173,6 +173,34 @@ pub spec fn reports_first_breach<Chain: Coupling>(
   }
 }
 
+// Whether the pass from `depth` and one from `further` back both reach the present with no breach.
+pub spec fn are_unbreached<Chain: Coupling>(
+  chain: Chain,
+  seed: i128,
+  depth: Int,
+  further: Int,
+) -> Bool {
+  1 <= depth < further
+    and has_no_breach(chain, seed, depth, 0)
+    and has_no_breach(chain, seed, further, 0)
+}
+
+// Whether two passes end in the same state, if each settles on one.
+pub spec fn end_alike<Chain: Coupling>(chain: Chain, seed: i128, depth: Int, further: Int) -> Bool {
+  every a: Chain.State, b: Chain.State {
+    if chain.settles_on(seed, depth, 0, a) and chain.settles_on(seed, further, 0, b) { a == b }
+  }
+}
+
+// Whether a pass from further back than the draw's ends in a state other than its sample.
+pub spec fn has_contradicted_sample<Chain: Coupling>(chain: Chain, seed: i128) -> Bool {
+  any depth: Int, sample: Chain.State, further: Int {
+    ends_in_sample(chain, seed, depth, sample)
+      and are_unbreached(chain, seed, depth, further)
+      and not end_alike(chain, seed, depth, further)
+  }
+}
+
 // Whether a path may fail with this report. It has to be true of the breach that the draw ends in,
 // unless the draw has a sample and the path needs more than that.
 pub spec fn is_path_report<Chain: Coupling>(
@@ -189,6 +217,9 @@ pub spec fn is_path_report<Chain: Coupling>(
   has_sample = any depth: Int, sample: Chain.State { ends_in_sample(chain, seed, depth, sample) }
   (length > 0 and is_from_draw)
     or (length > 1 and has_sample and reports_first_breach(chain, seed, report))
+    or (length > 1
+      and has_contradicted_sample(chain, seed)
+      and chain.is_true_of_a_pair(report, seed))
 }
 
 internal proof fn depths_double<Chain: Coupling>(chain: Chain, seed: i128, depth: Int) {
@@ -197,4 +228,43 @@ internal proof fn depths_double<Chain: Coupling>(chain: Chain, seed: i128, depth
   claim depth.is_power_of_two()
 
   if depth > 1 { depths_double(chain, seed, depth / 2) }
+}
+
+internal proof fn breach_stays_seen<Chain: Coupling>(
+  chain: Chain,
+  seed: i128,
+  depth: Int,
+  at_breach: Int,
+  steps_left: Int,
+) {
+  require steps_left <= at_breach < depth
+  decreases at_breach - steps_left
+  claim if not chain.keeps_promise(seed, depth, at_breach) {
+    not has_no_breach(chain, seed, depth, steps_left)
+  }
+
+  if steps_left < at_breach {
+    breach_stays_seen(chain, seed, depth, at_breach, steps_left + 1)
+  }
+}
+
+// A run from further back is, from `depth` on, a run from wherever it had got to.
+internal proof fn passes_through<Chain: Coupling>(
+  chain: Chain,
+  seed: i128,
+  start: Chain.State,
+  further: Int,
+  depth: Int,
+  steps_left: Int,
+) {
+  require steps_left <= depth <= further
+  decreases depth - steps_left
+  claim identical(
+    replayed(chain, seed, start, further, steps_left),
+    replayed(chain, seed, replayed(chain, seed, start, further, depth), depth, steps_left),
+  )
+
+  if steps_left < depth {
+    passes_through(chain, seed, start, further, depth, steps_left + 1)
+  }
 }

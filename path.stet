@@ -23,7 +23,18 @@ internal fn find_path<Chain: Coupling>(chain: Chain, seed: i128, length: Size) -
   // these passes begin `lead` steps before that.
   var lead = search.depth
   loop {
-    if path_of_pass(chain, seed, length - 1 + lead, length) is some(path) { return path }
+    further = length - 1 + lead
+    if path_of_pass(chain, seed, further, length) is some(path) {
+      if path.last() == sample { return path }
+
+      // The two passes can only disagree if a promise was broken that neither could see alone.
+      chain.compare_passes(seed, search.depth, further)
+
+      // This shows that the caller always gets a report, and not the panic.
+      prove false
+      panic("the chain's order tells equal states apart")
+    }
+
     lead *= 2
   }
 }

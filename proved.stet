@@ -12,8 +12,8 @@ import ./checkpoint { BadCheckpoint, Checkpoint, SiteCheckpoint }
 import ./listed { ListedChain }
 import ./ordered { OrderedChain }
 import ./past {
-  all_are_in, can_only_end_in, ends_in_breach, ends_in_path, ends_in_sample, has_no_breach,
-  needs_pass, replayed, settles_nothing, settles_on_path,
+  all_are_in, breach_stays_seen, can_only_end_in, ends_in_breach, ends_in_path, ends_in_sample,
+  has_no_breach, needs_pass, passes_through, replayed, settles_nothing, settles_on_path,
 }
 import ./perfectsample { each_at_most }
 import ./search { Coupling }

@@ -1,7 +1,9 @@
 // The search further and further into the past, which is the same for each kind of chain.
 
 import ./checkpoint { BadCheckpoint, Progress, SavedAttempt, current_version }
-import ./past { ends_in_breach, ends_in_sample, depths_double, gets_to, needs_pass }
+import ./past {
+  are_unbreached, depths_double, end_alike, ends_in_breach, ends_in_sample, gets_to, needs_pass,
+}
 import ./steps { Step }
 
 // It would take decades to get this far back, even at a nanosecond a step. A checkpoint from deeper
@@ -61,6 +63,21 @@ pub trait Coupling: Owned {
     claim every seed: i128, depth: Int, steps_left: Int, state: Self.State {
       if steps_left < depth and @is_tracking(tracked, seed, depth, steps_left) {
         (result == state) == @settles_on(seed, depth, steps_left, state)
+      }
+    }
+
+  // For claims: whether `report` tells truly of a breach between two states, which needn't be from
+  // the same pass.
+  spec is_true_of_a_pair(self, report: Self.Failure, seed: i128) -> Bool
+
+  // Checks the pass from `depth` against one from `further` back, after each has reached the
+  // present with no breach. If they settled on different states, this finds a breach that's why.
+  compare_passes(self, seed: i128, depth: Int, further: Int) fails Self.Failure uses nothing
+    claim if are_unbreached(self, seed, depth, further) {
+      if fails report {
+        @is_true_of_a_pair(report, seed)
+      } else {
+        end_alike(self, seed, depth, further)
       }
     }
 

@@ -6,7 +6,10 @@ part combinations, proofs/sites
 import random { Rng }
 import ./attempt { Attempt }
 import ./checkpoint { BadCheckpoint, Progress, SiteCheckpoint }
-import ./past { ends_in_breach, ends_in_path, ends_in_sample, is_path_report }
+import ./past {
+  are_unbreached, breach_stays_seen, end_alike, ends_in_breach, ends_in_path, ends_in_sample,
+  is_path_report,
+}
 import ./path { find_path }
 import ./printable { Printable }
 import ./search { Coupling, HasSites, Search, is_genuine, is_plausible }
@@ -265,6 +268,15 @@ pub SiteChain<Value> is Coupling {
   fn agreed_state(self, tracked: List<Choices<Value>>) -> List<Value>? {
     if tracked.any(choices => choices.size != 1) { return none }
     tracked.map(choices => choices.key_at(0))
+  }
+
+  spec fn is_true_of_a_pair(self, _report: UnlistedValue<Value>, _seed: i128) -> Bool { false }
+
+  // There's nothing to find, since a value that's possible in the deeper pass is possible in both.
+  fn compare_passes(self, seed: i128, depth: Int, further: Int) {
+    proof if are_unbreached(self, seed, depth, further) {
+      passes_end_alike(self, seed, depth, further)
+    }
   }
 
   spec fn lists_starts(self, states: [List<Value>]) -> Bool {

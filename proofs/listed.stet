@@ -69,3 +69,16 @@ proof fn checks_just_the_starts<State: Owned + Copy + Key>(
     )
   }
 }
+
+proof fn passes_end_alike<State: Owned + Copy + Key>(
+  chain: ListedChain<State>,
+  seed: i128,
+  depth: Int,
+  further: Int,
+) {
+  require are_unbreached(chain, seed, depth, further)
+  claim end_alike(chain, seed, depth, further)
+
+  breach_stays_seen(chain, seed, further, depth, 0)
+  passes_through(chain, seed, chain.any_start(), further, depth, 0)
+}

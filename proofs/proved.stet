@@ -45,22 +45,6 @@ proof fn earlier_pass_settled_nothing<Chain: Coupling>(
   }
 }
 
-proof fn breach_stays_seen<Chain: Coupling>(
-  chain: Chain,
-  seed: i128,
-  depth: Int,
-  at_breach: Int,
-  steps_left: Int,
-) {
-  require steps_left <= at_breach < depth, not chain.keeps_promise(seed, depth, at_breach)
-  decreases at_breach - steps_left
-  claim not has_no_breach(chain, seed, depth, steps_left)
-
-  if steps_left < at_breach {
-    breach_stays_seen(chain, seed, depth, at_breach, steps_left + 1)
-  }
-}
-
 proof fn complete_list_keeps_promise<State: Owned + Copy + Key>(
   chain: ListedChain<State>,
   seed: i128,
@@ -90,27 +74,6 @@ proof fn monotone_update_keeps_promise<State: Owned + Copy + Equal>(
 
   stays_within(chain, seed, chain.bottom, depth, steps_left)
   stays_in_order(chain, seed, chain.bottom, chain.top, depth, steps_left)
-}
-
-// A run from further back is, from `depth` on, a run from wherever it had got to.
-proof fn passes_through<Chain: Coupling>(
-  chain: Chain,
-  seed: i128,
-  start: Chain.State,
-  further: Int,
-  depth: Int,
-  steps_left: Int,
-) {
-  require steps_left <= depth <= further
-  decreases depth - steps_left
-  claim identical(
-    replayed(chain, seed, start, further, steps_left),
-    replayed(chain, seed, replayed(chain, seed, start, further, depth), depth, steps_left),
-  )
-
-  if steps_left < depth {
-    passes_through(chain, seed, start, further, depth, steps_left + 1)
-  }
 }
 
 proof fn stays_listed<State: Owned + Copy + Key>(

@@ -1,4 +1,5 @@
-// Terms that tie the values that a step tracks to those that are really possible.
+// Terms that tie the values that a step tracks to those that are really possible, and lemmas that
+// compare two passes.
 
 part of sites
 
@@ -36,4 +37,67 @@ spec fn SiteChain.tries_just_the_possible(
       @can_give(possible, step, site, value)
         == is_possible(self, step.seed, depth, step.steps_ago - 1, site, value)
     }
+}
+
+proof fn passes_end_alike<Value: Owned + Copy + Key>(
+  chain: SiteChain<Value>,
+  seed: i128,
+  depth: Int,
+  further: Int,
+) {
+  require are_unbreached(chain, seed, depth, further)
+  claim end_alike(chain, seed, depth, further)
+
+  breach_stays_seen(chain, seed, further, depth, 0)
+  prove every site in 0..chain.rule.neighbors.size {
+    chain.is_narrower(seed, depth, further, 0, site)
+  } by {
+    deeper_pass_is_narrower(chain, seed, depth, further, 0, site)
+  }
+
+  prove every a: List<Value>, b: List<Value> {
+    if chain.settles_on(seed, depth, 0, a) and chain.settles_on(seed, further, 0, b) { a == b }
+  } by {
+    prove every site, value in b { is_possible(chain, seed, further, 0, site, value) }
+    prove every site, value in b { is_possible(chain, seed, depth, 0, site, value) }
+  }
+}
+
+// Whether each value that's possible at a site from `further` back is possible from `depth` too.
+spec fn SiteChain.is_narrower(
+  self,
+  seed: i128,
+  depth: Int,
+  further: Int,
+  steps_left: Int,
+  site: Int,
+) -> Bool {
+  every value: Value {
+    if is_possible(self, seed, further, steps_left, site, value) {
+      is_possible(self, seed, depth, steps_left, site, value)
+    }
+  }
+}
+
+proof fn deeper_pass_is_narrower<Value: Owned + Copy + Key>(
+  chain: SiteChain<Value>,
+  seed: i128,
+  depth: Int,
+  further: Int,
+  steps_left: Int,
+  site: Int,
+) {
+  require chain.keeps_promise(seed, further, depth), steps_left <= depth <= further
+  require 0 <= site < chain.rule.neighbors.size
+  decreases (depth - steps_left, site)
+  claim chain.is_narrower(seed, depth, further, steps_left, site)
+
+  if steps_left < depth {
+    prove every neighbor in chain.rule.neighbors[site] {
+      chain.is_narrower(seed, depth, further, left_for(neighbor, site, steps_left + 1), neighbor)
+    } by {
+      spec left = left_for(neighbor, site, steps_left + 1)
+      deeper_pass_is_narrower(chain, seed, depth, further, left, neighbor)
+    }
+  }
 }

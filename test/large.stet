@@ -2,7 +2,9 @@
 // without the package.
 
 import json
-import perfectsample { Checkpoint, ListedChain, OrderedChain, SiteChain, at_most, each_at_most }
+import perfectsample {
+  Checkpoint, ListedChain, Move, OrderedChain, SiteChain, at_most, each_at_most,
+}
 import random { Rng }
 
 const side = 256
@@ -170,6 +172,25 @@ fn path_of_a_gas_follows_its_whole_step() -> Bool {
   path.size == 20 and path.last() == chain.draw(1) and follows(path, 1, chain.whole_step())
 }
 
+const tunnel_length = 1 << 22
+
+// The bottom and the top both reach 1 after 2^22 steps. Then they go on to 2, and stay there.
+fn tunnel(position: Int, edit _numbers: Rng) -> Int {
+  if position == 1 or position == 2 { return 2 }
+  if position.abs() == 3 { 1 } else { position - position.sign() }
+}
+
+fn deep_path_reports_why_it_misses_its_sample() -> Bool {
+  chain = OrderedChain(-tunnel_length - 2, tunnel_length + 2, at_most, tunnel)
+  _ = chain.draw_path(1, 2) catch report {
+    return chain.draw(1) == 1
+      and report.step.steps_ago == 1
+      and report.breach is :crossed(Move { from: 1, to: 2 }, Move { from: 3, to: 1 })
+  }
+
+  false
+}
+
 fn passes<E>(title: Str, check: fn() -> Bool fails E) -> Bool {
   began = Clock.monotonic()
   is_right = check() catch _ { false }
@@ -188,6 +209,7 @@ fn main() -> u8 {
     passes("a long walk's path", long_path_follows_the_walk),
     passes("a million listed states' path", long_path_follows_a_million_states),
     passes("a hard-core gas's path", path_of_a_gas_follows_its_whole_step),
+    passes("a deep path that misses its sample", deep_path_reports_why_it_misses_its_sample),
   ]
 
   if results.has(false) { 1 } else { 0 }

@@ -166,3 +166,12 @@ test "a path reports a broken promise at a step that its draw never takes" (seed
   expect sites.draw_path(seed, 5) fails report
     and report == UnlistedValue<Int> { step, site: 0, given: [], value: 7 }
 }
+
+fn maybe_one(_state: Int?, edit numbers: Rng) -> Int? {
+  if numbers.below(2) == 0 { none } else { 1 }
+}
+
+test "a path can end in a state that's none" (seed: i128) {
+  chain = ListedChain<Int?>([none, 1], maybe_one)
+  expect chain.draw_path(seed, 2)[1] == chain.draw(seed)
+}
