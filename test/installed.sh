@@ -35,10 +35,10 @@ sed 's|^import perfectsample|import local/perfectsample|' "$package/tests/printi
   > src/printing.tests
 stet test
 
-# Builds one of README.md's examples, with another seed.
+# Builds one of README.md's examples, with another seed, and perhaps another capacity.
 build_example() {
   awk -v wanted="$1" '/^```/ { is_wanted = $0 == "```stet" && ++seen == wanted; next } is_wanted' \
-    "$package/README.md" | sed "s/(2027)/($2)/" > src/main.stet
+    "$package/README.md" | sed "s/2027/$2/g; s/2000/${3:-2000}/g" > src/main.stet
   stet build
 }
 
@@ -64,3 +64,27 @@ tmp/main
 build_example 2 2028
 after_another=$(tmp/main)
 [ "$after_another" = "$alone" ] || wrong "seed 2028 gave '$after_another', and not '$alone'"
+
+# Runs that example, built with seed $1, while queue.json has an attempt at seed $2.
+expect_refusal() {
+  cp queue.json before
+  if tmp/main > out 2> log; then wrong "seed $1 resumed seed $2, and gave '$(cat out)'"; fi
+  [ ! -s out ] || wrong "seed $1 printed '$(cat out)' for seed $2"
+  for seed in "$1" "$2"; do
+    grep -qwF -e "$seed" log || wrong "the log doesn't name seed $seed: $(cat log)"
+  done
+  cmp -s queue.json before || wrong "seed $1 changed the file that seed $2 saved"
+}
+
+# If it's killed and then given another seed, the first attempt can still be finished.
+build_example 2 2027 12000
+cp tmp/main first_seed
+./first_seed &
+drawing=$!
+while [ ! -e queue.json ] && kill -0 "$drawing"; do sleep 0.01; done
+kill -KILL "$drawing"
+wait "$drawing" || true
+build_example 2 2028 12000
+expect_refusal 2028 2027
+./first_seed | grep '^1465 waiting' || wrong "seed 2027's attempt didn't end in 1465"
+tmp/main | grep '^7487 waiting' || wrong "seed 2028 didn't draw 7487"
