@@ -76,6 +76,17 @@ expect_refusal() {
   cmp -s queue.json before || wrong "seed $1 changed the file that seed $2 saved"
 }
 
+# Whichever seed was saved, it gives its own seed's sample or none.
+for saved in 0 2029 -2028 $((2028 + (1 << 32))) 170141183460469231731687303715884105727 2028; do
+  printf '{"version":2,"seed":%s,"depth":1,"steps_left":1,"starts":[0,2000],"tracked":[0,2000]}' \
+    "$saved" > queue.json
+  if [ "$saved" = 2028 ]; then
+    [ "$(tmp/main)" = "$alone" ] || wrong "seed 2028 didn't resume its own attempt"
+  else
+    expect_refusal 2028 "$saved"
+  fi
+done
+
 # If it's killed and then given another seed, the first attempt can still be finished.
 build_example 2 2027 12000
 cp tmp/main first_seed
