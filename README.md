@@ -52,20 +52,28 @@ fn queue(waiting: Int, edit numbers: Rng, capacity: Int) -> Int {
   if numbers.chance(0.5) { min(waiting + 1, capacity) } else { max(waiting - 1, 0) }
 }
 
-fn main() {
+fn main() -> u8 {
+  seed: i128 = 2027
   chain = OrderedChain(bottom: 0, top: 2000, is_at_most: at_most, update: queue(_, _, 2000))
   var attempt = if io.exists("queue.json") {
-    chain.resume(json.decode<Checkpoint<Int>>(io.read("queue.json")))
+    saved = json.decode<Checkpoint<Int>>(io.read("queue.json"))
+    if saved.seed != seed {
+      Log.line("queue.json has an attempt at seed {saved.seed}, so finish that before seed {seed}")
+      return 1
+    }
+
+    chain.resume(saved)
   } else {
-    chain.start(2027)
+    chain.start(seed)
   }
 
   loop {
     if attempt.run(max_steps: 1_000_000) is some(waiting) {
       Console.print("{waiting} waiting, found from {attempt.depth()} steps ago")
 
-      // Otherwise the next run would resume this attempt, whatever its seed or update.
-      return io.remove("queue.json")
+      // Otherwise the next run would resume this attempt, even with another update.
+      io.remove("queue.json")
+      return 0
     }
 
     io.save("queue.json", json.encode(attempt.checkpoint()))
@@ -178,6 +186,7 @@ If you store a checkpoint's fields in a format of your own, store `version` too,
 - **The starts have to be able to meet.** If they can't, as in a periodic chain, `draw` never returns and `run` keeps returning none. There's no built-in limit, so use `run` if you want a budget. The starts meet soonest if every state uses its numbers in the same way.
 - **The order has to hold for all states.** Each step only compares the current pass's two tracked states, with each other and with the bounds. Two passes are only compared if a path would contradict its sample. Any other breach goes unseen, and biases your samples. So try a small version of your chain as a `ListedChain` too, which should give the same sample for each seed.
 - **Different states can't tie.** If two are each at most the other, as when lists are ordered by their sums, your samples can be biased. A tie between the bottom and the top is refused when you make the chain, and one between a pass's two tracked states is reported. Any other tie goes unseen, unless it makes a path contradict its sample.
+- **Check a checkpoint's `seed` before you resume it.** `resume` carries on with the seed that was saved, and gives that seed's sample.
 - **Resume with the same update, and an unedited checkpoint.** Other states, bounds, values or neighbors are refused, and so is a checkpoint that plainly no attempt made. But `resume` doesn't take the saved steps again, so it can't detect a changed update, or an edit that leaves a plausible seed, time or state.
 - **Treat equal states alike.** States agree when they're `==`, so an update or an order shouldn't tell 0.0 from -0.0, or depend on the order of a Set.
 - **Make a step worth its cost.** Each one compares whole states, so on a lattice, update every site in one step.
