@@ -1,7 +1,10 @@
 // Printing a report gives its step and all of its states. test/installed.sh runs this file against
 // an installed copy too.
 
-import perfectsample { Move, OrderBroken, Step, UnlistedState, UnlistedValue }
+import perfectsample {
+  ListedChain, Move, OrderBroken, OrderedChain, Step, UnlistedState, UnlistedValue, each_at_most,
+}
+import random { Rng }
 
 // A state as Stet prints it when it's a part of something. That covers bytes and optionals.
 fn part_of(list_of_one: LogLine) -> Text { list_of_one.text().trim_prefix("[").trim_suffix("]") }
@@ -114,4 +117,30 @@ test "an unlisted value is printed with its step, its site and what that was giv
 
   lists = UnlistedValue<List<u8>> { step, site: 5, given: [], value: [1, 2] }
   expect mentions("{lists}", ["[]", "[1, 2]"])
+}
+
+data Magnet { spins: List<u8> }
+
+fn by_spins(lower: Magnet, upper: Magnet) -> Bool { each_at_most(lower.spins, upper.spins) }
+
+fn flip_last(magnet: Magnet, edit _numbers: Rng) -> Magnet {
+  Magnet { spins: magnet.spins[..1023] + [1 - magnet.spins[1023]] }
+}
+
+test "a crossing at the last of a record's 1,024 spins is printed" {
+  zeros = List.filled(1023, u8(0))
+  (bottom, top) = (Magnet { spins: zeros + [0] }, Magnet { spins: zeros + [1] })
+  chain = OrderedChain(bottom, top, by_spins, flip_last)
+  message = "{chain.draw(1)}" catch report { "{report}" }
+  lists = message.split('[').list()[1..].map(rest => rest.cut(']').0)
+  expect lists.map(spins => spins.bytes.filter(byte => byte.is_digit()).map(digit => digit - '0'))
+    == [bottom.spins, top.spins, top.spins, bottom.spins]
+}
+
+fn add_z(word: Text, edit _numbers: Rng) -> Text { word + "z" }
+
+test "a text of 1,500 letters is printed whole, on one line" {
+  chain = ListedChain(["q".repeat(1500)], add_z)
+  message = chain.draw(1) catch report { "{report}" }
+  expect (message.count("q"), message.count("z"), message.count("\n")) == (3000, 1, 0)
 }
