@@ -63,11 +63,18 @@ test "an unlisted state is printed, whatever kind of state it is" (
     ("{UnlistedState { step, move: grid }}", "{[grid.from]}", "{[grid.to]}"),
     ("{UnlistedState { step, move: optional }}", "{[optional.from]}", "{[optional.to]}"),
     ("{UnlistedState { step, move: places }}", "{[places.from]}", "{[places.to]}"),
-    ("{UnlistedState { step, move: shop }}", "{[shop.from]}", "{[shop.to]}"),
   ]
 
   for (message, from, to) in reports {
     expect mentions(message.text(), ["{step}", part_of(from), part_of(to)])
+  }
+
+  // A record can be too large for a log, which then puts it in quotes.
+  of_shop = "{UnlistedState { step, move: shop }}"
+  logged = [part_of("{[shop.from]}"), part_of("{[shop.to]}")]
+  expect mentions(of_shop, ["{step}"] + logged.filter(state => state.starts_with("Shop")))
+  for at, state in [shop.from, shop.to] {
+    if not logged[at].starts_with("Shop") { expect unescaped(of_shop).contains("{state}") }
   }
 }
 
@@ -143,4 +150,102 @@ test "a text of 1,500 letters is printed whole, on one line" {
   chain = ListedChain(["q".repeat(1500)], add_z)
   message = chain.draw(1) catch report { "{report}" }
   expect (message.count("q"), message.count("z"), message.count("\n")) == (3000, 1, 0)
+}
+
+// What a line's quoted pieces hold, with their escapes undone.
+fn unescaped(line: Str) -> List<u8> {
+  var held = List<u8>()
+  for at, piece in line.split('"').list() {
+    if at % 2 == 0 { continue }
+    parts = piece.split('\\').list()
+    held.extend(parts[0])
+    for part in parts[1..] {
+      held.push(u8(part[1..3].parse_digits(16) else panic("an unknown escape")))
+      held.extend(part[3..])
+    }
+  }
+
+  held
+}
+
+// Whether a move from a state to itself prints it as a log does, if that's whole, and otherwise has
+// all of its text, escaped.
+fn prints_whole(move: LogLine, logged: LogLine, text: Text, fits: Bool) -> Bool {
+  if fits or logged.text() == text { return move.text() == "from {logged} to {logged}" }
+  unescaped(move) == (text + text).bytes and not move.text().chars.any(c => c.is_unsafe_to_print())
+}
+
+type Sign = blank | worded(Text)
+type Label { words: Text }
+type Name = distinct Text
+
+Label is Shown {
+  fn text(self) -> Text { @words }
+}
+
+// These are near the sizes at which a record or a text needs another piece.
+type Near = Int where -40 <= it <= 5
+
+test "any kind of state prints whole, and just as a log would if that doesn't cut it" (
+  start: Text,
+  near: Near,
+) {
+  filler = each("q", ".", "é", "🎲", "\n\"\\")
+  word: Text = start + filler.repeat((each(40, 250, 1000, 3000) + near) / filler.size)
+  fits = word.size <= 1000
+  expect prints_whole("{Move { from: word, to: word }}", "{word}", word, fits)
+
+  label = Label { words: word }
+  expect prints_whole("{Move { from: label, to: label }}", "{label}", word, fits)
+
+  name = Name(word)
+  expect prints_whole("{Move { from: name, to: name }}", "{name}", word, fits)
+
+  // A log prints these at any size, but cuts their parts.
+  pair = (List.filled(400, 7), word)
+  expect prints_whole("{Move { from: pair, to: pair }}", "{pair}", "{pair}", fits)
+
+  set = Set.of([word, "...".repeat(300)])
+  expect prints_whole("{Move { from: set, to: set }}", "{set}", "{set}", fits)
+
+  map = Map.of_pairs([(word, word)])
+  expect prints_whole("{Move { from: map, to: map }}", "{map}", "{map}", fits)
+
+  // A log puts quotes around these if it cuts them.
+  shop = Shop { name: word, shelves: [1, 2] }
+  logged_shop: LogLine = "{shop}"
+  shop_fits = logged_shop.starts_with("Shop")
+  expect prints_whole("{Move { from: shop, to: shop }}", logged_shop, "{shop}", shop_fits)
+
+  sign = Sign.worded(word)
+  logged_sign: LogLine = "{sign}"
+  sign_fits = logged_sign.starts_with("worded")
+  expect prints_whole("{Move { from: sign, to: sign }}", logged_sign, "{sign}", sign_fits)
+}
+
+test "every kind of report has the whole of each of its states, even in a list or an optional" {
+  step = Step { seed: 7, steps_ago: 3 }
+  state: List<Text?> = [none, "q".repeat(2500)]
+  move = Move { from: state, to: state }
+  reports: List<Text> = [
+    "{UnlistedState { step, move }}",
+    "{UnlistedValue { step, site: 0, given: [state, state], value: state }}",
+    "{OrderBroken { step, breach: :escaped_bottom(move, state) }}",
+    "{OrderBroken { step, breach: :escaped_top(move, state) }}",
+    "{OrderBroken { step, breach: :crossed(move, move) }}",
+    "{OrderBroken { step, breach: :tied(move, move) }}",
+  ]
+
+  expect reports.map(report => report.count("q")) == [2, 3, 3, 3, 4, 4].map(count => count * 2500)
+}
+
+type Notice { words: Text, counts: List<Int> }
+
+Notice is Shown {
+  fn text(self) -> LogLine { "{@words} with {@counts}" }
+}
+
+test "a state that makes its own log line prints as just that" {
+  notice = Notice { words: "q".repeat(each(5, 1500)), counts: List.filled(each(1, 1500), 7) }
+  expect "{Move { from: notice, to: notice }}" == "from {notice} to {notice}"
 }
