@@ -28,7 +28,7 @@ None.
 - The order of the listed states, and repeats among them, change neither a sample nor which checkpoints are accepted. An empty list fails with `NoStates`.
 - Making an ordered chain fails with `InvalidOrder` if its bottom and top show that the order is strict, upside down, or can't tell them apart.
 - If one step both leaves the bounds and crosses or ties, leaving the bounds is what's reported.
-- A printed report has the whole of a state that's a list. A text or a record is cut off at 1,000 bytes, as in any log line, and the failure's fields have the rest.
+- A printed state that a log line would cut is halved, between characters, until each piece has at most 1,000 bytes. So a piece can end inside a word or a number. A list's items are each printed in that way.
 - An attempt that has failed fails in the same way if it's given another step, and one that has finished keeps its sample.
 - A checkpoint from more than 2^60 steps back is refused, since no attempt could have made it. That, or a depth that isn't a power of two, fails with `:impossible_time`.
 - A listed or ordered chain's checkpoint fails with `:impossible_states` if its pass hasn't taken a step and isn't tracking the starts, if it tracks a state twice, or if its two tracked states tie. A bottom that's also the top is tracked twice until its first step.

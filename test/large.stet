@@ -191,6 +191,16 @@ fn deep_path_reports_why_it_misses_its_sample() -> Bool {
   false
 }
 
+data Magnet { spins: List<u8> }
+
+fn add_spin(magnet: Magnet, edit _numbers: Rng) -> Magnet { Magnet { spins: magnet.spins + [7] } }
+
+fn report_has_all_of_a_million_spins() -> Bool {
+  chain = ListedChain([Magnet { spins: List.filled(state_count, 7) }], add_spin)
+  _ = chain.draw(1) catch report { return "{report}".count("7") == 2 * state_count + 1 }
+  false
+}
+
 fn passes<E>(title: Str, check: fn() -> Bool fails E) -> Bool {
   began = Clock.monotonic()
   is_right = check() catch _ { false }
@@ -210,6 +220,7 @@ fn main() -> u8 {
     passes("a million listed states' path", long_path_follows_a_million_states),
     passes("a hard-core gas's path", path_of_a_gas_follows_its_whole_step),
     passes("a deep path that misses its sample", deep_path_reports_why_it_misses_its_sample),
+    passes("a report on a million spins", report_has_all_of_a_million_spins),
   ]
 
   if results.has(false) { 1 } else { 0 }
