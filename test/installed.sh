@@ -30,6 +30,27 @@ for state in '[0, 0]' '[0, 1]' '[1, 1]' '[1, 0]'; do
   grep -qF "$state" log || wrong "the log doesn't have $state: $(cat log)"
 done
 
+# So is one on frozen states, and the build doesn't warn of it.
+cat > src/main.stet <<'END'
+import local/perfectsample { OrderedChain, each_at_most }
+import random { Rng }
+
+type Sites = Frozen<List<u8>>
+
+fn is_at_most(lower: Sites, upper: Sites) -> Bool { each_at_most(lower.value, upper.value) }
+fn flip(sites: Sites, edit _numbers: Rng) -> Sites { Frozen.of(sites.map(site => 1 - site)) }
+
+fn main() {
+  _ = OrderedChain<Sites>(Frozen.of([0, 0]), Frozen.of([1, 1]), is_at_most, flip).draw(1)
+}
+END
+stet build > built 2>&1 || wrong "frozen states didn't build: $(cat built)"
+if tmp/main 2> log; then wrong "a broken order gave a frozen sample"; fi
+[ "$(cat log)" = "error: at Step { seed: 1, steps_ago: 1 }, the update broke the order: \
+the lower state went from [0, 0] to [1, 1], and the upper one from [1, 1] to [0, 0]" ] ||
+  wrong "frozen states were logged as '$(cat log)'"
+if grep -i warning built; then wrong "the build warned of frozen states"; fi
+
 # Every report can be printed, for each kind of state.
 sed 's|^import perfectsample|import local/perfectsample|' "$package/tests/printing.tests" \
   > src/printing.tests
