@@ -249,3 +249,47 @@ test "a state that makes its own log line prints as just that" {
   notice = Notice { words: "q".repeat(each(5, 1500)), counts: List.filled(each(1, 1500), 7) }
   expect "{Move { from: notice, to: notice }}" == "from {notice} to {notice}"
 }
+
+fn frozen<State: Owned + Copy>(move: Move<State>) -> Move<Frozen<State>> {
+  Move { from: Frozen.of(move.from), to: Frozen.of(move.to) }
+}
+
+fn boxed<State: Owned + Copy>(move: Move<State>) -> Move<Box<State>> {
+  Move { from: Box.of(move.from), to: Box.of(move.to) }
+}
+
+data Gauge { value: Int, is_lit: Bool }
+
+test "freezing or boxing any kind of state doesn't change how it prints" (
+  number: Move<Int>,
+  lattice: Move<List<u8>>,
+  array: Move<[u8; 3]>,
+  optional: Move<Weather?>,
+  words: Move<List<Text>>,
+  gauge: Move<Gauge>,
+  shop: Move<Shop>,
+) {
+  long = Move<List<Text>> { from: ["a", "q".repeat(1500)], to: [] }
+  moves: List<(Text, Text, Text)> = [
+    ("{number}", "{frozen(number)}", "{boxed(number)}"),
+    ("{lattice}", "{frozen(lattice)}", "{boxed(lattice)}"),
+    ("{lattice}", "{frozen(frozen(lattice))}", "{frozen(boxed(lattice))}"),
+    ("{array}", "{frozen(array)}", "{boxed(array)}"),
+    ("{optional}", "{frozen(optional)}", "{boxed(optional)}"),
+    ("{words}", "{frozen(words)}", "{boxed(words)}"),
+    ("{long}", "{frozen(long)}", "{boxed(long)}"),
+    ("{gauge}", "{frozen(gauge)}", "{boxed(gauge)}"),
+    ("{shop}", "{frozen(shop)}", "{boxed(shop)}"),
+  ]
+
+  for (plain, if_frozen, if_boxed) in moves { expect if_frozen == plain and if_boxed == plain }
+}
+
+test "every kind of report prints frozen states as plain ones" (step: Step, move: Move<List<u8>>) {
+  cold = frozen(move)
+  expect "{UnlistedState { step, move: cold }}" == "{UnlistedState { step, move }}"
+  expect "{OrderBroken { step, breach: :escaped_top(cold, cold.from) }}"
+    == "{OrderBroken { step, breach: :escaped_top(move, move.from) }}"
+  expect "{UnlistedValue { step, site: 0, given: [cold.from], value: cold.to }}"
+    == "{UnlistedValue { step, site: 0, given: [move.from], value: move.to }}"
+}
