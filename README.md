@@ -92,7 +92,7 @@ fn main() -> u8 {
 
 Both failures have a `step`, and `step.numbers()` is the generator that the update was given, so you can make the same move again. A function can't pass on the same failure for two types of state, so if it draws from two such chains, catch one of them.
 
-Printing or logging any report gives its step and its whole states, escaped and on one line. A log line cuts a text or a record at 1,000 bytes, so a state that it would cut is printed in quoted pieces, as in `"Magnet { spins: [0, 0, " "0, 1] }"`.
+Printing or logging any report gives its step and its whole states, escaped and on one line. A log line cuts a text or a record at 1,000 bytes, so a state that it would cut is printed in quoted pieces, as in `"Magnet { spins: [0, 0, " "0, 1] }"`. A state in a `Frozen` or a `Box` prints as it would outside one.
 
 If Stet warns that it can't show a report, make your type of state `Shown`, with a `text` that returns a Text. Only one kind of state stays cut: one that is or holds a `LogLine`, or a type whose `text` returns one. A long text or record in that line is cut before the package sees it. The report's fields still have the state itself.
 

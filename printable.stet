@@ -23,6 +23,14 @@ pub Optional<T: Printable> is Printable {
   }
 }
 
+pub Frozen<T: Owned + Printable> is Printable {
+  fn printed(self) -> LogLine { @value.printed() }
+}
+
+pub Box<T: Owned + Printable> is Printable {
+  fn printed(self) -> LogLine { @value.printed() }
+}
+
 // Any other state is printed if it's Shown. `every other` can't name a built-in trait, so this one
 // stands for it.
 trait AlreadyShown: Shown {}
