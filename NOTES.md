@@ -24,6 +24,7 @@ None.
 ## Other rules
 - Step n of a seed, counted back from 1 at the present, uses `random.stream(scrambled(seed) ^ scrambled(n), n)`, where `scrambled(x)` is the first number of `random.new(x)`. Users' samples and saved checkpoints depend on that. Each of a seed's low 64 bits counts, and no other does.
 - A checkpoint whose version isn't 2 fails with `:other_version`, whatever else is wrong with it.
+- Any kind of chain refuses another chain's checkpoint with `:other_starts`, which prints as "the checkpoint is from a chain with other states, bounds, values or neighbors".
 - A draw takes at least one step, even if there's only one start, so that the update is checked.
 - The order of the listed states, and repeats among them, change neither a sample nor which checkpoints are accepted. An empty list fails with `NoStates`.
 - Making an ordered chain fails with `InvalidOrder` if its bottom and top show that the order is strict, upside down, or can't tell them apart.

@@ -72,7 +72,8 @@ pub type BadCheckpoint = other_starts | impossible_time | impossible_states | ot
 BadCheckpoint is Shown {
   fn text(self) -> Text {
     match self {
-      :other_starts => "the checkpoint is from a chain with other states or bounds"
+      :other_starts =>
+        "the checkpoint is from a chain with other states, bounds, values or neighbors"
       :impossible_time => "no attempt could have the checkpoint's depth and steps left"
       :impossible_states => "no attempt on this chain could have the checkpoint's tracked states"
       :other_version =>
