@@ -12,7 +12,7 @@ None.
 6. If my update is seen to reach a state that I didn't list, I get that state and no sample.
 7. A report's moves are ones that my update really makes at that step. If my chain keeps its promises, I never get a report.
 8. Samples from different seeds are unrelated, however evenly I space the seeds.
-9. An unedited checkpoint, resumed with its own chain, gives the sample that its seed draws, or is refused because it's from version 1, whose random numbers were different.
+9. An unedited, undamaged checkpoint, resumed with its own chain, gives the sample that its seed draws, or is refused because it's from version 1, whose random numbers were different.
 10. If a pass's two tracked states are seen to tie, I get the states involved and no sample.
 11. A sample from a chain of sites is where every assignment of my values would be at the present, from that far back or any further. I promise only that the update keeps to my values, and then I never get a report.
 12. If a combination that's tried gives a value that I didn't list, I get the first step and site where that happens, and no sample.
@@ -35,7 +35,7 @@ None.
 - A listed or ordered chain's checkpoint fails with `:impossible_states` if its pass hasn't taken a step and isn't tracking the starts, if it tracks a state twice, or if its two tracked states tie. A bottom that's also the top is tracked twice until its first step.
 - An attempt outlives its process, as a checkpoint that the caller saves.
 - There's no built-in limit if the starts never meet. The caller gives a budget.
-- Resuming replays nothing, and an update has no label, so a changed update or a plausible edit isn't detected.
+- Resuming replays nothing, and an update has no label, so a changed update isn't detected. Nor is an edit or damage that leaves a plausible checkpoint.
 - States agree when they're `==`, and the caller gives no test of sameness.
 - A step of a chain of sites draws just one number, `key`, from the step's generator, and site i uses `random.stream(key ^ scrambled(i), i)`. Users' samples and saved checkpoints depend on that too.
 - A chain of sites with several faults is refused for having no values, then for having no sites, and then for its lowest site at fault. Within a site, a neighbor that isn't a site comes before too many combinations.

@@ -192,6 +192,7 @@ If you store a checkpoint's fields in a format of your own, store `version` too,
 - **Different states can't tie.** If two are each at most the other, as when lists are ordered by their sums, your samples can be biased. A tie between the bottom and the top is refused when you make the chain, and one between a pass's two tracked states is reported. Any other tie goes unseen, unless it makes a path contradict its sample.
 - **Check a checkpoint's `seed` before you resume it.** `resume` carries on with the seed that was saved, and gives that seed's sample.
 - **Resume with the same update, and an unedited checkpoint.** Other states, bounds, values or neighbors are refused, and so is a checkpoint that plainly no attempt made. But `resume` doesn't take the saved steps again, so it can't detect a changed update, or an edit that leaves a plausible seed, time or state.
+- **Keep a saved checkpoint intact.** It has no checksum, so damage to one, like an edit, can go undetected and give a wrong sample.
 - **Treat equal states alike.** States agree when they're `==`, so an update or an order shouldn't tell 0.0 from -0.0, or depend on the order of a Set.
 - **Make a step worth its cost.** Each one compares whole states, so on a lattice, update every site in one step.
 
@@ -233,7 +234,7 @@ Where the proofs stop:
 
 - Stet proves generic code for one type at a time. These are checked for states, and sites' values, that are Int, Text, `List<u8>`, `List<Int>`, one type of named states and one record, and `each_at_most` for those two kinds of list. Another such type takes a line in proofs/states.stet. Floats, Sets and Maps aren't covered, since two of those can be `==` and still differ.
 - They're about calls that return or fail. They don't show that a draw ends, or that nothing panics. A few indexes and sums are checked at run time.
-- They say nothing of the sample from a checkpoint that was edited, or that's resumed with another update.
+- They say nothing of the sample from a checkpoint that was edited or damaged, or that's resumed with another update.
 - They don't show that `random`'s numbers are random, or that different seeds give independent samples.
 
 These are only tested:
