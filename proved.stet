@@ -253,6 +253,7 @@ pub fn listed_path<State: Owned + Copy + Key>(
   prove every depth: Int, steps_left: Int {
     if is_complete(chain, seed) and steps_left >= 0 { chain.keeps_promise(seed, depth, steps_left) }
   } by {
+    // Every start stays in the list, however far back its pass began.
     complete_list_keeps_promise(chain, seed, depth, steps_left)
   }
 

@@ -59,7 +59,6 @@ proof fn passes_end_alike<Value: Owned + Copy + Key>(
     if chain.settles_on(seed, depth, 0, a) and chain.settles_on(seed, further, 0, b) { a == b }
   } by {
     prove every site, value in b { is_possible(chain, seed, further, 0, site, value) }
-    prove every site, value in b { is_possible(chain, seed, depth, 0, site, value) }
   }
 }
 
