@@ -228,7 +228,7 @@ For a path, on all three kinds of chain:
 - **Its states.** A path has just the length that you asked for. It comes from one pass that saw no broken promise, and in which the starts agreed on every state of the path.
 - **Its end.** Unless it's empty, it ends in its seed's sample, even if the chain breaks its promises. That's checked on every call. It's proved that the check can only fail on an ordered chain, and that a report is then found.
 - **Exactness.** If the chain keeps to its list, its order or its values, as above, a path is never reported. Each of its states after the first is what the update makes of the one before, with that step's numbers. Whichever state the chain starts in, from far enough back, it follows that very path.
-- **Reports.** A path of length 0 never fails. Any other fails if its seed's draw does, with a true report of the same step. If the draw gives a sample, only a path of 2 or more can fail, with a true report of the first broken promise in some pass. Or else, on an ordered chain, a pass from further back ends in another state, and the report is a true one of two moves at one of the seed's steps, from a state and one that it's at most.
+- **Reports.** A path of length 0 never fails. Any other fails if its seed's draw does, with a true report of the same step. If the draw gives a sample, only a path of 2 or more can fail, with a true report of the first broken promise in some pass. Or else, on an ordered chain, a pass from further back ends in another state, and the report is of a crossing or a tie that the update really makes at one of the seed's steps, where the lower state was at most the upper one.
 
 Where the proofs stop:
 
