@@ -2,7 +2,9 @@ import perfectsample {
   Attempt, ListedChain, Move, OrderBroken, OrderedChain, UnlistedState, at_most,
 }
 import random { Rng }
-import ./model { Budget, Rule, by_rules, order_preserving, plain_draw, queue, states_below }
+import ./model {
+  Budget, Rule, by_rules, drain, flip, order_preserving, plain_draw, queue, states_below,
+}
 
 test "pauses don't change a listed chain's sample" (
   rules: List<Rule>,
@@ -46,8 +48,6 @@ test "each of a seed's low 64 bits counts, and none of the others do" (seed: i12
   }
 }
 
-fn drain(level: Int, edit _numbers: Rng) -> Int { max(level - 1, 0) }
-
 // Draining 5 takes a pass of 8 steps, after passes of 1, 2 and 4. The starts meet with 3 to go.
 test "the sample comes when a pass reaches the present, and a pause loses no step" {
   var attempt = OrderedChain(0, 5, at_most, drain).start(1)
@@ -66,8 +66,6 @@ test "a finished attempt keeps its sample" (seed: i128) {
   expect attempt.run(0) == sample and attempt.run(99) == sample and attempt.finish() == sample
   expect attempt.depth() == depth
 }
-
-fn flip(side: Int, edit _numbers: Rng) -> Int { 1 - side }
 
 test "starts that never meet give no sample" {
   var attempt = ListedChain([0, 1], flip).start(1)

@@ -2,7 +2,7 @@ import bytes
 import codec
 import json
 import perfectsample {
-  BadCheckpoint, Checkpoint, ListedChain, OrderBroken, OrderedChain, UnlistedState, at_most,
+  BadCheckpoint, Checkpoint, ListedChain, OrderBroken, OrderedChain, Step, UnlistedState, at_most,
   each_at_most,
 }
 import random { Rng }
@@ -195,14 +195,14 @@ test "a chain whose bottom is its top resumes, before its step and after it" {
 }
 
 // Does nothing, except at the step whose first number is `trigger`.
-fn trap(state: Int, edit numbers: Rng, trigger: u64) -> Int {
+fn escape_at(state: Int, edit numbers: Rng, trigger: u64) -> Int {
   if numbers.next() == trigger { -1 } else { state }
 }
 
 test "an attempt that failed as it began a pass resumes, and fails again" {
-  step = perfectsample.Step { seed: 7, steps_ago: 4 }
+  step = Step { seed: 7, steps_ago: 4 }
   var numbers = step.numbers()
-  update = trap(_, _, numbers.next())
+  update = escape_at(_, _, numbers.next())
   ordered = OrderedChain(0, 1, at_most, update)
   listed = ListedChain([0, 1], update)
   var on_ordered = ordered.start(7), on_listed = listed.start(7)

@@ -1,6 +1,6 @@
 import perfectsample { ListedChain, Move, NoStates, UnlistedState }
 import random { Rng }
-import ./model { Rule, by_rules, chi_squared, plain_draw, present_state, states_below }
+import ./model { Rule, by_rules, chi_squared, count_up, plain_draw, present_state, states_below }
 
 test "a draw agrees with the plain version" (rules: List<Rule>, seed: i128) {
   chain = ListedChain(states_below(5), by_rules(_, _, rules))
@@ -66,8 +66,6 @@ test "a chain with one state gives that state" {
 }
 
 test "a chain needs a state" { expect ListedChain<Int>([], lopsided) fails NoStates {} }
-
-fn count_up(state: Int, edit _numbers: Rng) -> Int { state + 1 }
 
 test "a state that's missing from the list is reported" (seed: i128) {
   expect ListedChain([0, 1, 2], count_up).draw(seed) fails UnlistedState {

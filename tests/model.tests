@@ -79,6 +79,15 @@ pub fn order_preserving(rules: [Rule]) -> List<Rule> {
 // States with the same rank tie.
 pub fn by_rank(lower: Int, upper: Int, ranks: [Int]) -> Bool { ranks[lower] <= ranks[upper] }
 
+// So do lists with the same sum.
+pub fn by_sum(lower: List<Int>, upper: List<Int>) -> Bool { lower.sum() <= upper.sum() }
+
+// These updates use no random numbers, so they do the same for every seed.
+pub fn drain(level: Int, edit _numbers: Rng) -> Int { max(level - 1, 0) }
+pub fn count_up(state: Int, edit _numbers: Rng) -> Int { state + 1 }
+pub fn flip(side: Int, edit _numbers: Rng) -> Int { 1 - side }
+pub fn scatter(pair: List<Int>, edit _numbers: Rng) -> List<Int> { [pair[0], 1 - pair[1]] }
+
 // A queue that gains a customer one time in three, and otherwise loses one. In the long run, each
 // length is half as likely as the one before.
 pub fn queue(waiting: Int, edit numbers: Rng, capacity: Int) -> Int {

@@ -1,6 +1,8 @@
-import perfectsample { ListedChain, Move, OrderBroken, OrderedChain, at_most, each_at_most }
+import perfectsample { ListedChain, Move, OrderBroken, OrderedChain, Step, at_most, each_at_most }
 import random { Rng }
-import ./model { Rule, by_rules, chi_squared, order_preserving, plain_draw, queue, states_below }
+import ./model {
+  Rule, by_rules, chi_squared, order_preserving, plain_draw, queue, scatter, states_below,
+}
 
 test "two starts give the sample that all the starts would" (rules: List<Rule>, seed: i128) {
   update = by_rules(_, _, order_preserving(rules))
@@ -18,7 +20,7 @@ test "a queue's samples follow its long-run distribution" {
 
 // The Ising model on a ring of four sites, where each pair of neighbors that agree doubles the
 // weight of a state.
-fn ring(spins: List<Int>, edit numbers: Rng) -> List<Int> {
+fn ising(spins: List<Int>, edit numbers: Rng) -> List<Int> {
   site = numbers.below(4)
   neighbors_up = spins[(site + 1) % 4] + spins[(site + 3) % 4]
   var next = spins
@@ -26,22 +28,22 @@ fn ring(spins: List<Int>, edit numbers: Rng) -> List<Int> {
   next
 }
 
-const ring_states: List<List<Int>> =
+const ising_states: List<List<Int>> =
   List.filled_by(16, bits => { List.filled_by(4, site => (bits >> site) & 1) })
 
 test "a partial order gives the sample that listing its states would" (seed: i128) {
-  chain = OrderedChain(ring_states[0], ring_states[15], each_at_most, ring)
-  expect chain.draw(seed) == ListedChain(ring_states, ring).draw(seed)
+  chain = OrderedChain(ising_states[0], ising_states[15], each_at_most, ising)
+  expect chain.draw(seed) == ListedChain(ising_states, ising).draw(seed)
 }
 
 test "an Ising ring's samples follow the Boltzmann distribution" {
-  chain = OrderedChain(ring_states[0], ring_states[15], each_at_most, ring)
+  chain = OrderedChain(ising_states[0], ising_states[15], each_at_most, ising)
   var counts = [0; 16]
   for seed in 0..10_000 {
-    counts[ring_states.find(chain.draw(seed)) else panic("not a ring")] += 1
+    counts[ising_states.find(chain.draw(seed)) else panic("not a ring")] += 1
   }
 
-  weights = ring_states.map(spins => {
+  weights = ising_states.map(spins => {
     2.0.powi([0, 1, 2, 3].count(site => spins[site] == spins[(site + 1) % 4]))
   })
 
@@ -79,12 +81,10 @@ fn detour(state: Int, edit _numbers: Rng) -> Int { [1, 7, 5, 5, 5, 5, 5, 5, 2, 8
 test "a crossing is reported even if the starts would meet afterward" {
   chain = OrderedChain(0, 9, at_most, detour)
   expect chain.draw(3) fails OrderBroken {
-    step: perfectsample.Step { seed: 3, steps_ago: 1 },
+    step: Step { seed: 3, steps_ago: 1 },
     breach: :crossed(Move { from: 1, to: 7 }, Move { from: 8, to: 2 }),
   }
 }
-
-fn scatter(pair: List<Int>, edit _numbers: Rng) -> List<Int> { [pair[0], 1 - pair[1]] }
 
 test "states that can no longer be compared are reported" {
   chain = OrderedChain<List<Int>>([0, 0], [1, 1], each_at_most, scatter)
@@ -94,15 +94,15 @@ test "states that can no longer be compared are reported" {
   }
 }
 
-fn shift(state: Int, edit _numbers: Rng, amount: Int) -> Int { state + amount }
+fn move_by(state: Int, edit _numbers: Rng, amount: Int) -> Int { state + amount }
 
 test "a state beyond the bottom or the top is reported" {
-  expect OrderedChain(0, 9, at_most, shift(_, _, -1)).draw(1) fails OrderBroken {
+  expect OrderedChain(0, 9, at_most, move_by(_, _, -1)).draw(1) fails OrderBroken {
     breach: :escaped_bottom(Move { from: 0, to: -1 }, 0),
     ..,
   }
 
-  expect OrderedChain(0, 9, at_most, shift(_, _, 1)).draw(1) fails OrderBroken {
+  expect OrderedChain(0, 9, at_most, move_by(_, _, 1)).draw(1) fails OrderBroken {
     breach: :escaped_top(Move { from: 9, to: 10 }, 9),
     ..,
   }

@@ -2,7 +2,7 @@
 
 import perfectsample { Move, OrderBroken, OrderedChain, Step, at_most }
 import random { Rng }
-import ./model { Rule, Update, by_rules, next_state }
+import ./model { Rule, Update, by_rules, by_sum, next_state }
 
 // A queue that's served in pairs, which breaks the order at 1 and 2.
 fn in_pairs(waiting: Int, edit numbers: Rng) -> Int {
@@ -42,16 +42,14 @@ test "3,761 of that queue's 7,586 samples have a path of three states" {
   expect (samples, paths) == (7586, 3761)
 }
 
-fn by_sum(lower: List<Int>, upper: List<Int>) -> Bool { lower.sum() <= upper.sum() }
-
 // The bottom and the top always meet at once, in one of two states that tie.
-fn sticky(pair: List<Int>, edit numbers: Rng) -> List<Int> {
+fn sticky_pair(pair: List<Int>, edit numbers: Rng) -> List<Int> {
   chances = if pair == [0, 1] { 1 } else { 90 }
   if numbers.below(100) < chances { [1, 0] } else { [0, 1] }
 }
 
 test "a path that would end in a state that ties with its sample reports a tie" {
-  chain = OrderedChain<List<Int>>([0, 0], [1, 1], by_sum, sticky)
+  chain = OrderedChain<List<Int>>([0, 0], [1, 1], by_sum, sticky_pair)
   expect chain.draw(1) == [1, 0]
   expect chain.draw_path(1, 2) fails OrderBroken {
     step: Step { seed: 1, steps_ago: 1 },

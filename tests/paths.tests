@@ -6,14 +6,15 @@ import perfectsample {
 }
 import random { Rng }
 import ./model {
-  Rule, by_rules, next_state, numbers_at, order_preserving, plain_path, states_below,
+  Rule, by_rules, count_up, drain, flip, next_state, numbers_at, order_preserving, plain_path,
+  states_below,
 }
 import ./site_model { Graph, assignments, generated, numbers_of_site }
 
-fn shift(state: Int, edit numbers: Rng) -> Int { (2 * state + numbers.below(2)) % 32 }
+fn shift_in_bit(state: Int, edit numbers: Rng) -> Int { (2 * state + numbers.below(2)) % 32 }
 
 test "a listed chain's path has its last states, oldest first" {
-  chain = ListedChain(states_below(32), shift)
+  chain = ListedChain(states_below(32), shift_in_bit)
   expect chain.draw(7) == 24
   expect chain.draw_path(7, 1) == [24]
   expect chain.draw_path(7, 2) == [28, 24]
@@ -22,7 +23,7 @@ test "a listed chain's path has its last states, oldest first" {
 
 test "the shift chain's 256 paths of four states are drawn equally often" {
   set_time_limit(120s)
-  chain = ListedChain(states_below(32), shift)
+  chain = ListedChain(states_below(32), shift_in_bit)
   var counts = Map<List<Int>, Int>()
   for seed in 0..25_600 {
     path = chain.draw_path(seed, 4)
@@ -50,15 +51,10 @@ test "a chain of sites' path has states that are a whole step apart" {
   expect chain.draw_path(7, 3) == [[1, 0, 0, 1, 1], [0, 0, 1, 1, 1], [0, 1, 1, 1, 1]]
 }
 
-fn drain(state: Int, edit _numbers: Rng) -> Int { max(state - 1, 0) }
-
 test "a step that changes nothing still counts" (seed: i128) {
   expect ListedChain(states_below(each(1, 10)), drain).draw_path(seed, 3) == [0, 0, 0]
   expect OrderedChain(0, each(0, 9), at_most, drain).draw_path(seed, 3) == [0, 0, 0]
 }
-
-fn count_up(state: Int, edit _numbers: Rng) -> Int { state + 1 }
-fn flip(state: Int, edit _numbers: Rng) -> Int { 1 - state }
 
 test "a path gives the report that a draw does" (seed: i128) {
   length = each(1, 3, 1 << 56)
@@ -135,21 +131,21 @@ test "a chain of sites' path repeats its draw's report" (graph: Graph, seed: i12
   }
 }
 
-// Gives 0, except that it gives 7 if its numbers are the trap's.
-fn trapped(_state: Int, edit numbers: Rng, trap: Rng) -> Int {
-  var expected = copy trap
+// Gives 0, except that it gives 7 if its numbers are the trigger's.
+fn seven_at(_state: Int, edit numbers: Rng, trigger: Rng) -> Int {
+  var expected = copy trigger
   if numbers.next() == expected.next() { 7 } else { 0 }
 }
 
-fn trapped_site(_site: Int, _neighbors: [Int], edit numbers: Rng, trap: Rng) -> Int {
-  trapped(0, edit numbers, trap)
+fn site_seven_at(_site: Int, _neighbors: [Int], edit numbers: Rng, trigger: Rng) -> Int {
+  seven_at(0, edit numbers, trigger)
 }
 
 test "a path reports a broken promise at a step that its draw never takes" (seed: i128) {
   // The starts have met by the second of these steps, and haven't before the first.
   step = Step { seed, steps_ago: each(5, 3) }
   move = Move { from: 0, to: 7 }
-  update = trapped(_, _, numbers_at(seed, step.steps_ago))
+  update = seven_at(_, _, numbers_at(seed, step.steps_ago))
 
   listed = ListedChain([0, 1], update)
   expect listed.draw(seed) == 0 and listed.draw_path(seed, 2) == [0, 0]
@@ -160,8 +156,8 @@ test "a path reports a broken promise at a step that its draw never takes" (seed
   expect ordered.draw_path(seed, 5) fails report
     and report == OrderBroken<Int> { step, breach: :escaped_top(move, 1) }
 
-  trap = numbers_of_site(seed, step.steps_ago, 0)
-  sites = SiteChain([0, 1], [[]], trapped_site(_, _, _, trap))
+  trigger = numbers_of_site(seed, step.steps_ago, 0)
+  sites = SiteChain([0, 1], [[]], site_seven_at(_, _, _, trigger))
   expect sites.draw(seed) == [0]
   expect sites.draw_path(seed, 5) fails report
     and report == UnlistedValue<Int> { step, site: 0, given: [], value: 7 }

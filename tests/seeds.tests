@@ -70,17 +70,17 @@ const multipliers: List<u64> = [
 ]
 
 type Multiple = Int where -16 <= it <= 16
-type Shift = Int where 0 <= it < 64
+type Bit = Int where 0 <= it < 64
 type StepsAgo = Int where 1 <= it <= 1 << 60
 
 test "seeds share no numbers, whatever their spacing and wherever they begin" (
   first: u64,
   any_spacing: u64,
-  shift: Shift,
+  bit: Bit,
   multiple: Multiple,
   latest_step: StepsAgo,
 ) {
-  for unit in multipliers + [any_spacing, u64(1) << shift] {
+  for unit in multipliers + [any_spacing, u64(1) << bit] {
     seeds = List.filled_by(16, k => first +% u64.wrap(k * multiple) *% unit)
     expect not repeat_a_number(seeds, latest_step)
   }

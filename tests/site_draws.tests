@@ -72,7 +72,7 @@ test "a combination that gives an unlisted value is reported" (seed: i128) {
 }
 
 // Keeps its value, unless its first number is one of the triggers.
-fn trap(_site: Int, neighbors: [Int], edit numbers: Rng, triggers: [u64]) -> Int {
+fn unlisted_at(_site: Int, neighbors: [Int], edit numbers: Rng, triggers: [u64]) -> Int {
   if triggers.has(numbers.next()) { -1 } else { neighbors[0] }
 }
 
@@ -82,7 +82,7 @@ test "a report has the first step and site at fault, and that site's numbers" (s
     numbers.next()
   })
 
-  chain = SiteChain([0, 1], [[0], [1], [2]], trap(_, _, _, triggers))
+  chain = SiteChain([0, 1], [[0], [1], [2]], unlisted_at(_, _, _, triggers))
   _ = chain.draw(seed) catch report {
     var numbers = report.numbers()
     expect report.step == Step { seed, steps_ago: 4 } and report.site == 1

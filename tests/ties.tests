@@ -2,13 +2,13 @@
 
 import perfectsample { Checkpoint, Move, OrderBroken, OrderedChain, Step }
 import random { Rng }
-import ./model { by_rank }
+import ./model { by_rank, by_sum, scatter }
 
 // 1, 2 and 3 tie, between a bottom of 0 and a top of 4. So do 5 and 6, above the top.
 const tied_middle: List<Int> = [0, 1, 1, 1, 2, 3, 3]
 
 // This spends most of its time in 3, though the bottom and the top usually meet in 1.
-fn sticky(state: Int, edit numbers: Rng) -> Int {
+fn mostly_three(state: Int, edit numbers: Rng) -> Int {
   number = numbers.below(100)
   match state {
     0 => 1
@@ -21,7 +21,7 @@ fn sticky(state: Int, edit numbers: Rng) -> Int {
 fn by_table(state: Int, edit _numbers: Rng, next: [Int]) -> Int { next[state] }
 
 test "tracked states that tie are reported" (seed: i128) {
-  chain = OrderedChain(0, 4, by_rank(_, _, tied_middle), sticky)
+  chain = OrderedChain(0, 4, by_rank(_, _, tied_middle), mostly_three)
   expect chain.draw(seed) fails OrderBroken {
     step: Step { steps_ago: 1, .. },
     breach: :tied(Move { from: 0, to: 1 }, Move { from: 4, to: 2 }),
@@ -40,9 +40,6 @@ test "a tie in a later pass is reported at its step, and again by each further r
     }
   }
 }
-
-fn by_sum(lower: List<Int>, upper: List<Int>) -> Bool { lower.sum() <= upper.sum() }
-fn scatter(pair: List<Int>, edit _numbers: Rng) -> List<Int> { [pair[0], 1 - pair[1]] }
 
 test "an attempt that has found a tie resumes, and reports it again" {
   chain = OrderedChain<List<Int>>([0, 0], [1, 1], by_sum, scatter)
@@ -69,7 +66,7 @@ test "starts that meet in a state aren't reported because it ties with others" {
 }
 
 test "a checkpoint whose tracked states tie is refused" {
-  chain = OrderedChain(0, 4, by_rank(_, _, tied_middle), sticky)
+  chain = OrderedChain(0, 4, by_rank(_, _, tied_middle), mostly_three)
   saved = Checkpoint { ..chain.start(7).checkpoint(), depth: 4, steps_left: 2, tracked: [1, 4] }
   expect chain.resume(saved).checkpoint() == saved
   expect chain.resume(Checkpoint { ..saved, tracked: [1, 2] }) fails :impossible_states
