@@ -6,6 +6,7 @@ import perfectsample {
   each_at_most,
 }
 import random { Rng }
+import ./helpers { Format, read_back }
 import ./model { Budget, Rule, by_rules, order_preserving, plain_draw, queue, states_below, walk }
 
 test "a listed attempt survives being saved as JSON at every pause" (
@@ -35,8 +36,7 @@ test "an ordered attempt survives being saved as bytes at every pause" (
   chain = OrderedChain(0, 4, at_most, update)
   var attempt = chain.start(seed), unsaved = chain.start(seed)
   for budget in budgets {
-    saved = bytes.try_decode<Checkpoint<Int>>(bytes.encode(attempt.checkpoint()))
-    attempt = chain.resume(saved else panic("the checkpoint didn't read back"))
+    attempt = chain.resume(read_back(attempt.checkpoint(), :as_bytes))
     expect attempt.run(budget) == unsaved.run(budget)
     expect attempt.checkpoint() == unsaved.checkpoint()
   }
@@ -88,9 +88,7 @@ test "a seed that's started again can be saved in either form, and gives what it
   chain = OrderedChain(0, 20, at_most, walk)
   var attempt = chain.start(7)
   expect attempt.run(25) is none
-  from_json = json.try_decode<Checkpoint<Int>>(json.encode(attempt.checkpoint()))
-  from_bytes = bytes.try_decode<Checkpoint<Int>>(bytes.encode(attempt.checkpoint()))
-  var resumed = chain.resume(each(from_json, from_bytes) else panic("it didn't read back"))
+  var resumed = chain.resume(read_back(attempt.checkpoint(), each(Format.all)))
   expect resumed.finish() == chain.draw(7)
   expect chain.draw(7 + (i128(1) << 64)) == chain.draw(7)
 }
@@ -100,7 +98,7 @@ fn seep(level: F64, edit numbers: Rng) -> F64 { max(level - numbers.float() / 99
 test "floats are saved exactly" (seed: i128) {
   var attempt = OrderedChain(0.0, 1.0, at_most, seep).start(seed)
   _ = attempt.run(20)
-  expect json.decode<Checkpoint<F64>>(json.encode(attempt.checkpoint())) == attempt.checkpoint()
+  expect read_back(attempt.checkpoint(), :as_json) == attempt.checkpoint()
 }
 
 test "another chain's checkpoint is refused" {
@@ -297,7 +295,7 @@ test "named states survive being saved after every step" (seed: i128) {
   chain = ListedChain(Weather.all, tomorrow)
   var attempt = chain.start(seed)
   while attempt.run(1) is none {
-    attempt = chain.resume(json.decode<Checkpoint<Weather>>(json.encode(attempt.checkpoint())))
+    attempt = chain.resume(read_back(attempt.checkpoint(), :as_json))
   }
 
   expect Int(attempt.finish()) == plain_draw(states_below(3), queue(_, _, 2), seed)
@@ -311,7 +309,7 @@ test "a lattice survives being saved after every step" (seed: i128) {
   chain = OrderedChain<List<Int>>([0, 0, 0], [2, 2, 2], each_at_most, queues)
   var attempt = chain.start(seed)
   while attempt.run(1) is none {
-    attempt = chain.resume(json.decode<Checkpoint<List<Int>>>(json.encode(attempt.checkpoint())))
+    attempt = chain.resume(read_back(attempt.checkpoint(), :as_json))
   }
 
   expect attempt.finish() == chain.draw(seed)
@@ -321,6 +319,6 @@ test "a top that's infinite survives being saved as JSON" {
   chain = OrderedChain(0.0, F64.infinity(), at_most, seep)
   var attempt = chain.start(1)
   _ = attempt.run(each(0, 5))
-  saved = json.decode<Checkpoint<F64>>(json.encode(attempt.checkpoint()))
+  saved = read_back(attempt.checkpoint(), :as_json)
   expect chain.resume(saved).checkpoint() == attempt.checkpoint()
 }

@@ -7,19 +7,9 @@ import perfectsample {
   each_at_most,
 }
 import random { Rng }
+import ./helpers { Format, read_back }
 import ./model { Budget }
 import ./site_model { Graph, assignments, generated, hard_core, product, ring }
-
-type Format = as_json | as_bytes
-
-fn read_back(saved: SiteCheckpoint<Int>, format: Format) -> SiteCheckpoint<Int> {
-  decoded = match format {
-    :as_json => json.try_decode<SiteCheckpoint<Int>>(json.encode(saved))
-    :as_bytes => bytes.try_decode<SiteCheckpoint<Int>>(bytes.encode(saved))
-  }
-
-  decoded else panic("the checkpoint didn't read back")
-}
 
 test "an attempt survives being saved after every step, and having its values listed another way" {
   format = each(Format.all)
@@ -182,9 +172,8 @@ test "named values and texts survive being saved after every step" (seed: i128) 
   var on_colors = colors.start(seed), on_texts = texts.start(seed)
   while on_colors.run(1) is none {
     expect on_texts.run(1) is none
-    on_colors =
-      colors.resume(json.decode<SiteCheckpoint<Color>>(json.encode(on_colors.checkpoint())))
-    on_texts = texts.resume(json.decode<SiteCheckpoint<Text>>(json.encode(on_texts.checkpoint())))
+    on_colors = colors.resume(read_back(on_colors.checkpoint(), :as_json))
+    on_texts = texts.resume(read_back(on_texts.checkpoint(), :as_json))
   }
 
   expect on_colors.finish() == colors.draw(seed)

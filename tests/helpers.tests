@@ -1,0 +1,20 @@
+// Helpers that several test files use. The chains that they share are in model.tests and
+// site_model.tests.
+
+import bytes { Bytes }
+import json { Json }
+
+pub type Format = as_json | as_bytes
+
+// Writes a checkpoint and reads it again, as another process would.
+pub fn read_back<Saved: Json + Bytes<bytes.Anywhere> + Owned>(
+  saved: Saved,
+  format: Format,
+) -> Saved {
+  decoded = match format {
+    :as_json => json.try_decode<Saved>(json.encode(saved))
+    :as_bytes => bytes.try_decode<Saved>(bytes.encode(saved))
+  }
+
+  decoded else panic("the checkpoint didn't read back")
+}
