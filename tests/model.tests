@@ -82,6 +82,21 @@ pub fn by_rank(lower: Int, upper: Int, ranks: [Int]) -> Bool { ranks[lower] <= r
 // So do lists with the same sum.
 pub fn by_sum(lower: List<Int>, upper: List<Int>) -> Bool { lower.sum() <= upper.sum() }
 
+// By these ranks, 1, 2 and 3 tie, between a bottom of 0 and a top of 4. So do 5 and 6, above the
+// top.
+pub const tied_middle: List<Int> = [0, 1, 1, 1, 2, 3, 3]
+
+// This spends most of its time in 3, though the bottom and the top usually meet in 1.
+pub fn mostly_three(state: Int, edit numbers: Rng) -> Int {
+  number = numbers.below(100)
+  match state {
+    0 => 1
+    4 => 2
+    3 => if number == 0 { 1 } else { 3 }
+    else => if number < 90 { 1 } else { 3 }
+  }
+}
+
 // These updates use no random numbers, so they do the same for every seed.
 pub fn drain(level: Int, edit _numbers: Rng) -> Int { max(level - 1, 0) }
 pub fn count_up(state: Int, edit _numbers: Rng) -> Int { state + 1 }

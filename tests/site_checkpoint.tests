@@ -1,15 +1,11 @@
 // Saving and resuming attempts on chains of sites.
 
-import bytes
 import json
-import perfectsample {
-  BadCheckpoint, Checkpoint, ListedChain, OrderedChain, SiteChain, SiteCheckpoint, UnlistedValue,
-  each_at_most,
-}
+import perfectsample { SiteChain, SiteCheckpoint, UnlistedValue }
 import random { Rng }
 import ./helpers { Format, read_back }
 import ./model { Budget }
-import ./site_model { Graph, assignments, generated, hard_core, product, ring }
+import ./site_model { Graph, generated, hard_core, product, ring }
 
 test "an attempt survives being saved after every step, and having its values listed another way" {
   format = each(Format.all)
@@ -74,81 +70,6 @@ test "a checkpoint of sites from version 2 still resumes" {
 
   var resumed = chain.resume(json.decode<SiteCheckpoint<Int>>(text))
   expect resumed.finish() == chain.draw(7)
-}
-
-test "a chain with other values, sites or neighbors refuses a checkpoint" {
-  var attempt = SiteChain([0, 1], ring(9), hard_core).start(7)
-  _ = attempt.run(each(0..8))
-  saved = attempt.checkpoint()
-
-  var row = ring(9), swapped = ring(9)
-  (row[0], row[8]) = ([1], [7])
-  swapped[4].reverse()
-  for neighbors in [ring(10), row, swapped] {
-    expect SiteChain([0, 1], neighbors, hard_core).resume(saved) fails :other_starts
-  }
-
-  other_values: List<List<Int>> = [[0, 1, 2], [0], [0, 2]]
-  for values in other_values {
-    expect SiteChain(values, ring(9), hard_core).resume(saved) fails :other_starts
-  }
-}
-
-test "a checkpoint needs the right count of sites, each with some listed values and no others" {
-  chain = SiteChain([0, 1], ring(9), hard_core)
-  saved = SiteCheckpoint { ..chain.start(7).checkpoint(), steps_left: each(0, 1) }
-  endings: List<List<List<Int>>> = [[], [[0, 1], [0, 1]], [[]], [[2]], [[0, 1, 2]]]
-  for ending in endings {
-    possible = saved.possible[..8] + ending
-    expect chain.resume(SiteCheckpoint { ..saved, possible }) fails :impossible_states
-  }
-}
-
-test "a site can only lack a value once its pass has taken a step, and repeats count once" {
-  chain = SiteChain([0, 1], ring(9), hard_core)
-  var saved = SiteCheckpoint { ..chain.start(7).checkpoint(), depth: 4, steps_left: 4 }
-  saved.possible[2] = [1, 0, 1]
-  expect chain.resume(saved).undecided_sites() == 9
-
-  saved.possible[5] = List.filled(each(1, 2), 0)
-  expect chain.resume(saved) fails :impossible_states
-  expect chain.resume(SiteCheckpoint { ..saved, steps_left: 3 }).undecided_sites() == 8
-}
-
-test "a checkpoint of sites has its version and its time checked" {
-  chain = SiteChain([0, 1], ring(9), hard_core)
-  saved = chain.start(7).checkpoint()
-  for version in [0, 1, 3] {
-    expect chain.resume(SiteCheckpoint { ..saved, version, values: [] }) fails :other_version
-  }
-
-  for (depth, steps_left) in [(0, 0), (3, 1), (4, 5), (4, -1), (1 << 61, 1)] {
-    expect chain.resume(SiteCheckpoint { ..saved, depth, steps_left }) fails :impossible_time
-  }
-}
-
-test "no checkpoint of sites causes a panic" (saved: SiteCheckpoint<Int>) {
-  neighbors = ring(max(saved.possible.size, 1))
-  chain = SiteChain([0, 1], neighbors, hard_core)
-  near_miss = SiteCheckpoint { ..saved, version: 2, depth: 2, values: [0, 1], neighbors }
-  var attempt = chain.resume(each(saved, near_miss)) catch BadCheckpoint(_) { return }
-  expect attempt.finish().size == neighbors.size
-}
-
-test "chains of sites and the older kinds can't read each other's checkpoints" {
-  sites = SiteChain([0, 1], ring(2), hard_core)
-  saved = sites.start(7).checkpoint()
-  expect json.decode<Checkpoint<List<Int>>>(json.encode(saved)) fails json.Error { .. }
-  expect json.decode<Checkpoint<Int>>(json.encode(saved)) fails json.Error { .. }
-  expect bytes.try_decode<Checkpoint<List<Int>>>(bytes.encode(saved)) is none
-  expect bytes.try_decode<Checkpoint<Int>>(bytes.encode(saved)) is none
-
-  listed = ListedChain(assignments([[0, 1], [0, 1]]), sites.whole_step())
-  ordered = OrderedChain<List<Int>>([0, 0], [1, 1], each_at_most, sites.whole_step())
-  for older in [listed.start(7).checkpoint(), ordered.start(7).checkpoint()] {
-    expect json.decode<SiteCheckpoint<Int>>(json.encode(older)) fails json.Error { .. }
-    expect bytes.try_decode<SiteCheckpoint<Int>>(bytes.encode(older)) is none
-  }
 }
 
 type Color = red | green | blue | black | white

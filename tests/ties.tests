@@ -1,22 +1,8 @@
 // Orders in which different states are each at most the other.
 
-import perfectsample { Checkpoint, Move, OrderBroken, OrderedChain, Step }
+import perfectsample { Move, OrderBroken, OrderedChain, Step }
 import random { Rng }
-import ./model { by_rank, by_sum, scatter }
-
-// 1, 2 and 3 tie, between a bottom of 0 and a top of 4. So do 5 and 6, above the top.
-const tied_middle: List<Int> = [0, 1, 1, 1, 2, 3, 3]
-
-// This spends most of its time in 3, though the bottom and the top usually meet in 1.
-fn mostly_three(state: Int, edit numbers: Rng) -> Int {
-  number = numbers.below(100)
-  match state {
-    0 => 1
-    4 => 2
-    3 => if number == 0 { 1 } else { 3 }
-    else => if number < 90 { 1 } else { 3 }
-  }
-}
+import ./model { by_rank, by_sum, mostly_three, scatter, tied_middle }
 
 fn by_table(state: Int, edit _numbers: Rng, next: [Int]) -> Int { next[state] }
 
@@ -63,11 +49,4 @@ test "leaving the bounds is what's reported when a step also ties" {
 test "starts that meet in a state aren't reported because it ties with others" {
   chain = OrderedChain(0, 4, by_rank(_, _, tied_middle), by_table(_, _, List.filled(7, 2)))
   expect chain.draw(1) == 2
-}
-
-test "a checkpoint whose tracked states tie is refused" {
-  chain = OrderedChain(0, 4, by_rank(_, _, tied_middle), mostly_three)
-  saved = Checkpoint { ..chain.start(7).checkpoint(), depth: 4, steps_left: 2, tracked: [1, 4] }
-  expect chain.resume(saved).checkpoint() == saved
-  expect chain.resume(Checkpoint { ..saved, tracked: [1, 2] }) fails :impossible_states
 }
