@@ -1,7 +1,6 @@
 import perfectsample {
   Attempt, ListedChain, Move, OrderBroken, OrderedChain, UnlistedState, at_most,
 }
-import random { Rng }
 import ./model {
   Budget, Rule, by_rules, drain, flip, order_preserving, plain_draw, queue, states_below,
 }
@@ -33,19 +32,6 @@ test "pauses don't change an ordered chain's sample" (
   }
 
   expect attempt.finish() == expected
-}
-
-// Forgets its start at once, and shows the step's first number.
-fn first_number(_state: u64, edit numbers: Rng) -> u64 { numbers.next() }
-
-test "each of a seed's low 64 bits counts, and none of the others do" (seed: i128) {
-  ordered = OrderedChain(u64(0), u64.max_value(), at_most, first_number)
-  listed = ListedChain(states_below(5), queue(_, _, 4))
-  for bit in 0..128 {
-    other = seed ^ (i128(1) <<% bit)
-    expect (ordered.draw(other) == ordered.draw(seed)) == (bit >= 64)
-    if bit >= 64 { expect listed.draw(other) == listed.draw(seed) }
-  }
 }
 
 // Draining 5 takes a pass of 8 steps, after passes of 1, 2 and 4. The starts meet with 3 to go.

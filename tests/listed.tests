@@ -1,6 +1,8 @@
 import perfectsample { ListedChain, Move, NoStates, UnlistedState }
 import random { Rng }
-import ./model { Rule, by_rules, chi_squared, count_up, plain_draw, present_state, states_below }
+import ./model {
+  Rule, by_rules, chi_squared, count_up, lopsided, plain_draw, present_state, states_below,
+}
 
 test "a draw agrees with the plain version" (rules: List<Rule>, seed: i128) {
   chain = ListedChain(states_below(5), by_rules(_, _, rules))
@@ -19,27 +21,11 @@ test "the order of the states, and repeats, make no difference" (rules: List<Rul
   expect shuffled.draw(seed) == ListedChain(states_below(5), by_rules(_, _, rules)).draw(seed)
 }
 
-// State 1 always goes to 0, so starts can only meet in 0, though the chain spends a third of its
-// time in 1. Stopping when they meet, or replaying with fresh numbers, gets this visibly wrong.
-fn lopsided(state: Int, edit numbers: Rng) -> Int {
-  if state == 0 { numbers.below(2) } else { 0 }
-}
-
 test "samples aren't biased toward the state where starts meet" {
   chain = ListedChain([0, 1], lopsided)
   var counts = [0; 2]
   for seed in 0..20_000 { counts[chain.draw(seed)] += 1 }
   expect chi_squared(counts, [2.0, 1.0]) < 10.83  // An exact sampler passes 999 times in 1,000.
-}
-
-test "samples from consecutive seeds are independent" {
-  chain = ListedChain([0, 1], lopsided)
-  var counts = [0; 4]
-  for pair in 0..10_000 {
-    counts[2 * chain.draw(2 * pair) + chain.draw(2 * pair + 1)] += 1
-  }
-
-  expect chi_squared(counts, [4.0, 2.0, 2.0, 1.0]) < 16.27
 }
 
 // Each state uses a different count of random numbers.

@@ -114,8 +114,18 @@ pub fn walk(position: Int, edit numbers: Rng) -> Int {
   if numbers.below(2) == 0 { max(position - 1, 0) } else { min(position + 1, 20) }
 }
 
+// State 1 always goes to 0, so starts can only meet in 0, though the chain spends a third of its
+// time in 1. Stopping when they meet, or replaying with fresh numbers, gets this visibly wrong.
+pub fn lopsided(state: Int, edit numbers: Rng) -> Int {
+  if state == 0 { numbers.below(2) } else { 0 }
+}
+
 // Small budgets pause an attempt at many points in its passes.
 pub type Budget = Int where 0 <= it <= 6
+
+// Generated chains usually settle within these lengths, so paths are both shorter and longer than
+// their draws' passes.
+pub type Length = Int where 1 <= it <= 24
 
 // Pearson's chi-squared statistic, for counts that should be in proportion to the weights.
 pub fn chi_squared(counts: [Int], weights: [F64]) -> F64 {

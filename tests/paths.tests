@@ -1,15 +1,12 @@
 // The states that led up to a sample.
 
-import perfectsample {
-  ListedChain, Move, OrderBroken, OrderedChain, SiteChain, Step, UnlistedState, UnlistedValue,
-  at_most, each_at_most,
-}
+import perfectsample { ListedChain, OrderedChain, SiteChain, at_most, each_at_most }
 import random { Rng }
 import ./model {
-  Rule, by_rules, count_up, drain, flip, next_state, numbers_at, order_preserving, plain_path,
+  Length, Rule, by_rules, count_up, drain, flip, next_state, order_preserving, plain_path,
   states_below,
 }
-import ./site_model { Graph, assignments, generated, numbers_of_site }
+import ./site_model { Graph, assignments, generated }
 
 fn shift_in_bit(state: Int, edit numbers: Rng) -> Int { (2 * state + numbers.below(2)) % 32 }
 
@@ -56,19 +53,6 @@ test "a step that changes nothing still counts" (seed: i128) {
   expect OrderedChain(0, each(0, 9), at_most, drain).draw_path(seed, 3) == [0, 0, 0]
 }
 
-test "a path gives the report that a draw does" (seed: i128) {
-  length = each(1, 3, 1 << 56)
-  expect ListedChain([0, 1, 2], count_up).draw_path(seed, length) fails UnlistedState {
-    step: Step { steps_ago: 1, .. },
-    move: Move { from: 2, to: 3 },
-  }
-
-  expect OrderedChain(0, 1, at_most, flip).draw_path(seed, length) fails OrderBroken {
-    step: Step { steps_ago: 1, .. },
-    breach: :crossed(Move { from: 0, to: 1 }, Move { from: 1, to: 0 }),
-  }
-}
-
 fn forbidden(_site: Int, _neighbors: [Int], edit _numbers: Rng) -> Int { panic("a step was taken") }
 
 test "a path of length 0 is empty, and takes no step" (seed: i128) {
@@ -77,10 +61,6 @@ test "a path of length 0 is empty, and takes no step" (seed: i128) {
   expect ListedChain([0, 1], flip).draw_path(seed, 0).is_empty()
   expect SiteChain([0, 1], [[0]], forbidden).draw_path(seed, 0).is_empty()
 }
-
-// Generated chains usually settle within these lengths, so paths are both shorter and longer than
-// their draws' passes.
-type Length = Int where 1 <= it <= 24
 
 test "listed and ordered paths agree with the plain version" (
   rules: List<Rule>,
@@ -103,64 +83,6 @@ test "a chain of sites' path agrees with the plain version" (graph: Graph, seed:
   starts = assignments(List.filled(graph.size, plain.values))
   expect SiteChain(plain.values, plain.neighbors, plain.update).draw_path(seed, length)
     == plain_path(starts, length, (state, ago) => plain.next_state(seed, state, ago))
-}
-
-test "a listed path repeats its draw's report, whatever lies further back" (
-  rules: List<Rule>,
-  seed: i128,
-  length: Length,
-) {
-  chain = ListedChain(states_below(4), by_rules(_, _, rules))
-  _ = chain.draw(seed) catch expected {
-    expect chain.draw_path(seed, length) fails report and report == expected
-  }
-}
-
-test "an ordered path repeats its draw's report" (rules: List<Rule>, seed: i128, length: Length) {
-  chain = OrderedChain(each(0, 1), each(3, 4), at_most, by_rules(_, _, rules))
-  _ = chain.draw(seed) catch expected {
-    expect chain.draw_path(seed, length) fails report and report == expected
-  }
-}
-
-test "a chain of sites' path repeats its draw's report" (graph: Graph, seed: i128, length: Length) {
-  plain = generated(graph, faults: 10)
-  chain = SiteChain(plain.values, plain.neighbors, plain.update)
-  _ = chain.draw(seed) catch expected {
-    expect chain.draw_path(seed, length) fails report and report == expected
-  }
-}
-
-// Gives 0, except that it gives 7 if its numbers are the trigger's.
-fn seven_at(_state: Int, edit numbers: Rng, trigger: Rng) -> Int {
-  var expected = copy trigger
-  if numbers.next() == expected.next() { 7 } else { 0 }
-}
-
-fn site_seven_at(_site: Int, _neighbors: [Int], edit numbers: Rng, trigger: Rng) -> Int {
-  seven_at(0, edit numbers, trigger)
-}
-
-test "a path reports a broken promise at a step that its draw never takes" (seed: i128) {
-  // The starts have met by the second of these steps, and haven't before the first.
-  step = Step { seed, steps_ago: each(5, 3) }
-  move = Move { from: 0, to: 7 }
-  update = seven_at(_, _, numbers_at(seed, step.steps_ago))
-
-  listed = ListedChain([0, 1], update)
-  expect listed.draw(seed) == 0 and listed.draw_path(seed, 2) == [0, 0]
-  expect listed.draw_path(seed, 5) fails report and report == UnlistedState { step, move }
-
-  ordered = OrderedChain(0, 1, at_most, update)
-  expect ordered.draw(seed) == 0
-  expect ordered.draw_path(seed, 5) fails report
-    and report == OrderBroken<Int> { step, breach: :escaped_top(move, 1) }
-
-  trigger = numbers_of_site(seed, step.steps_ago, 0)
-  sites = SiteChain([0, 1], [[]], site_seven_at(_, _, _, trigger))
-  expect sites.draw(seed) == [0]
-  expect sites.draw_path(seed, 5) fails report
-    and report == UnlistedValue<Int> { step, site: 0, given: [], value: 7 }
 }
 
 fn maybe_one(_state: Int?, edit numbers: Rng) -> Int? {

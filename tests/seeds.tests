@@ -1,8 +1,31 @@
 // Different seeds give unrelated samples, however they're chosen.
 
-import perfectsample { OrderedChain, SiteChain, Step, at_most }
+import perfectsample { ListedChain, OrderedChain, SiteChain, Step, at_most }
 import random { Rng }
-import ./model { walk }
+import ./model { chi_squared, lopsided, queue, states_below, walk }
+
+// Forgets its start at once, and shows the step's first number.
+fn first_number(_state: u64, edit numbers: Rng) -> u64 { numbers.next() }
+
+test "each of a seed's low 64 bits counts, and none of the others do" (seed: i128) {
+  ordered = OrderedChain(u64(0), u64.max_value(), at_most, first_number)
+  listed = ListedChain(states_below(5), queue(_, _, 4))
+  for bit in 0..128 {
+    other = seed ^ (i128(1) <<% bit)
+    expect (ordered.draw(other) == ordered.draw(seed)) == (bit >= 64)
+    if bit >= 64 { expect listed.draw(other) == listed.draw(seed) }
+  }
+}
+
+test "samples from consecutive seeds are independent" {
+  chain = ListedChain([0, 1], lopsided)
+  var counts = [0; 4]
+  for pair in 0..10_000 {
+    counts[2 * chain.draw(2 * pair) + chain.draw(2 * pair + 1)] += 1
+  }
+
+  expect chi_squared(counts, [4.0, 2.0, 2.0, 1.0]) < 16.27
+}
 
 // 2^64 divided by the golden ratio, which is often used to spread seeds.
 const golden: i128 = 0x9E3779B97F4A7C15
