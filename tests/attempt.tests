@@ -1,3 +1,5 @@
+// Attempts on listed and ordered chains, a few steps at a time.
+
 import perfectsample {
   Attempt, ListedChain, Move, OrderBroken, OrderedChain, UnlistedState, at_most,
 }

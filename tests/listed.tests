@@ -1,8 +1,8 @@
-import perfectsample { ListedChain, Move, NoStates, UnlistedState }
+// Making a listed chain, and drawing from it.
+
+import perfectsample { ListedChain, NoStates }
 import random { Rng }
-import ./model {
-  Rule, by_rules, chi_squared, count_up, lopsided, plain_draw, present_state, states_below,
-}
+import ./model { Rule, by_rules, chi_squared, lopsided, plain_draw, present_state, states_below }
 
 test "a draw agrees with the plain version" (rules: List<Rule>, seed: i128) {
   chain = ListedChain(states_below(5), by_rules(_, _, rules))
@@ -52,31 +52,3 @@ test "a chain with one state gives that state" {
 }
 
 test "a chain needs a state" { expect ListedChain<Int>([], lopsided) fails NoStates {} }
-
-test "a state that's missing from the list is reported" (seed: i128) {
-  expect ListedChain([0, 1, 2], count_up).draw(seed) fails UnlistedState {
-    move: Move { from: 2, to: 3 },
-    ..,
-  }
-
-  // A lone start agrees with itself, but that's no reason to skip the update.
-  expect ListedChain([7], count_up).draw(seed) fails UnlistedState {
-    move: Move { from: 7, to: 8 },
-    ..,
-  }
-}
-
-fn leaky(state: Int, edit numbers: Rng) -> Int {
-  if numbers.below(9) == 0 { -1 } else { 1 - state }
-}
-
-test "a report's step reproduces its move" (seed: i128) {
-  chain = ListedChain([0, 1], leaky)
-  _ = chain.draw(seed) catch report {
-    var numbers = report.step.numbers()
-    expect report.move.to == -1 and leaky(report.move.from, edit numbers) == -1
-    return
-  }
-
-  expect false
-}

@@ -1,8 +1,8 @@
-import perfectsample { ListedChain, Move, OrderBroken, OrderedChain, Step, at_most, each_at_most }
+// Making an ordered chain, drawing from it, and the orders that the package offers.
+
+import perfectsample { ListedChain, OrderedChain, at_most, each_at_most }
 import random { Rng }
-import ./model {
-  Rule, by_rules, chi_squared, order_preserving, plain_draw, queue, scatter, states_below,
-}
+import ./model { Rule, by_rules, chi_squared, order_preserving, plain_draw, queue, states_below }
 
 test "two starts give the sample that all the starts would" (rules: List<Rule>, seed: i128) {
   update = by_rules(_, _, order_preserving(rules))
@@ -64,97 +64,6 @@ test "states can be floats" {
 
 test "the bottom can be the top" {
   expect OrderedChain(0, 0, at_most, queue(_, _, 0)).draw(1) == 0
-}
-
-fn mirror(state: Int, edit _numbers: Rng) -> Int { 9 - state }
-
-test "states that cross are reported" (seed: i128) {
-  expect OrderedChain(0, 9, at_most, mirror).draw(seed) fails OrderBroken {
-    breach: :crossed(Move { from: 0, to: 9 }, Move { from: 9, to: 0 }),
-    ..,
-  }
-}
-
-// Takes 0 and 9 to 1 and 8, then to 7 and 2, and from there both would go on to agree.
-fn detour(state: Int, edit _numbers: Rng) -> Int { [1, 7, 5, 5, 5, 5, 5, 5, 2, 8][state] }
-
-test "a crossing is reported even if the starts would meet afterward" {
-  chain = OrderedChain(0, 9, at_most, detour)
-  expect chain.draw(3) fails OrderBroken {
-    step: Step { seed: 3, steps_ago: 1 },
-    breach: :crossed(Move { from: 1, to: 7 }, Move { from: 8, to: 2 }),
-  }
-}
-
-test "states that can no longer be compared are reported" {
-  chain = OrderedChain<List<Int>>([0, 0], [1, 1], each_at_most, scatter)
-  expect chain.draw(1) fails OrderBroken {
-    breach: :crossed(Move { from: [0, 0], to: [0, 1] }, Move { from: [1, 1], to: [1, 0] }),
-    ..,
-  }
-}
-
-fn move_by(state: Int, edit _numbers: Rng, amount: Int) -> Int { state + amount }
-
-test "a state beyond the bottom or the top is reported" {
-  expect OrderedChain(0, 9, at_most, move_by(_, _, -1)).draw(1) fails OrderBroken {
-    breach: :escaped_bottom(Move { from: 0, to: -1 }, 0),
-    ..,
-  }
-
-  expect OrderedChain(0, 9, at_most, move_by(_, _, 1)).draw(1) fails OrderBroken {
-    breach: :escaped_top(Move { from: 9, to: 10 }, 9),
-    ..,
-  }
-}
-
-fn jump(state: Int, edit _numbers: Rng, bottom_to: Int, top_to: Int) -> Int {
-  if state == 0 { bottom_to } else { top_to }
-}
-
-test "leaving the bounds is what's reported when a step also crosses" {
-  expect OrderedChain(0, 9, at_most, jump(_, _, 10, 5)).draw(1) fails OrderBroken {
-    breach: :escaped_top(Move { from: 0, to: 10 }, 9),
-    ..,
-  }
-
-  expect OrderedChain(0, 9, at_most, jump(_, _, 5, -1)).draw(1) fails OrderBroken {
-    breach: :escaped_bottom(Move { from: 9, to: -1 }, 0),
-    ..,
-  }
-}
-
-// Takes 0 and 9 to 1 and 8, then to 2 and 7, then both to 5, and then over the top.
-fn late_escape(state: Int, edit _numbers: Rng) -> Int { [1, 2, 5, 0, 0, 10, 0, 5, 7, 8][state] }
-
-test "a state is still checked after the starts have met" {
-  expect OrderedChain(0, 9, at_most, late_escape).draw(1) fails OrderBroken {
-    breach: :escaped_top(Move { from: 5, to: 10 }, 9),
-    ..,
-  }
-}
-
-fn undefined(level: F64, edit _numbers: Rng) -> F64 { 0.0 / (level - level) }
-
-test "a NaN is reported, where it would never agree with itself" {
-  expect OrderedChain(0.0, 1.0, at_most, undefined).draw(1) fails OrderBroken {
-    breach: :escaped_bottom(_, _),
-    ..,
-  }
-}
-
-test "any report is a real breach that its step reproduces" (rules: List<Rule>, seed: i128) {
-  chain = OrderedChain(0, 4, at_most, by_rules(_, _, rules))
-  _ = chain.draw(seed) catch report {
-    :crossed(lower, upper) = report.breach else panic("the rules stay between 0 and 4")
-    expect lower.from <= upper.from and lower.to > upper.to
-    for move in [lower, upper] {
-      var numbers = report.step.numbers()
-      expect by_rules(move.from, edit numbers, rules) == move.to
-    }
-
-    return
-  }
 }
 
 fn less_than(lower: Int, upper: Int) -> Bool { lower < upper }

@@ -1,5 +1,5 @@
 // Printing a report gives its step and all of its states. test/installed.sh runs this file against
-// an installed copy too.
+// an installed copy too, so it can't import the other tests' helpers.
 
 import perfectsample {
   ListedChain, Move, OrderBroken, OrderedChain, Step, UnlistedState, UnlistedValue, each_at_most,

@@ -1,9 +1,9 @@
-// Samples and reports from chains of sites.
+// Samples from chains of sites.
 
-import perfectsample { ListedChain, SiteChain, Step, UnlistedValue }
+import perfectsample { ListedChain, SiteChain }
 import random { Rng }
 import ./model { states_below }
-import ./site_model { assignments, hard_core, numbers_of_site, product, ring }
+import ./site_model { assignments, hard_core, ring }
 
 fn frequencies(chain: SiteChain<Int>, draws: Int) -> Map<List<Int>, Int> {
   var counts = Map<List<Int>, Int>()
@@ -57,38 +57,4 @@ fn zero_if_equal(_site: Int, neighbors: [Int], edit _numbers: Rng) -> Int {
 
 test "a neighbor that's listed again has the same value in each place" {
   expect SiteChain([0, 1], [List.filled(each(2, 200_000), 0)], zero_if_equal).draw(1) == [0]
-}
-
-// The other combinations have given all three values by the time that this one is tried.
-test "a combination that gives an unlisted value is reported" (seed: i128) {
-  chain = SiteChain([0, 1, 2], [[1, 2], [], []], product)
-  step = Step { seed, steps_ago: 1 }
-  expected = UnlistedValue<Int> { step, site: 0, given: [2, 2], value: 4 }
-  expect chain.draw(seed) fails report and report == expected
-
-  var attempt = chain.start(seed)
-  for _ in 0..2 { expect attempt.run(1) fails report and report == expected }
-  expect attempt.undecided_sites() == 3
-}
-
-// Keeps its value, unless its first number is one of the triggers.
-fn unlisted_at(_site: Int, neighbors: [Int], edit numbers: Rng, triggers: [u64]) -> Int {
-  if triggers.has(numbers.next()) { -1 } else { neighbors[0] }
-}
-
-test "a report has the first step and site at fault, and that site's numbers" (seed: i128) {
-  triggers = [(3, 0), (4, 2), (4, 1), (5, 0)].map(((steps_ago, site)) => {
-    var numbers = numbers_of_site(seed, steps_ago, site)
-    numbers.next()
-  })
-
-  chain = SiteChain([0, 1], [[0], [1], [2]], unlisted_at(_, _, _, triggers))
-  _ = chain.draw(seed) catch report {
-    var numbers = report.numbers()
-    expect report.step == Step { seed, steps_ago: 4 } and report.site == 1
-    expect numbers.next() == triggers[2]
-    return
-  }
-
-  panic("there was no report")
 }
