@@ -1,7 +1,7 @@
 // Attempts on listed and ordered chains, a few steps at a time.
 
 import perfectsample {
-  Attempt, ListedChain, Move, OrderBroken, OrderedChain, UnlistedState, at_most,
+  Attempt, Checkpoint, ListedChain, Move, OrderBroken, OrderedChain, UnlistedState, at_most,
 }
 import ./model {
   Budget, Rule, by_rules, drain, flip, order_preserving, plain_draw, queue, states_below,
@@ -45,6 +45,16 @@ test "the sample comes when a pass reaches the present, and a pause loses no ste
   var listed = ListedChain(states_below(6), drain).start(1)
   expect listed.run(each(0, 14)) is none
   expect listed.run(15) == 0 and listed.depth() == 8
+}
+
+test "a copy of an attempt runs apart from its original" {
+  var original = OrderedChain(0, 5, at_most, drain).start(1)
+  expect original.run(4) is none
+
+  var copied = copy original
+  expect copied.finish() == 0 and copied.depth() == 8
+  expect original.depth() == 4
+  expect original.checkpoint() is Checkpoint { steps_left: 3, tracked: [0, 4], .. }
 }
 
 test "a finished attempt keeps its sample" (seed: i128) {

@@ -3,6 +3,9 @@
 
 import bytes { Bytes }
 import json { Json }
+import runtime
+import sim
+import tasks
 
 pub type Format = as_json | as_bytes
 
@@ -17,4 +20,11 @@ pub fn read_back<Saved: Json + Bytes<bytes.Anywhere> + Owned>(
   }
 
   decoded else panic("the checkpoint didn't read back")
+}
+
+// Returns the message that `call` panics with, or none if it returns.
+pub fn panic_of(call: concurrent fn()) -> Text? {
+  sim.allow_panics(1)
+  tasks.isolated(call) catch _ { return runtime.last_stop()?.message }
+  none
 }

@@ -51,4 +51,7 @@ test "a chain with one state gives that state" {
   expect ListedChain<Text>(["gone"], fade).draw(1) == "gone"
 }
 
-test "a chain needs a state" { expect ListedChain<Int>([], lopsided) fails NoStates {} }
+test "a chain needs a state" {
+  expect ListedChain<Int>([], lopsided) fails NoStates {}
+  expect "{NoStates {}}" == "a chain needs at least one state"
+}

@@ -75,6 +75,15 @@ test "an order is refused if its bottom and top show that it's wrong" {
   expect OrderedChain(0, 4, anything, queue(_, _, 4)) fails :top_ties_with_bottom
 }
 
+test "the refusal of an order says what's wrong with it" {
+  expect OrderedChain(0, 4, less_than, queue(_, _, 4)) fails refusal
+    and "{refusal}" == "is_at_most has to be true of a state and itself"
+  expect OrderedChain(0, 4, anything, queue(_, _, 4)) fails refusal
+    and "{refusal}" == "is_at_most can't be true both ways of a different bottom and top"
+  expect OrderedChain(4, 0, at_most, queue(_, _, 4)) fails refusal
+    and "{refusal}" == "is_at_most has to be true of the bottom and the top"
+}
+
 test "each_at_most compares every place" {
   expect each_at_most<Int>([0, 1], [0, 2]) and each_at_most<Int>([], [])
   expect not each_at_most<Int>([0, 1], [1, 0]) and not each_at_most<Int>([0], [0, 1])

@@ -6,6 +6,7 @@ import perfectsample {
   at_most,
 }
 import random { Rng }
+import ./helpers { panic_of }
 import ./model {
   Length, Rule, Update, by_rules, by_sum, count_up, flip, next_state, numbers_at, states_below,
 }
@@ -234,4 +235,22 @@ test "a path ends in its sample even if the update tells equal states apart" (ru
     path = chain.draw_path(seed, 3) catch _ { continue }
     expect path.last() == chain.draw(seed)
   }
+}
+
+fn by_signed_rank(lower: F64, upper: F64) -> Bool {
+  ranked = [-1.0, -0.0, 5.0, 0.0, 1.0].map(state => state.bits())
+  ranked.find(lower.bits()) is some(rank) and ranked[rank..].has(upper.bits())
+}
+
+// The bottom and the top seem to meet, in two zeros that the order puts on each side of 5.
+fn to_zeros(state: F64, edit _numbers: Rng) -> F64 {
+  if state == -1.0 { -0.0 } else if state == 1.0 { 0.0 } else { 5.0 }
+}
+
+test "a path panics if it misses its sample because the order tells equal states apart" {
+  chain = OrderedChain(-1.0, 1.0, by_signed_rank, to_zeros)
+  expect chain.draw(1) == 0.0
+
+  message = panic_of(() => { _ = chain.draw_path(1, 2) })
+  expect message == "the chain's order tells equal states apart"
 }

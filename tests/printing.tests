@@ -152,6 +152,22 @@ test "a text of 1,500 letters is printed whole, on one line" {
   expect (message.count("q"), message.count("z"), message.count("\n")) == (3000, 1, 0)
 }
 
+fn to_z(_word: Text, edit _numbers: Rng) -> Text { "z" }
+
+// How many letters are in each quoted piece of a report on a state of `count` letters.
+fn piece_lengths(letter: Str, count: Size) -> List<Int> {
+  chain = ListedChain([letter.repeat(count)], to_z)
+  message = chain.draw(1) catch report { "{report}" }
+  message.split('"').filter(piece => piece.starts_with(letter)).map(piece => piece.char_count())
+}
+
+test "a text is halved, between characters, until each piece has at most 1,000 bytes" {
+  expect piece_lengths("q", 1000) == [1000]
+  expect piece_lengths("q", 1001) == [500, 501]
+  expect piece_lengths("q", 2500) == [625, 625, 625, 625]
+  expect piece_lengths("é", 501) == [250, 251]
+}
+
 // What a line's quoted pieces hold, with their escapes undone.
 fn unescaped(line: Str) -> List<u8> {
   var held = List<u8>()

@@ -8,9 +8,32 @@ import perfectsample {
   BadCheckpoint, Checkpoint, ListedChain, OrderedChain, SiteChain, SiteCheckpoint, at_most,
   each_at_most,
 }
+import random { Rng }
 import ./helpers { Format, read_back }
 import ./model { by_rank, mostly_three, queue, states_below, tied_middle, walk }
 import ./site_model { assignments, hard_core, ring }
+
+test "a checkpoint with several faults is refused for its chain, then its time, then its states" {
+  chain = OrderedChain(0, 20, at_most, walk)
+  var saved = Checkpoint<Int> {
+    version: 2,
+    seed: 7,
+    depth: 3,
+    steps_left: 1,
+    starts: [0, 21],
+    tracked: [25],
+  }
+
+  expect chain.resume(saved) fails :other_starts
+
+  saved.starts = [0, 20]
+  expect chain.resume(saved) fails refusal
+    and "{refusal}" == "no attempt could have the checkpoint's depth and steps left"
+
+  saved.depth = 4
+  expect chain.resume(saved) fails refusal
+    and "{refusal}" == "no attempt on this chain could have the checkpoint's tracked states"
+}
 
 // Version 1 saved these for the walk, with seed 7, after 25 steps.
 const old_json = `{"seed":"7","depth":16,"steps_left":6,"starts":[0,20],"tracked":[6,20]}`
@@ -48,6 +71,19 @@ test "a seed that's started again can be saved in either form, and gives what it
   var resumed = chain.resume(read_back(attempt.checkpoint(), each(Format.all)))
   expect resumed.finish() == chain.draw(7)
   expect chain.draw(7 + (i128(1) << 64)) == chain.draw(7)
+}
+
+fn zero(_site: Int, _neighbors: [Int], edit _numbers: Rng) -> Int { 0 }
+
+test "a checkpoint of sites that doesn't give its version is from version 1" {
+  chain = SiteChain([0, 1], [[]], zero)
+  rest = `"seed":"7","depth":1,"steps_left":1,"values":[0,1],"neighbors":[[]],"possible":[[0,1]]}`
+  saved = json.decode<SiteCheckpoint<Int>>(`{` + rest)
+  expect saved.version == 1 and saved.seed == 7
+  expect chain.resume(saved) fails :other_version
+
+  var resumed = chain.resume(json.decode<SiteCheckpoint<Int>>(`{"version":2,` + rest))
+  expect resumed.finish() == [0]
 }
 
 test "a checkpoint of sites has its version and its time checked" {

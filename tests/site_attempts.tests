@@ -2,7 +2,7 @@
 
 import perfectsample { SiteChain, Step, UnlistedValue }
 import random { Rng }
-import ./site_model { Graph, assignments, generated }
+import ./site_model { Graph, assignments, generated, seven_at_site_two }
 
 // A site with no neighbors gives 1.
 fn copy_first(_site: Int, neighbors: [Int], edit _numbers: Rng) -> Int { neighbors.first() else 1 }
@@ -31,6 +31,13 @@ test "with one value no site is undecided, but the update is still checked" {
   var attempt = SiteChain([5, 5], [[]], copy_first).start(1)
   expect attempt.undecided_sites() == 0 and attempt.run(0) is none
   expect attempt.run(1) fails UnlistedValue { site: 0, value: 1, .. }
+}
+
+test "a step that fails changes no site" {
+  var attempt = SiteChain([0, 1], [[], [], []], seven_at_site_two).start(1)
+  before = attempt.checkpoint()
+  expect attempt.run(1) fails UnlistedValue { site: 2, value: 7, .. }
+  expect attempt.undecided_sites() == 3 and attempt.checkpoint() == before
 }
 
 test "every assignment ends in the sample, from that far back or further" (

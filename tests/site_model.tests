@@ -88,6 +88,10 @@ pub fn product(site: Int, neighbors: [Int], edit _numbers: Rng) -> Int {
   if site == 0 { neighbors[0] * neighbors[1] } else { 0 }
 }
 
+pub fn seven_at_site_two(site: Int, _neighbors: [Int], edit _numbers: Rng) -> Int {
+  if site == 2 { 7 } else { 0 }
+}
+
 pub fn ring(size: Size) -> List<List<Int>> {
   List.filled_by(size, site => [(site + size - 1) % size, (site + 1) % size])
 }

@@ -2,8 +2,9 @@
 
 import perfectsample { InvalidSites, SiteChain, Step }
 import random { Rng }
+import ./helpers { panic_of }
 import ./model { states_below }
-import ./site_model { Graph, generated, hard_core, ring }
+import ./site_model { Graph, generated, hard_core, ring, seven_at_site_two }
 
 test "a chain needs values and sites" {
   expect SiteChain<Int>([], ring(3), hard_core) fails :no_values
@@ -39,6 +40,15 @@ test "the limit is on combinations, and not on values or neighbors" {
   expect SiteChain(states_below(1025), hub([3, 3]), hard_core) succeeds
 }
 
+test "the lowest site at fault is refused, and for an unknown neighbor before its combinations" {
+  var neighbors = List.filled(21, List<Int>())
+  (neighbors[1], neighbors[2]) = (states_below(21), [99])
+  expect SiteChain([0, 1], neighbors, hard_core) fails :too_many_combinations(1)
+
+  neighbors[1].push(99)
+  expect SiteChain([0, 1], neighbors, hard_core) fails :unknown_neighbor(1, 99)
+}
+
 test "a refusal names the site at fault" {
   expect "{InvalidSites.unknown_neighbor(1, 3)}"
     == "site 1 lists 3 as a neighbor, which isn't a site"
@@ -69,4 +79,17 @@ test "a whole step agrees with the plain version" (graph: Graph, seed: i128) {
   }
 
   expect state == plain.present_state(seed, start, 3)
+}
+
+test "a whole step passes on an unlisted value, and needs one value for each site" {
+  step = SiteChain([0, 1], [[], [], []], seven_at_site_two).whole_step()
+  var numbers = random.new(1)
+  expect step([1, 1, 1], edit numbers) == [0, 0, 7]
+
+  message = panic_of(() => {
+    var same_numbers = random.new(1)
+    _ = step([1, 1], edit same_numbers)
+  })
+
+  expect message == "a whole step needs one value for each site"
 }
