@@ -2,10 +2,11 @@
 
 import ./checkpoint { BadCheckpoint }
 import ./past { can_only_end_in }
-import ./search { Coupling, HasSites, Search, is_genuine, is_plausible }
+import ./resumable { Resumable, is_genuine, is_plausible }
+import ./search { HasSites, Search }
 
 // An attempt keeps its chain, so that it can't be resumed with another.
-pub type Attempt<Chain: Coupling> { chain: Chain, search: Search<Chain> }
+pub type Attempt<Chain: Resumable> { chain: Chain, search: Search<Chain> }
 
 internal fn Attempt.new(take chain: Chain, seed: i128) -> Attempt<Chain> {
   claim result.is_drawing(old chain, seed) and result.steps_taken() == 0
@@ -63,7 +64,7 @@ pub fn Attempt.depth(self) -> Int { @search.depth }
 
 // Returns how many sites have more than one possible value just now. That can go up as well as
 // down, and 0 only means that there's a sample if the pass has reached the present.
-pub fn Attempt.undecided_sites<Chain: HasSites>(self) -> Int {
+pub fn Attempt.undecided_sites<Chain: Resumable + HasSites>(self) -> Int {
   @chain.undecided_sites(@search.tracked)
 }
 

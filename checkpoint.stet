@@ -11,12 +11,7 @@ internal const current_version = 2
 internal data Progress { version: Int, seed: i128, depth: Int, steps_left: Int }
 
 // What a search reads from a checkpoint of any kind.
-internal trait SavedAttempt: Owned {
-  type State: Owned
-
-  progress(self) -> Progress uses nothing
-  tracked_states(self) -> [Self.State] uses nothing
-}
+internal trait SavedAttempt: Owned { progress(self) -> Progress uses nothing }
 
 // `tracked` is where `starts` have got to, in a pass that began `depth` steps ago and has
 // `steps_left` to go. The random numbers needn't be saved, since the seed gives them again.
@@ -33,13 +28,9 @@ pub Checkpoint<State: Owned + Json> is Json
 pub Checkpoint<State: Owned + Bytes<For>> is Bytes
 
 pub Checkpoint<State> is SavedAttempt {
-  State = State
-
   fn progress(self) -> Progress {
     Progress { version: @version, seed: @seed, depth: @depth, steps_left: @steps_left }
   }
-
-  fn tracked_states(self) -> [State] { @tracked }
 }
 
 // A chain of sites' checkpoint. `possible` has the values that each site may have got to. It lacks
@@ -58,13 +49,9 @@ pub SiteCheckpoint<Value: Owned + Json> is Json
 pub SiteCheckpoint<Value: Owned + Bytes<For>> is Bytes
 
 pub SiteCheckpoint<Value> is SavedAttempt {
-  State = List<Value>
-
   fn progress(self) -> Progress {
     Progress { version: @version, seed: @seed, depth: @depth, steps_left: @steps_left }
   }
-
-  fn tracked_states(self) -> [List<Value>] { @possible }
 }
 
 pub type BadCheckpoint = other_starts | impossible_time | impossible_states | other_version

@@ -11,7 +11,8 @@ import ./past {
 }
 import ./path { find_path }
 import ./printable { Printable }
-import ./search { Coupling, Search, is_genuine, is_plausible }
+import ./resumable { Resumable, is_genuine, is_plausible }
+import ./search { Coupling, Search }
 import ./steps { Move, Step, Update }
 
 pub type ListedChain<State: Owned + Copy + Key> { states: Set<State>, update: Update<State> }
@@ -104,7 +105,6 @@ pub fn ListedChain.resume(self, saved: Checkpoint<State>) -> Attempt<ListedChain
 
 pub ListedChain<State> is Coupling {
   State = State
-  Saved = Checkpoint<State>
 
   // Positions in `states`, with no repeats. Starts that have met stay together, so one position
   // stands for them all, and the steps get cheaper as a pass goes on.
@@ -208,53 +208,48 @@ pub ListedChain<State> is Coupling {
       passes_end_alike(self, seed, depth, further)
     }
   }
+}
 
-  spec fn lists_starts(self, states: [State]) -> Bool {
-    every state: State { states.has(state) == @is_start(state) }
+pub ListedChain<State> is Resumable {
+  Saved = Checkpoint<State>
+
+  spec fn is_described_by(self, saved: Checkpoint<State>) -> Bool { @lists_starts(saved.starts) }
+  spec fn holds_starts(self, saved: Checkpoint<State>) -> Bool { @lists_starts(saved.tracked) }
+
+  spec fn could_track(self, saved: Checkpoint<State>) -> Bool {
+    saved.tracked.size > 0
+      and saved.tracked.all_distinct(state => state)
+      and every state in saved.tracked { @is_start(state) }
   }
 
-  spec fn could_track(self, states: [State]) -> Bool {
-    states.size > 0
-      and states.all_distinct(state => state)
-      and every state in states { @is_start(state) }
-  }
-
-  spec fn lists_tracked(self, states: [State], seed: i128, depth: Int, steps_left: Int) -> Bool {
+  spec fn holds_tracked(self, saved: Checkpoint<State>) -> Bool {
     opaque
 
-    states.all_distinct(state => state)
+    Checkpoint { seed, depth, steps_left, tracked, .. } = saved
+    tracked.all_distinct(state => state)
       and (every start: State {
-        if @is_start(start) { states.has(replayed(self, seed, start, depth, steps_left)) }
+        if @is_start(start) { tracked.has(replayed(self, seed, start, depth, steps_left)) }
       })
-      and every state in states {
+      and every state in tracked {
         any start: State {
           @is_start(start) and replayed(self, seed, start, depth, steps_left) == state
         }
       }
   }
 
-  spec fn shares_starts(self, saved: Checkpoint<State>) -> Bool { @lists_starts(saved.starts) }
-
-  fn checkpoint_of(self, progress: Progress, take tracked: List<State>) -> Checkpoint<State> {
+  fn checkpoint_of(self, progress: Progress, tracked: List<Int>) -> Checkpoint<State> {
+    states: List<State> = tracked.map(position => @states.key_at(position))
     Progress { version, seed, depth, steps_left } = progress
-    Checkpoint { version, seed, depth, steps_left, starts: @states.keys(), tracked }
+    Checkpoint { version, seed, depth, steps_left, starts: @states.keys(), tracked: states }
   }
 
-  fn saved_states(self, tracked: List<Int>) -> List<State> {
-    tracked.map(position => @states.key_at(position))
-  }
+  fn recognizes(self, saved: Checkpoint<State>) -> Bool { @has_starts(saved.starts) }
 
-  fn restored_states(self, states: [State], has_stepped: Bool) -> List<Int>? {
-    claim (result is not none) == (@could_track(states) and (has_stepped or @lists_starts(states)))
-    claim if result is some(tracked) { @are_positions_of(tracked, states) }
-    claim every seed: i128, depth: Int, steps_left: Int {
-      if has_stepped == (steps_left < depth)
-          and @lists_tracked(states, seed, depth, steps_left)
-          and (not has_stepped or @keeps_promise(seed, depth, steps_left)) {
-        result is some(tracked) and @is_tracking(tracked, seed, depth, steps_left)
-      }
-    }
+  fn tracked_in(self, saved: Checkpoint<State>, has_stepped: Bool) -> List<Int>? {
+    claim (result is not none) == (@could_track(saved) and (has_stepped or @holds_starts(saved)))
+    claim if result is some(tracked) { @are_positions_of(tracked, saved.tracked) }
 
+    states = saved.tracked
     if states.is_empty() or Set.of(states).size != states.size { return none }
     if not (has_stepped or @has_starts(states)) { return none }
 
@@ -268,8 +263,6 @@ pub ListedChain<State> is Coupling {
 
     without_repeats(positions)
   }
-
-  fn has_starts_of(self, saved: Checkpoint<State>) -> Bool { @has_starts(saved.starts) }
 }
 
 fn ListedChain.has_starts(self, starts: [State]) -> Bool {
@@ -303,6 +296,10 @@ internal spec fn ListedChain.any_start(self) -> State {
   claim @is_start(result)
 
   @states.key_at(0)
+}
+
+spec fn ListedChain.lists_starts(self, states: [State]) -> Bool {
+  every state: State { states.has(state) == @is_start(state) }
 }
 
 spec fn ListedChain.tracks(self, tracked: List<Int>, state: State) -> Bool {

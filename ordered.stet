@@ -10,7 +10,8 @@ import ./past {
 }
 import ./path { find_path }
 import ./printable { Printable }
-import ./search { Coupling, Search, is_genuine, is_plausible }
+import ./resumable { Resumable, is_genuine, is_plausible }
+import ./search { Coupling, Search }
 import ./steps { Move, Step, Update }
 
 pub type OrderedChain<State: Owned + Copy + Equal> {
@@ -144,7 +145,6 @@ internal type Bounds<State: Owned> = apart(lower: State, upper: State) | met(Sta
 
 pub OrderedChain<State> is Coupling {
   State = State
-  Saved = Checkpoint<State>
   Tracked = Bounds<State>
 
   spec fn next_state(self, seed: i128, state: State, steps_ago: Int) -> State {
@@ -251,41 +251,48 @@ pub OrderedChain<State> is Coupling {
       bounds = @after_step(bounds, step)
     }
   }
+}
 
-  spec fn lists_starts(self, states: [State]) -> Bool { states == [@bottom, @top] }
+pub OrderedChain<State> is Resumable {
+  Saved = Checkpoint<State>
 
-  spec fn could_track(self, states: [State]) -> Bool {
-    match states {
+  spec fn is_described_by(self, saved: Checkpoint<State>) -> Bool {
+    saved.starts == [@bottom, @top]
+  }
+
+  spec fn holds_starts(self, saved: Checkpoint<State>) -> Bool { saved.tracked == [@bottom, @top] }
+
+  spec fn could_track(self, saved: Checkpoint<State>) -> Bool {
+    match saved.tracked {
       [state] => @is_within(state)
       [lower, upper] => lower != upper and @are_in_order(lower, upper)
       else => false
     }
   }
 
-  spec fn lists_tracked(self, states: [State], seed: i128, depth: Int, steps_left: Int) -> Bool {
-    (lowest, highest) = @ends_at(seed, depth, steps_left)
-    if steps_left < depth and lowest == highest {
-      states == [lowest]
+  spec fn holds_tracked(self, saved: Checkpoint<State>) -> Bool {
+    (lowest, highest) = @ends_at(saved.seed, saved.depth, saved.steps_left)
+    if saved.steps_left < saved.depth and lowest == highest {
+      saved.tracked == [lowest]
     } else {
-      states == [lowest, highest]
+      saved.tracked == [lowest, highest]
     }
   }
 
-  spec fn shares_starts(self, saved: Checkpoint<State>) -> Bool { @lists_starts(saved.starts) }
-
-  fn checkpoint_of(self, progress: Progress, take tracked: List<State>) -> Checkpoint<State> {
-    Progress { version, seed, depth, steps_left } = progress
-    Checkpoint { version, seed, depth, steps_left, starts: [copy @bottom, copy @top], tracked }
-  }
-
-  fn saved_states(self, tracked: Bounds<State>) -> List<State> {
-    match tracked {
+  fn checkpoint_of(self, progress: Progress, tracked: Bounds<State>) -> Checkpoint<State> {
+    states: List<State> = match tracked {
       :apart(lower, upper) => [copy lower, copy upper]
       :met(state) => [copy state]
     }
+
+    Progress { version, seed, depth, steps_left } = progress
+    Checkpoint { version, seed, depth, steps_left, starts: [@bottom, @top], tracked: states }
   }
 
-  fn restored_states(self, states: [State], has_stepped: Bool) -> Bounds<State>? {
+  fn recognizes(self, saved: Checkpoint<State>) -> Bool { @has_starts(saved.starts) }
+
+  fn tracked_in(self, saved: Checkpoint<State>, has_stepped: Bool) -> Bounds<State>? {
+    states = saved.tracked
     if not has_stepped {
       return if @has_starts(states) { @every_start() } else { none }
     }
@@ -300,8 +307,6 @@ pub OrderedChain<State> is Coupling {
       else => none
     }
   }
-
-  fn has_starts_of(self, saved: Checkpoint<State>) -> Bool { @has_starts(saved.starts) }
 }
 
 fn OrderedChain.has_starts(self, starts: [State]) -> Bool {

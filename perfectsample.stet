@@ -13,7 +13,7 @@ import ./attempt
 import ./checkpoint
 import ./listed
 import ./ordered
-import ./search
+import ./resumable
 import ./sites
 import ./steps
 
@@ -33,7 +33,7 @@ pub type SiteChain<Value: Owned + Copy + Key> = sites.SiteChain<Value>
 pub type InvalidSites = sites.InvalidSites
 pub type UnlistedValue<Value: Owned> = sites.UnlistedValue<Value>
 
-pub type Attempt<Chain: search.Coupling> = attempt.Attempt<Chain>
+pub type Attempt<Chain: resumable.Resumable> = attempt.Attempt<Chain>
 pub type Checkpoint<State: Owned> = checkpoint.Checkpoint<State>
 pub type SiteCheckpoint<Value: Owned> = checkpoint.SiteCheckpoint<Value>
 pub type BadCheckpoint = checkpoint.BadCheckpoint

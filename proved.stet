@@ -16,6 +16,7 @@ import ./past {
   has_no_breach, needs_pass, passes_through, replayed, settles_nothing, settles_on_path,
 }
 import ./perfectsample { each_at_most }
+import ./resumable { Resumable }
 import ./search { Coupling }
 import ./site_past { around, gives, is_possible, is_tried, key_of, left_for, repeats_agree, swept }
 import ./sites { SiteChain }
@@ -461,7 +462,7 @@ pub proof fn lattices_are_ordered<T: Owned + Ordered>(a: List<T>, b: List<T>, c:
   claim if each_at_most(a, b) and each_at_most(b, c) { each_at_most(a, c) }
 }
 
-fn run_agrees<Chain: Coupling>(
+fn run_agrees<Chain: Resumable>(
   edit attempt: Attempt<Chain>,
   max_steps: Size,
   drawn: Chain.State?,
@@ -475,7 +476,7 @@ fn run_agrees<Chain: Coupling>(
   drawn == sample
 }
 
-fn finish_agrees<Chain: Coupling>(edit attempt: Attempt<Chain>, drawn: Chain.State?) -> Bool {
+fn finish_agrees<Chain: Resumable>(edit attempt: Attempt<Chain>, drawn: Chain.State?) -> Bool {
   claim attempt.continues(old attempt)
   claim if (old attempt).is_on_track() and (old attempt).can_only_end_in(drawn) { result }
 

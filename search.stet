@@ -1,9 +1,10 @@
 // The search further and further into the past, which is the same for each kind of chain.
 
-import ./checkpoint { BadCheckpoint, Progress, SavedAttempt, current_version }
+import ./checkpoint { BadCheckpoint, Progress, current_version }
 import ./past {
   are_unbreached, depths_double, end_alike, ends_in_breach, ends_in_sample, gets_to, needs_pass,
 }
+import ./resumable { Resumable, is_genuine, is_plausible }
 import ./steps { Step }
 
 // It would take decades to get this far back, even at a nanosecond a step. A checkpoint from deeper
@@ -14,7 +15,6 @@ const max_saved_depth = 1 << 60
 pub trait Coupling: Owned {
   type State: Owned + Copy + Equal
   type Tracked: Owned + Copy
-  type Saved: SavedAttempt of Self.State
   type Failure
 
   // For claims: what the user's update does, and which states a pass starts from.
@@ -80,45 +80,6 @@ pub trait Coupling: Owned {
         end_alike(self, seed, depth, further)
       }
     }
-
-  // For claims: whether a checkpoint's list has the chain's starts, whether it could be what's left
-  // of them after some steps, and whether it's just where they really are at this point of a pass.
-  spec lists_starts(self, states: [Self.State]) -> Bool
-  spec could_track(self, states: [Self.State]) -> Bool
-  spec lists_tracked(self, states: [Self.State], seed: i128, depth: Int, steps_left: Int) -> Bool
-
-  // For claims: whether a checkpoint is from a chain with the same starts.
-  spec shares_starts(self, saved: Self.Saved) -> Bool
-
-  // A checkpoint that holds these, and the chain's starts.
-  checkpoint_of(self, progress: Progress, take tracked: List<Self.State>) -> Self.Saved uses nothing
-    claim result.progress() == progress and @shares_starts(result)
-    claim identical(result.tracked_states(), old tracked)
-
-  // The tracked states, as a checkpoint holds them.
-  saved_states(self, tracked: Self.Tracked) -> List<Self.State> uses nothing
-    claim every seed: i128, depth: Int, steps_left: Int {
-      if @is_tracking(tracked, seed, depth, steps_left) {
-        @lists_tracked(result, seed, depth, steps_left)
-      }
-    }
-
-  // Undoes `saved_states`, or returns none if no pass could be tracking these states. Until a pass
-  // has taken a step, it can only be tracking the starts.
-  restored_states(self, states: [Self.State], has_stepped: Bool) -> Self.Tracked? uses nothing
-    claim if result is not none and not has_stepped { @lists_starts(states) }
-    claim if has_stepped { (result is not none) == @could_track(states) }
-    claim every seed: i128, depth: Int, steps_left: Int {
-      if has_stepped == (steps_left < depth)
-          and @lists_tracked(states, seed, depth, steps_left)
-          and (not has_stepped or @keeps_promise(seed, depth, steps_left)) {
-        result is some(tracked) and @is_tracking(tracked, seed, depth, steps_left)
-      }
-    }
-
-  // Whether a checkpoint's starts are the chain's own.
-  has_starts_of(self, saved: Self.Saved) -> Bool uses nothing
-    claim result == @shares_starts(saved)
 }
 
 // A kind of chain whose state is settled a site at a time.
@@ -206,7 +167,7 @@ internal fn Search.finish(edit self, chain: Chain) -> Chain.State fails Chain.Fa
   }
 }
 
-internal fn Search.checkpoint(self, chain: Chain) -> Chain.Saved {
+internal fn Search.checkpoint<Chain: Resumable>(self, chain: Chain) -> Chain.Saved {
   claim @is_at(result)
   claim if @is_on_track(chain) { is_genuine(chain, result) }
 
@@ -217,10 +178,11 @@ internal fn Search.checkpoint(self, chain: Chain) -> Chain.Saved {
     steps_left: @steps_left,
   }
 
-  chain.checkpoint_of(progress, chain.saved_states(@tracked))
+  chain.checkpoint_of(progress, @tracked)
 }
 
-internal fn Search.restore(chain: Chain, saved: Chain.Saved) -> Search<Chain> fails BadCheckpoint {
+internal fn Search.restore<Chain: Resumable>(chain: Chain, saved: Chain.Saved) -> Search<Chain>
+    fails BadCheckpoint {
   claim if is_genuine(chain, saved) and saved.progress().depth <= 1 << 60 {
     succeeds and result.is_on_track(chain)
   }
@@ -231,12 +193,12 @@ internal fn Search.restore(chain: Chain, saved: Chain.Saved) -> Search<Chain> fa
   proof if needs_pass(chain, seed, depth) { depths_double(chain, seed, depth) }
 
   if version != current_version { fail :other_version }
-  if not chain.has_starts_of(saved) { fail :other_starts }
+  if not chain.recognizes(saved) { fail :other_starts }
   is_possible_depth = depth.is_power_of_two() and depth <= max_saved_depth
   if not (is_possible_depth and 0 <= steps_left <= depth) { fail :impossible_time }
 
   has_stepped = steps_left < depth
-  tracked = chain.restored_states(saved.tracked_states(), has_stepped) else fail :impossible_states
+  tracked = chain.tracked_in(saved, has_stepped) else fail :impossible_states
   Search { seed, depth, steps_left, tracked }
 }
 
@@ -260,31 +222,7 @@ pub spec fn Search.has_failed(self, chain: Chain, report: Chain.Failure) -> Bool
     and chain.is_true_report(report, @seed, @depth, @steps_left)
 }
 
-pub spec fn Search.is_at(self, saved: Chain.Saved) -> Bool {
+pub spec fn Search.is_at<Chain: Resumable>(self, saved: Chain.Saved) -> Bool {
   Progress { seed, depth, steps_left, .. } = saved.progress()
   @seed == seed and @depth == depth and @steps_left == steps_left
-}
-
-// Whether a draw from this chain really gets to the checkpoint's point, with its states.
-pub spec fn is_genuine<Chain: Coupling>(chain: Chain, saved: Chain.Saved) -> Bool {
-  Progress { version, seed, depth, steps_left } = saved.progress()
-  version == 2
-    and gets_to(chain, seed, depth, steps_left)
-    and chain.shares_starts(saved)
-    and chain.lists_tracked(saved.tracked_states(), seed, depth, steps_left)
-}
-
-// Whether it could be genuine, as far as it shows without taking its steps again.
-pub spec fn is_plausible<Chain: Coupling>(chain: Chain, saved: Chain.Saved) -> Bool {
-  Progress { version, depth, steps_left, .. } = saved.progress()
-  version == 2
-    and depth.is_power_of_two()
-    and depth <= 1 << 60
-    and 0 <= steps_left <= depth
-    and chain.shares_starts(saved)
-    and if steps_left == depth {
-      chain.lists_starts(saved.tracked_states())
-    } else {
-      chain.could_track(saved.tracked_states())
-    }
 }

@@ -12,7 +12,8 @@ import ./past {
 }
 import ./path { find_path }
 import ./printable { Printable }
-import ./search { Coupling, HasSites, Search, is_genuine, is_plausible }
+import ./resumable { Resumable, is_genuine, is_plausible }
+import ./search { Coupling, HasSites, Search }
 import ./site_past { gives, is_possible, is_tried, key_of, left_for, repeats_agree, swept }
 import ./site_rule { SiteRule, sweep }
 import ./steps { Step, site_numbers }
@@ -176,10 +177,7 @@ pub SiteChain<Value> is HasSites {
 
 pub SiteChain<Value> is Coupling {
   State = List<Value>
-  Saved = SiteCheckpoint<Value>
-
-  // Each site's possible values. A checkpoint has a list for each of these, in place of states.
-  Tracked = List<Choices<Value>>
+  Tracked = List<Choices<Value>>  // Each site's possible values.
 
   spec fn next_state(self, seed: i128, state: List<Value>, steps_ago: Int) -> List<Value> {
     swept(@rule, key_of(seed, steps_ago), state, state.size)
@@ -278,40 +276,41 @@ pub SiteChain<Value> is Coupling {
       passes_end_alike(self, seed, depth, further)
     }
   }
+}
 
-  spec fn lists_starts(self, states: [List<Value>]) -> Bool {
-    states.size == @rule.neighbors.size and every values in states { @lists_values(values) }
+pub SiteChain<Value> is Resumable {
+  Saved = SiteCheckpoint<Value>
+
+  spec fn is_described_by(self, saved: SiteCheckpoint<Value>) -> Bool {
+    @lists_values(saved.values) and saved.neighbors == @rule.neighbors
   }
 
-  spec fn could_track(self, states: [List<Value>]) -> Bool {
-    states.size == @rule.neighbors.size and every values in states {
+  spec fn holds_starts(self, saved: SiteCheckpoint<Value>) -> Bool {
+    saved.possible.size == @rule.neighbors.size
+      and every values in saved.possible { @lists_values(values) }
+  }
+
+  spec fn could_track(self, saved: SiteCheckpoint<Value>) -> Bool {
+    saved.possible.size == @rule.neighbors.size and every values in saved.possible {
       values.size > 0 and every value in values { @has_value(value) }
     }
   }
 
-  spec fn lists_tracked(
-    self,
-    states: [List<Value>],
-    seed: i128,
-    depth: Int,
-    steps_left: Int,
-  ) -> Bool {
-    states.size == @rule.neighbors.size and every site, values in states {
+  spec fn holds_tracked(self, saved: SiteCheckpoint<Value>) -> Bool {
+    saved.possible.size == @rule.neighbors.size and every site, values in saved.possible {
       values.size > 0 and every value: Value {
-        values.has(value) == is_possible(self, seed, depth, steps_left, site, value)
+        values.has(value)
+          == is_possible(self, saved.seed, saved.depth, saved.steps_left, site, value)
       }
     }
-  }
-
-  spec fn shares_starts(self, saved: SiteCheckpoint<Value>) -> Bool {
-    @lists_values(saved.values) and saved.neighbors == @rule.neighbors
   }
 
   fn checkpoint_of(
     self,
     progress: Progress,
-    take tracked: List<List<Value>>,
+    tracked: List<Choices<Value>>,
   ) -> SiteCheckpoint<Value> {
+    possible = tracked.map(choices => choices.keys())
     Progress { version, seed, depth, steps_left } = progress
     SiteCheckpoint {
       version,
@@ -320,24 +319,20 @@ pub SiteChain<Value> is Coupling {
       steps_left,
       values: @values.keys(),
       neighbors: copy @rule.neighbors,
-      possible: tracked,
+      possible,
     }
   }
 
-  fn saved_states(self, tracked: List<Choices<Value>>) -> List<List<Value>> {
-    tracked.map(choices => choices.keys())
+  fn recognizes(self, saved: SiteCheckpoint<Value>) -> Bool {
+    @has_values(saved.values) and saved.neighbors == @rule.neighbors
   }
 
   // The values keep the checkpoint's order, and don't take the chain's. That order decides which
   // combination is tried first, and so which one a failed attempt reports.
-  fn restored_states(self, states: [List<Value>], has_stepped: Bool) -> List<Choices<Value>>? {
-    if states.size != @rule.neighbors.size { return none }
-    if not states.all(values => @could_leave(values, has_stepped)) { return none }
-    states.map(values => Frozen.of(Set.of(values)))
-  }
-
-  fn has_starts_of(self, saved: SiteCheckpoint<Value>) -> Bool {
-    @has_values(saved.values) and saved.neighbors == @rule.neighbors
+  fn tracked_in(self, saved: SiteCheckpoint<Value>, has_stepped: Bool) -> List<Choices<Value>>? {
+    if saved.possible.size != @rule.neighbors.size { return none }
+    if not saved.possible.all(values => @could_leave(values, has_stepped)) { return none }
+    saved.possible.map(values => Frozen.of(Set.of(values)))
   }
 }
 
