@@ -1,9 +1,10 @@
 // A draw that can be paused and resumed.
 
 import ./checkpoint { BadCheckpoint }
+import ./coupling { HasSites }
 import ./past { can_only_end_in }
 import ./resumable { Resumable, is_genuine, is_plausible }
-import ./search { HasSites, Search }
+import ./search { Search }
 
 // An attempt keeps its chain, so that it can't be resumed with another.
 pub type Attempt<Chain: Resumable> { chain: Chain, search: Search<Chain> }

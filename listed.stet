@@ -5,6 +5,7 @@ part proofs/listed
 import random { Rng }
 import ./attempt { Attempt }
 import ./checkpoint { BadCheckpoint, Checkpoint, Progress }
+import ./coupling { Coupling }
 import ./past {
   all_are_in, are_unbreached, breach_stays_seen, end_alike, ends_in_breach, ends_in_path,
   ends_in_sample, is_path_report, moved, passes_through, replayed,
@@ -12,7 +13,7 @@ import ./past {
 import ./path { find_path }
 import ./printable { Printable }
 import ./resumable { Resumable, is_genuine, is_plausible }
-import ./search { Coupling, Search }
+import ./search { Search }
 import ./steps { Move, Step, Update }
 
 pub type ListedChain<State: Owned + Copy + Key> { states: Set<State>, update: Update<State> }
@@ -79,7 +80,14 @@ pub fn ListedChain.draw_path(self, seed: i128, length: Size) -> List<State>
 
   claim if fails report { is_path_report(self, seed, length, report) }
 
-  find_path(self, seed, length)
+  outcome = find_path(self, seed, length)
+
+  // It can't miss, since a deeper pass goes through one of the draw's starts.
+  prove outcome is :found(_) by {
+    if outcome is :misses_sample(depth, further) { passes_end_alike(self, seed, depth, further) }
+  }
+
+  outcome.into_path()
 }
 
 // Begins a draw that can be run a few steps at a time.
@@ -198,15 +206,6 @@ pub ListedChain<State> is Coupling {
 
   fn agreed_state(self, tracked: List<Int>) -> State? {
     if tracked.size == 1 { @states.key_at(tracked[0]) } else { none }
-  }
-
-  spec fn is_true_of_a_pair(self, _report: UnlistedState<State>, _seed: i128) -> Bool { false }
-
-  // There's nothing to find, since the deeper pass goes through one of the other's starts.
-  fn compare_passes(self, seed: i128, depth: Int, further: Int) {
-    proof if are_unbreached(self, seed, depth, further) {
-      passes_end_alike(self, seed, depth, further)
-    }
   }
 }
 

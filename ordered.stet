@@ -4,14 +4,15 @@
 import random { Rng }
 import ./attempt { Attempt }
 import ./checkpoint { BadCheckpoint, Checkpoint, Progress }
+import ./coupling { Coupling }
 import ./past {
-  all_are_in, are_unbreached, breach_stays_seen, ends_in_breach, ends_in_path, ends_in_sample,
+  all_are_in, breach_stays_seen, contradicts_sample, ends_in_breach, ends_in_path, ends_in_sample,
   is_path_report, moved, replayed,
 }
 import ./path { find_path }
 import ./printable { Printable }
 import ./resumable { Resumable, is_genuine, is_plausible }
-import ./search { Coupling, Search }
+import ./search { Search }
 import ./steps { Move, Step, Update }
 
 pub type OrderedChain<State: Owned + Copy + Equal> {
@@ -114,9 +115,14 @@ pub fn OrderedChain.draw_path(self, seed: i128, length: Size) -> List<State>
     result.size == length and (length == 0 or ends_in_path(self, seed, result))
   }
 
-  claim if fails report { is_path_report(self, seed, length, report) }
+  claim if fails report {
+    is_path_report(self, seed, length, report) or (length > 1 and @explains_miss(report, seed))
+  }
 
-  find_path(self, seed, length)
+  match take find_path(self, seed, length) {
+    :found(path) => path
+    :misses_sample(depth, further) => @report_miss(seed, depth, further)
+  }
 }
 
 // Begins a draw that can be run a few steps at a time.
@@ -194,7 +200,16 @@ pub OrderedChain<State> is Coupling {
     claim if fails report { @reports_breach(report, lowest, highest, step) }
 
     match tracked {
-      :apart(lower, upper) => @checked_pair(lower, upper, step)
+      :apart(lower, upper) => {
+        next_lower = @checked_update(lower, step)
+        next_upper = @checked_update(upper, step)
+        if next_lower == next_upper { return :met(next_lower) }
+        if @is_below(next_lower, next_upper) { return :apart(next_lower, next_upper) }
+
+        lower_move = Move { from: copy lower, to: next_lower }
+        upper_move = Move { from: copy upper, to: next_upper }
+        fail @crossing_or_tie(lower_move, upper_move, step)
+      }
       :met(state) => :met(@checked_update(state, step))
     }
   }
@@ -205,51 +220,6 @@ pub OrderedChain<State> is Coupling {
 
   fn agreed_state(self, tracked: Bounds<State>) -> State? {
     if tracked is :met(state) { state } else { none }
-  }
-
-  spec fn is_true_of_a_pair(self, report: OrderBroken<State>, seed: i128) -> Bool {
-    report.step.seed == seed
-      and report.breach is :crossed(lower, upper) | :tied(lower, upper)
-      and @precedes(lower.from, upper.from)
-      and @reports_breach(report, lower.from, upper.from, report.step)
-  }
-
-  // The deeper pass is between the bottom and the top when they set out from `depth`. If it stays
-  // between them, it has to end where they meet.
-  fn compare_passes(self, seed: i128, depth: Int, further: Int) fails OrderBroken<State> {
-    spec unbreached = are_unbreached(self, seed, depth, further)
-
-    claim if unbreached and fails report { @is_true_of_a_pair(report, seed) }
-    claim if unbreached and succeeds {
-      @is_between(replayed(self, seed, @bottom, further, 0), @ends_at(seed, depth, 0))
-    }
-
-    var between = copy @bottom
-    for steps_left in reverse depth..further {
-      invariant identical(between, replayed(self, seed, @bottom, further, steps_left))
-
-      proof if unbreached { breach_stays_seen(self, seed, further, steps_left, 0) }
-      between = @checked_update(between, Step { seed, steps_ago: steps_left + 1 })
-    }
-
-    proof if unbreached { breach_stays_seen(self, seed, further, depth, 0) }
-    var bounds = @every_start()
-    for steps_left in reverse 0..depth {
-      invariant @is_tracking(bounds, seed, depth, steps_left)
-      invariant steps_left == depth or @is_between(between, bounds.ends())
-      invariant if unbreached {
-        identical(between, replayed(self, seed, @bottom, further, steps_left))
-      }
-
-      proof if unbreached {
-        breach_stays_seen(self, seed, depth, steps_left, 0)
-        breach_stays_seen(self, seed, further, steps_left, 0)
-      }
-
-      step = Step { seed, steps_ago: steps_left + 1 }
-      between = @checked_between(between, bounds, step)
-      bounds = @after_step(bounds, step)
-    }
   }
 }
 
@@ -313,25 +283,50 @@ fn OrderedChain.has_starts(self, starts: [State]) -> Bool {
   starts is [bottom, top] and bottom == @bottom and top == @top
 }
 
-// Takes a step from two states that are in order, and checks that they still are. Without `inline`,
-// a draw from a simple chain would do a tenth more work.
-inline fn OrderedChain.checked_pair(self, lower: State, upper: State, step: Step) -> Bounds<State>
+// Fails with the oldest crossing or tie between the draw's pass, from `depth`, and one from
+// `further` back that ended in another state.
+//
+// The deeper pass is between the bottom and the top when they set out from `depth`. If it had
+// stayed between them, it would have ended where they meet.
+fn OrderedChain.report_miss(self, seed: i128, depth: Int, further: Int) -> never
     fails OrderBroken<State> {
-  next_lower = @checked_update(lower, step)
-  next_upper = @checked_update(upper, step)
-  if next_lower == next_upper { return :met(next_lower) }
-  if @is_below(next_lower, next_upper) { return :apart(next_lower, next_upper) }
+  spec is_miss = contradicts_sample(self, seed, depth, further)
 
-  lower_move = Move { from: copy lower, to: next_lower }
-  upper_move = Move { from: copy upper, to: next_upper }
-  if @is_at_most(lower_move.to, upper_move.to) {
-    fail OrderBroken { step, breach: :tied(lower_move, upper_move) }
+  claim if is_miss and fails report { @is_true_of_a_pair(report, seed) }
+
+  var between = copy @bottom
+  for steps_left in reverse depth..further {
+    invariant identical(between, replayed(self, seed, @bottom, further, steps_left))
+
+    between = @update.apply(between, Step { seed, steps_ago: steps_left + 1 })
   }
 
-  fail OrderBroken { step, breach: :crossed(lower_move, upper_move) }
+  proof if is_miss { breach_stays_seen(self, seed, further, depth, 0) }
+  var bounds = @every_start()
+  for steps_left in reverse 0..depth {
+    invariant @is_tracking(bounds, seed, depth, steps_left)
+    invariant identical(between, replayed(self, seed, @bottom, further, steps_left))
+    invariant if is_miss and steps_left < depth { @is_between(between, bounds.ends()) }
+
+    proof if is_miss {
+      breach_stays_seen(self, seed, depth, steps_left, 0)
+      breach_stays_seen(self, seed, further, steps_left, 0)
+    }
+
+    step = Step { seed, steps_ago: steps_left + 1 }
+    between = @checked_between(between, bounds, step)
+    bounds = @after_step(bounds, step)
+  }
+
+  // This shows that a miss always gets a report, for states that can't be `==` and still differ.
+  prove not is_miss
+  panic("the chain's order tells equal states apart")
 }
 
-// Takes a step from a state that's between the bounds, and checks that it stays between them.
+// Takes a step from a state that's between the tracked pair, and checks that it stays there.
+//
+// This makes the pair's moves for itself, since `after_step` drops the upper state when the two
+// meet. That can be `==` to the lower one and still differ, and a report needs the real move.
 fn OrderedChain.checked_between(self, state: State, bounds: Bounds<State>, step: Step) -> State
     fails OrderBroken<State> {
   spec lowest = bounds.ends().0
@@ -340,10 +335,12 @@ fn OrderedChain.checked_between(self, state: State, bounds: Bounds<State>, step:
   spec was_between = (lowest == state or @precedes(lowest, state))
     and (state == highest or @precedes(state, highest))
 
-  claim succeeds == (@keeps_order(lowest, state, step) and @keeps_order(state, highest, step))
   claim if succeeds { identical(result, next) }
-  claim if was_between and @is_within(next) and @keeps_order(lowest, highest, step) {
-    if fails report { @is_true_of_a_pair(report, step.seed) }
+
+  // The two passes have already checked these moves against the bounds.
+  claim if @is_within(next) and @keeps_order(lowest, highest, step) {
+    succeeds == (@keeps_order(lowest, state, step) and @keeps_order(state, highest, step))
+      and if was_between and fails report { @is_true_of_a_pair(report, step.seed) }
   }
 
   (lower, upper) = match bounds {
@@ -351,9 +348,27 @@ fn OrderedChain.checked_between(self, state: State, bounds: Bounds<State>, step:
     :met(both) => (both, both)
   }
 
-  _ = @checked_pair(lower, state, step)
-  _ = @checked_pair(state, upper, step)
-  @checked_update(state, step)
+  move = Move { from: copy state, to: @update.apply(state, step) }
+  @check_order(Move { from: copy lower, to: @update.apply(lower, step) }, move, step)
+  @check_order(move, Move { from: copy upper, to: @update.apply(upper, step) }, step)
+  move.to
+}
+
+fn OrderedChain.check_order(self, lower: Move<State>, upper: Move<State>, step: Step)
+    fails OrderBroken<State> {
+  if lower.to == upper.to or @is_below(lower.to, upper.to) { return }
+  fail @crossing_or_tie(lower, upper, step)
+}
+
+// The report on two moves that end in different states, of which the lower isn't below the upper.
+fn OrderedChain.crossing_or_tie(
+  self,
+  take lower: Move<State>,
+  take upper: Move<State>,
+  step: Step,
+) -> OrderBroken<State> {
+  is_tie = @is_at_most(lower.to, upper.to)
+  OrderBroken { step, breach: if is_tie { :tied(lower, upper) } else { :crossed(lower, upper) } }
 }
 
 fn OrderedChain.is_below(self, lower: State, upper: State) -> Bool {
@@ -416,6 +431,21 @@ spec fn OrderedChain.are_in_order(self, lower: State, upper: State) -> Bool {
 
 spec fn OrderedChain.is_between(self, state: State, ends: (State, State)) -> Bool {
   @are_in_order(ends.0, state) and @are_in_order(state, ends.1)
+}
+
+// Whether a deeper pass contradicts the seed's sample, and the report is of a real breach.
+spec fn OrderedChain.explains_miss(self, report: OrderBroken<State>, seed: i128) -> Bool {
+  @is_true_of_a_pair(report, seed)
+    and any depth: Int, further: Int { contradicts_sample(self, seed, depth, further) }
+}
+
+// Whether the report tells truly of a crossing or a tie between two states that were in order. They
+// needn't be from the same pass.
+spec fn OrderedChain.is_true_of_a_pair(self, report: OrderBroken<State>, seed: i128) -> Bool {
+  report.step.seed == seed
+    and report.breach is :crossed(lower, upper) | :tied(lower, upper)
+    and @precedes(lower.from, upper.from)
+    and @reports_breach(report, lower.from, upper.from, report.step)
 }
 
 spec fn OrderedChain.keeps_order(self, lower: State, upper: State, step: Step) -> Bool {

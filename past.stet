@@ -2,7 +2,7 @@
 // it's used to check.
 
 import random
-import ./search { Coupling }
+import ./coupling { Coupling }
 import ./steps { Update }
 
 // The state after one step. Its random numbers depend on the seed and `steps_ago` alone.
@@ -192,13 +192,17 @@ pub spec fn end_alike<Chain: Coupling>(chain: Chain, seed: i128, depth: Int, fur
   }
 }
 
-// Whether a pass from further back than the draw's ends in a state other than its sample.
-pub spec fn has_contradicted_sample<Chain: Coupling>(chain: Chain, seed: i128) -> Bool {
-  any depth: Int, sample: Chain.State, further: Int {
-    ends_in_sample(chain, seed, depth, sample)
-      and are_unbreached(chain, seed, depth, further)
-      and not end_alike(chain, seed, depth, further)
-  }
+// Whether a draw has to end with a sample from `depth`, and the pass from `further` back ends in
+// another state.
+pub spec fn contradicts_sample<Chain: Coupling>(
+  chain: Chain,
+  seed: i128,
+  depth: Int,
+  further: Int,
+) -> Bool {
+  (any sample: Chain.State { ends_in_sample(chain, seed, depth, sample) })
+    and are_unbreached(chain, seed, depth, further)
+    and not end_alike(chain, seed, depth, further)
 }
 
 // Whether a path may fail with this report. It has to be true of the breach that the draw ends in,
@@ -217,9 +221,6 @@ pub spec fn is_path_report<Chain: Coupling>(
   has_sample = any depth: Int, sample: Chain.State { ends_in_sample(chain, seed, depth, sample) }
   (length > 0 and is_from_draw)
     or (length > 1 and has_sample and reports_first_breach(chain, seed, report))
-    or (length > 1
-      and has_contradicted_sample(chain, seed)
-      and chain.is_true_of_a_pair(report, seed))
 }
 
 internal proof fn depths_double<Chain: Coupling>(chain: Chain, seed: i128, depth: Int) {

@@ -9,6 +9,7 @@ import json { Json }
 import random { Rng }
 import ./attempt { Attempt }
 import ./checkpoint { BadCheckpoint, Checkpoint, SiteCheckpoint }
+import ./coupling { Coupling }
 import ./listed { ListedChain }
 import ./ordered { OrderedChain }
 import ./past {
@@ -17,7 +18,6 @@ import ./past {
 }
 import ./perfectsample { each_at_most }
 import ./resumable { Resumable }
-import ./search { Coupling }
 import ./site_past { around, gives, is_possible, is_tried, key_of, left_for, repeats_agree, swept }
 import ./sites { SiteChain }
 

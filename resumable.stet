@@ -1,8 +1,8 @@
 // What a kind of chain has to do so that its attempts can be saved and resumed.
 
 import ./checkpoint { Progress, SavedAttempt }
+import ./coupling { Coupling }
 import ./past { gets_to }
-import ./search { Coupling }
 
 // Each kind of chain has its own way to put itself, and what a pass tracks, in a checkpoint.
 pub trait Resumable: Coupling {

@@ -6,6 +6,7 @@ part combinations, proofs/sites
 import random { Rng }
 import ./attempt { Attempt }
 import ./checkpoint { BadCheckpoint, Progress, SiteCheckpoint }
+import ./coupling { Coupling, HasSites }
 import ./past {
   are_unbreached, breach_stays_seen, end_alike, ends_in_breach, ends_in_path, ends_in_sample,
   is_path_report,
@@ -13,7 +14,7 @@ import ./past {
 import ./path { find_path }
 import ./printable { Printable }
 import ./resumable { Resumable, is_genuine, is_plausible }
-import ./search { Coupling, HasSites, Search }
+import ./search { Search }
 import ./site_past { gives, is_possible, is_tried, key_of, left_for, repeats_agree, swept }
 import ./site_rule { SiteRule, sweep }
 import ./steps { Step, site_numbers }
@@ -145,7 +146,14 @@ pub fn SiteChain.draw_path(self, seed: i128, length: Size) -> List<List<Value>>
 
   claim if fails report { is_path_report(self, seed, length, report) }
 
-  find_path(self, seed, length)
+  outcome = find_path(self, seed, length)
+
+  // It can't miss, since a value that's possible in a deeper pass is possible in the draw's too.
+  prove outcome is :found(_) by {
+    if outcome is :misses_sample(depth, further) { passes_end_alike(self, seed, depth, further) }
+  }
+
+  outcome.into_path()
 }
 
 // Begins a draw that can be run a few steps at a time.
@@ -266,15 +274,6 @@ pub SiteChain<Value> is Coupling {
   fn agreed_state(self, tracked: List<Choices<Value>>) -> List<Value>? {
     if tracked.any(choices => choices.size != 1) { return none }
     tracked.map(choices => choices.key_at(0))
-  }
-
-  spec fn is_true_of_a_pair(self, _report: UnlistedValue<Value>, _seed: i128) -> Bool { false }
-
-  // There's nothing to find, since a value that's possible in the deeper pass is possible in both.
-  fn compare_passes(self, seed: i128, depth: Int, further: Int) {
-    proof if are_unbreached(self, seed, depth, further) {
-      passes_end_alike(self, seed, depth, further)
-    }
   }
 }
 
