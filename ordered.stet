@@ -1,5 +1,8 @@
 // Chains whose update preserves an order that has a bottom and a top. Every other start stays
 // between those two, so only they are tracked, however many states there are.
+//
+// The *bounds* are always the bottom and the top themselves. The two states that a pass has taken
+// them to are its *tracked pair*.
 
 import random { Rng }
 import ./attempt { Attempt }
@@ -146,12 +149,12 @@ pub fn OrderedChain.resume(self, saved: Checkpoint<State>) -> Attempt<OrderedCha
   Attempt.restore(self, saved)
 }
 
-// Where the bottom and the top have got to. Once they've met, each step takes only one update.
-internal type Bounds<State: Owned> = apart(lower: State, upper: State) | met(State)
+// Where a pass has taken the bottom and the top. Once they've met, each step takes only one update.
+internal type TrackedPair<State: Owned> = apart(lower: State, upper: State) | met(State)
 
 pub OrderedChain<State> is Coupling {
   State = State
-  Tracked = Bounds<State>
+  Tracked = TrackedPair<State>
 
   spec fn next_state(self, seed: i128, state: State, steps_ago: Int) -> State {
     moved(@update, seed, state, steps_ago)
@@ -161,18 +164,18 @@ pub OrderedChain<State> is Coupling {
 
   spec fn is_tracking(
     self,
-    tracked: Bounds<State>,
+    tracked: TrackedPair<State>,
     seed: i128,
     depth: Int,
     steps_left: Int,
   ) -> Bool {
-    (lowest, highest) = @ends_at(seed, depth, steps_left)
+    (lowest, highest) = @pair_at(seed, depth, steps_left)
     have_met = steps_left < depth and lowest == highest
-    tracked.ends() == (lowest, highest) and (tracked is :met(_)) == have_met
+    tracked.states() == (lowest, highest) and (tracked is :met(_)) == have_met
   }
 
   spec fn keeps_promise(self, seed: i128, depth: Int, steps_left: Int) -> Bool {
-    (lowest, highest) = @ends_at(seed, depth, steps_left)
+    (lowest, highest) = @pair_at(seed, depth, steps_left)
     @are_in_order(lowest, highest)
   }
 
@@ -183,18 +186,18 @@ pub OrderedChain<State> is Coupling {
     depth: Int,
     steps_left: Int,
   ) -> Bool {
-    (lowest, highest) = @ends_at(seed, depth, steps_left)
+    (lowest, highest) = @pair_at(seed, depth, steps_left)
     report.step.seed == seed
       and report.step.steps_ago == steps_left
       and @reports_breach(report, lowest, highest, report.step)
   }
 
-  fn every_start(self) -> Bounds<State> { :apart(@bottom, @top) }
+  fn every_start(self) -> TrackedPair<State> { :apart(@bottom, @top) }
 
-  fn after_step(self, tracked: Bounds<State>, step: Step) -> Bounds<State>
+  fn after_step(self, tracked: TrackedPair<State>, step: Step) -> TrackedPair<State>
       fails OrderBroken<State> {
-    spec lowest = tracked.ends().0
-    spec highest = tracked.ends().1
+    spec lowest = tracked.states().0
+    spec highest = tracked.states().1
 
     claim succeeds == @keeps_order(lowest, highest, step)
     claim if fails report { @reports_breach(report, lowest, highest, step) }
@@ -218,7 +221,7 @@ pub OrderedChain<State> is Coupling {
     all_are_in(self, seed, depth, steps_left, state)
   }
 
-  fn agreed_state(self, tracked: Bounds<State>) -> State? {
+  fn agreed_state(self, tracked: TrackedPair<State>) -> State? {
     if tracked is :met(state) { state } else { none }
   }
 }
@@ -241,7 +244,7 @@ pub OrderedChain<State> is Resumable {
   }
 
   spec fn holds_tracked(self, saved: Checkpoint<State>) -> Bool {
-    (lowest, highest) = @ends_at(saved.seed, saved.depth, saved.steps_left)
+    (lowest, highest) = @pair_at(saved.seed, saved.depth, saved.steps_left)
     if saved.steps_left < saved.depth and lowest == highest {
       saved.tracked == [lowest]
     } else {
@@ -249,7 +252,7 @@ pub OrderedChain<State> is Resumable {
     }
   }
 
-  fn checkpoint_of(self, progress: Progress, tracked: Bounds<State>) -> Checkpoint<State> {
+  fn checkpoint_of(self, progress: Progress, tracked: TrackedPair<State>) -> Checkpoint<State> {
     states: List<State> = match tracked {
       :apart(lower, upper) => [copy lower, copy upper]
       :met(state) => [copy state]
@@ -261,7 +264,7 @@ pub OrderedChain<State> is Resumable {
 
   fn recognizes(self, saved: Checkpoint<State>) -> Bool { @has_starts(saved.starts) }
 
-  fn tracked_in(self, saved: Checkpoint<State>, has_stepped: Bool) -> Bounds<State>? {
+  fn tracked_in(self, saved: Checkpoint<State>, has_stepped: Bool) -> TrackedPair<State>? {
     states = saved.tracked
     if not has_stepped {
       return if @has_starts(states) { @every_start() } else { none }
@@ -292,7 +295,7 @@ fn OrderedChain.report_miss(self, seed: i128, depth: Int, further: Int) -> never
     fails OrderBroken<State> {
   spec is_miss = contradicts_sample(self, seed, depth, further)
 
-  claim if is_miss and fails report { @is_true_of_a_pair(report, seed) }
+  claim if is_miss and fails report { @is_real_breach(report, seed) }
 
   var between = copy @bottom
   for steps_left in reverse depth..further {
@@ -302,11 +305,11 @@ fn OrderedChain.report_miss(self, seed: i128, depth: Int, further: Int) -> never
   }
 
   proof if is_miss { breach_stays_seen(self, seed, further, depth, 0) }
-  var bounds = @every_start()
+  var pair = @every_start()
   for steps_left in reverse 0..depth {
-    invariant @is_tracking(bounds, seed, depth, steps_left)
+    invariant @is_tracking(pair, seed, depth, steps_left)
     invariant identical(between, replayed(self, seed, @bottom, further, steps_left))
-    invariant if is_miss and steps_left < depth { @is_between(between, bounds.ends()) }
+    invariant if is_miss and steps_left < depth { @is_between(between, pair.states()) }
 
     proof if is_miss {
       breach_stays_seen(self, seed, depth, steps_left, 0)
@@ -314,8 +317,8 @@ fn OrderedChain.report_miss(self, seed: i128, depth: Int, further: Int) -> never
     }
 
     step = Step { seed, steps_ago: steps_left + 1 }
-    between = @checked_between(between, bounds, step)
-    bounds = @after_step(bounds, step)
+    between = @checked_between(between, pair, step)
+    pair = @after_step(pair, step)
   }
 
   // This shows that a miss always gets a report, for states that can't be `==` and still differ.
@@ -327,10 +330,10 @@ fn OrderedChain.report_miss(self, seed: i128, depth: Int, further: Int) -> never
 //
 // This makes the pair's moves for itself, since `after_step` drops the upper state when the two
 // meet. That can be `==` to the lower one and still differ, and a report needs the real move.
-fn OrderedChain.checked_between(self, state: State, bounds: Bounds<State>, step: Step) -> State
+fn OrderedChain.checked_between(self, state: State, pair: TrackedPair<State>, step: Step) -> State
     fails OrderBroken<State> {
-  spec lowest = bounds.ends().0
-  spec highest = bounds.ends().1
+  spec lowest = pair.states().0
+  spec highest = pair.states().1
   spec next = moved(@update, step.seed, state, step.steps_ago)
   spec was_between = (lowest == state or @precedes(lowest, state))
     and (state == highest or @precedes(state, highest))
@@ -340,10 +343,10 @@ fn OrderedChain.checked_between(self, state: State, bounds: Bounds<State>, step:
   // The two passes have already checked these moves against the bounds.
   claim if @is_within(next) and @keeps_order(lowest, highest, step) {
     succeeds == (@keeps_order(lowest, state, step) and @keeps_order(state, highest, step))
-      and if was_between and fails report { @is_true_of_a_pair(report, step.seed) }
+      and if was_between and fails report { @is_real_breach(report, step.seed) }
   }
 
-  (lower, upper) = match bounds {
+  (lower, upper) = match pair {
     :apart(low, high) => (low, high)
     :met(both) => (both, both)
   }
@@ -395,11 +398,13 @@ fn OrderedChain.checked_update(self, from: State, step: Step) -> State fails Ord
   to
 }
 
-// The declared order, for claims.
+// The declared order, for claims. A spec needs a value for every input, so this is false if the
+// user's order doesn't return.
 pub spec fn OrderedChain.precedes(self, lower: State, upper: State) -> Bool {
   @compare(lower, upper) returns _ and @compare(lower, upper)
 }
 
+// `returns _` can only be asked of a named function, and not of a stored one.
 fn OrderedChain.compare(self, lower: State, upper: State) -> Bool { @is_at_most(lower, upper) }
 
 pub spec fn OrderedChain.is_within(self, state: State) -> Bool {
@@ -411,7 +416,7 @@ pub spec fn OrderedChain.has_valid_bounds(self) -> Bool {
   @is_within(@bottom) and @is_within(@top) and (@bottom == @top or not @precedes(@top, @bottom))
 }
 
-spec fn Bounds.ends<State: Owned + Copy>(self) -> (State, State) {
+spec fn TrackedPair.states<State: Owned + Copy>(self) -> (State, State) {
   match self {
     :apart(lower, upper) => (lower, upper)
     :met(state) => (state, state)
@@ -419,7 +424,7 @@ spec fn Bounds.ends<State: Owned + Copy>(self) -> (State, State) {
 }
 
 // Where the bottom and the top really are, in a pass from `depth` with `steps_left` to go.
-spec fn OrderedChain.ends_at(self, seed: i128, depth: Int, steps_left: Int) -> (State, State) {
+spec fn OrderedChain.pair_at(self, seed: i128, depth: Int, steps_left: Int) -> (State, State) {
   (replayed(self, seed, @bottom, depth, steps_left), replayed(self, seed, @top, depth, steps_left))
 }
 
@@ -429,19 +434,19 @@ spec fn OrderedChain.are_in_order(self, lower: State, upper: State) -> Bool {
   (lower == upper or is_below) and @is_within(lower) and @is_within(upper)
 }
 
-spec fn OrderedChain.is_between(self, state: State, ends: (State, State)) -> Bool {
-  @are_in_order(ends.0, state) and @are_in_order(state, ends.1)
+spec fn OrderedChain.is_between(self, state: State, pair: (State, State)) -> Bool {
+  @are_in_order(pair.0, state) and @are_in_order(state, pair.1)
 }
 
 // Whether a deeper pass contradicts the seed's sample, and the report is of a real breach.
 spec fn OrderedChain.explains_miss(self, report: OrderBroken<State>, seed: i128) -> Bool {
-  @is_true_of_a_pair(report, seed)
+  @is_real_breach(report, seed)
     and any depth: Int, further: Int { contradicts_sample(self, seed, depth, further) }
 }
 
 // Whether the report tells truly of a crossing or a tie between two states that were in order. They
 // needn't be from the same pass.
-spec fn OrderedChain.is_true_of_a_pair(self, report: OrderBroken<State>, seed: i128) -> Bool {
+spec fn OrderedChain.is_real_breach(self, report: OrderBroken<State>, seed: i128) -> Bool {
   report.step.seed == seed
     and report.breach is :crossed(lower, upper) | :tied(lower, upper)
     and @precedes(lower.from, upper.from)
@@ -463,8 +468,7 @@ spec fn OrderedChain.reports_breach(
 ) -> Bool {
   @reports_escape(report, lower, step)
     or @reports_escape(report, upper, step)
-    or @reports_crossing(report, lower, upper, step)
-    or @reports_tie(report, lower, upper, step)
+    or @reports_crossing_or_tie(report, lower, upper, step)
 }
 
 spec fn OrderedChain.reports_escape(
@@ -483,8 +487,8 @@ spec fn OrderedChain.reports_escape(
   }
 }
 
-// A crossing is only reported if neither state left the bounds.
-spec fn OrderedChain.reports_crossing(
+// Neither of these is reported if a state left the bounds.
+spec fn OrderedChain.reports_crossing_or_tie(
   self,
   report: OrderBroken<State>,
   lower: State,
@@ -492,29 +496,14 @@ spec fn OrderedChain.reports_crossing(
   step: Step,
 ) -> Bool {
   report.step == step
-    and report.breach is :crossed(lower_move, upper_move)
-    and @update.makes(lower_move, lower, step)
-    and @update.makes(upper_move, upper, step)
-    and not @precedes(lower_move.to, upper_move.to)
-    and @is_within(lower_move.to)
-    and @is_within(upper_move.to)
-}
-
-// A tie is only reported if neither state left the bounds.
-spec fn OrderedChain.reports_tie(
-  self,
-  report: OrderBroken<State>,
-  lower: State,
-  upper: State,
-  step: Step,
-) -> Bool {
-  report.step == step
-    and report.breach is :tied(lower_move, upper_move)
-    and @update.makes(lower_move, lower, step)
-    and @update.makes(upper_move, upper, step)
-    and lower_move.to != upper_move.to
-    and @precedes(lower_move.to, upper_move.to)
-    and @precedes(upper_move.to, lower_move.to)
-    and @is_within(lower_move.to)
-    and @is_within(upper_move.to)
+    and report.breach is :crossed(low, high) | :tied(low, high)
+    and @update.makes(low, lower, step)
+    and @update.makes(high, upper, step)
+    and @is_within(low.to)
+    and @is_within(high.to)
+    and if report.breach is :tied(_, _) {
+      low.to != high.to and @precedes(low.to, high.to) and @precedes(high.to, low.to)
+    } else {
+      not @precedes(low.to, high.to)
+    }
 }
