@@ -138,7 +138,8 @@ pub OrderedChain<State> is Resumable {
     }
 
     Progress { version, seed, depth, steps_left } = progress
-    Checkpoint { version, seed, depth, steps_left, starts: [@bottom, @top], tracked: states }
+    starts: List<State> = [copy @bottom, copy @top]
+    Checkpoint { version, seed, depth, steps_left, starts, tracked: states }
   }
 
   fn recognizes(self, saved: Checkpoint<State>) -> Bool { @has_starts(saved.starts) }

@@ -24,7 +24,10 @@ fn OrderedChain.report_miss(self, seed: i128, depth: Int, further: Int) -> never
   var pair = @every_start()
   for steps_left in reverse 0..depth {
     invariant @is_tracking(pair, seed, depth, steps_left)
-    invariant identical(between, replayed(self, seed, @bottom, further, steps_left))
+    invariant if is_miss {
+      identical(between, replayed(self, seed, @bottom, further, steps_left))
+    }
+
     invariant if is_miss and steps_left < depth { @is_between(between, pair.states()) }
 
     proof if is_miss {
