@@ -1,6 +1,6 @@
 // Chains whose states can all be listed. Every state is tracked, so the update needs no order.
 
-part proofs/listed
+part proofs/listed_lemmas
 
 import random { Rng }
 import ./attempt { Attempt }
@@ -289,6 +289,16 @@ fn without_repeats(take positions: List<Int>) -> List<Int> {
   distinct.sort()
   distinct.dedup()
   distinct
+}
+
+// What a user promises of a listed chain: the update never leaves the list.
+internal spec fn is_complete<State: Owned + Copy + Key>(
+  chain: ListedChain<State>,
+  seed: i128,
+) -> Bool {
+  every state: State, steps_ago: Int {
+    if chain.is_start(state) { chain.is_start(chain.next_state(seed, state, steps_ago)) }
+  }
 }
 
 internal spec fn ListedChain.any_start(self) -> State {

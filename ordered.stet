@@ -4,7 +4,7 @@
 // The *bounds* are always the bottom and the top themselves. The two states that a pass has taken
 // them to are its *tracked pair*.
 
-part ordered_misses, ordered_reports, ordered_steps, ordered_terms
+part ordered_misses, ordered_reports, ordered_steps, ordered_terms, proofs/ordered_lemmas
 
 import random { Rng }
 import ./attempt { Attempt }

@@ -20,6 +20,28 @@ pub spec fn OrderedChain.has_valid_bounds(self) -> Bool {
   @is_within(@bottom) and @is_within(@top) and (@bottom == @top or not @precedes(@top, @bottom))
 }
 
+// What a user promises of an ordered chain: the update preserves the order and stays between the
+// bottom and the top, and no two different states are each at most the other.
+internal spec fn is_monotone<State: Owned + Copy + Equal>(
+  chain: OrderedChain<State>,
+  seed: i128,
+) -> Bool {
+  (every start: State {
+    if chain.is_start(start) { chain.is_within(start) }
+  })
+    and (every a: State, b: State {
+      if chain.precedes(a, b) and chain.precedes(b, a) { a == b }
+    })
+    and (every state: State, steps_ago: Int {
+      if chain.is_within(state) { chain.is_within(chain.next_state(seed, state, steps_ago)) }
+    })
+    and every a: State, b: State, steps_ago: Int {
+      if chain.is_within(a) and chain.is_within(b) and chain.precedes(a, b) {
+        chain.precedes(chain.next_state(seed, a, steps_ago), chain.next_state(seed, b, steps_ago))
+      }
+    }
+}
+
 spec fn TrackedPair.states<State: Owned + Copy>(self) -> (State, State) {
   match self {
     :apart(lower, upper) => (lower, upper)

@@ -1,6 +1,8 @@
 // What the claims mean by running a chain through a seed's past. This calls none of the code that
 // it's used to check.
 
+part proofs/shared_lemmas
+
 import random
 import ./coupling { Coupling }
 import ./steps { Update }
@@ -122,6 +124,19 @@ pub spec fn ends_in_breach<Chain: Coupling>(
     and not chain.keeps_promise(seed, depth, steps_left - 1)
 }
 
+// Whether a draw has to end with this sample, or for none, with a breach.
+internal spec fn is_outcome<Chain: Coupling>(
+  chain: Chain,
+  seed: i128,
+  outcome: Chain.State?,
+) -> Bool {
+  if outcome is some(sample) {
+    any depth: Int { ends_in_sample(chain, seed, depth, sample) }
+  } else {
+    any depth: Int, steps_left: Int { ends_in_breach(chain, seed, depth, steps_left) }
+  }
+}
+
 // Whether a draw can't end with any other sample, or unless `outcome` is none, with a breach.
 pub spec fn can_only_end_in<Chain: Coupling>(
   chain: Chain,
@@ -156,6 +171,32 @@ pub spec fn ends_in_path<Chain: Coupling>(chain: Chain, seed: i128, path: [Chain
       and path.last() == sample
       and settles_on_path(chain, seed, further, path)
       and if path.size == 1 { further == depth } else { further >= depth }
+  }
+}
+
+// Whether a path ends in the seed's sample, unless it's empty, and each of its states after the
+// first is what the update makes of the one before, with that step's numbers.
+internal spec fn leads_to_sample<Chain: Coupling>(
+  chain: Chain,
+  seed: i128,
+  path: [Chain.State],
+) -> Bool {
+  (path.is_empty() or is_outcome(chain, seed, some(path[path.size - 1])))
+    and every at in 1..path.size {
+      path[at] == chain.next_state(seed, path[at - 1], path.size - at)
+    }
+}
+
+// Whether `path` is the last states of a chain that was in `start` at `depth` steps ago.
+internal spec fn follows<Chain: Coupling>(
+  chain: Chain,
+  seed: i128,
+  start: Chain.State,
+  depth: Int,
+  path: [Chain.State],
+) -> Bool {
+  every at, state in path {
+    replayed(chain, seed, start, depth, path.size - 1 - at) == state
   }
 }
 
@@ -221,51 +262,4 @@ pub spec fn is_path_report<Chain: Coupling>(
   has_sample = any depth: Int, sample: Chain.State { ends_in_sample(chain, seed, depth, sample) }
   (length > 0 and is_from_draw)
     or (length > 1 and has_sample and reports_first_breach(chain, seed, report))
-}
-
-internal proof fn depths_double<Chain: Coupling>(chain: Chain, seed: i128, depth: Int) {
-  require needs_pass(chain, seed, depth), depth <= Int.max_value()
-  decreases depth
-  claim depth.is_power_of_two()
-
-  if depth > 1 { depths_double(chain, seed, depth / 2) }
-}
-
-internal proof fn breach_stays_seen<Chain: Coupling>(
-  chain: Chain,
-  seed: i128,
-  depth: Int,
-  at_breach: Int,
-  steps_left: Int,
-) {
-  require steps_left <= at_breach < depth
-  decreases at_breach - steps_left
-  claim if not chain.keeps_promise(seed, depth, at_breach) {
-    not has_no_breach(chain, seed, depth, steps_left)
-  }
-
-  if steps_left < at_breach {
-    breach_stays_seen(chain, seed, depth, at_breach, steps_left + 1)
-  }
-}
-
-// A run from further back is, from `depth` on, a run from wherever it had got to.
-internal proof fn passes_through<Chain: Coupling>(
-  chain: Chain,
-  seed: i128,
-  start: Chain.State,
-  further: Int,
-  depth: Int,
-  steps_left: Int,
-) {
-  require steps_left <= depth <= further
-  decreases depth - steps_left
-  claim identical(
-    replayed(chain, seed, start, further, steps_left),
-    replayed(chain, seed, replayed(chain, seed, start, further, depth), depth, steps_left),
-  )
-
-  if steps_left < depth {
-    passes_through(chain, seed, start, further, depth, steps_left + 1)
-  }
 }

@@ -1,7 +1,7 @@
 // Chains whose state is a value at each of many sites, and whose update needs no order. A pass
 // tracks the values that are still possible at each site, which is a bounding chain (Huber, 1998).
 
-part combinations, proofs/sites
+part combinations, proofs/site_lemmas
 
 import random { Rng }
 import ./attempt { Attempt }
@@ -9,13 +9,13 @@ import ./checkpoint { BadCheckpoint, Progress, SiteCheckpoint }
 import ./coupling { Coupling, HasSites }
 import ./past {
   are_unbreached, breach_stays_seen, end_alike, ends_in_breach, ends_in_path, ends_in_sample,
-  is_path_report,
+  is_path_report, replayed,
 }
 import ./path { find_path }
 import ./printable { Printable }
 import ./resumable { Resumable, is_genuine, is_plausible }
 import ./search { Search }
-import ./site_past { gives, is_possible, is_tried, key_of, left_for, repeats_agree, swept }
+import ./site_past { around, gives, is_possible, is_tried, key_of, left_for, repeats_agree, swept }
 import ./site_rule { SiteRule, sweep }
 import ./steps { Step, site_numbers }
 
@@ -363,6 +363,24 @@ spec fn are_valid_below(count: Int, neighbors: [List<Int>], value_count: Int) ->
     if site < count {
       value_count.power(Set.of(listed).size) <= 1 << 20
         and every neighbor in listed { 0 <= neighbor < neighbors.size }
+    }
+  }
+}
+
+// What a user promises of a chain of sites: given values that its neighbors could have, the update
+// gives a listed value.
+internal spec fn keeps_to_values<Value: Owned + Copy + Key>(
+  chain: SiteChain<Value>,
+  seed: i128,
+) -> Bool {
+  every site, neighbors in chain.rule.neighbors {
+    every given: List<Value>, steps_ago: Int {
+      if given.size == neighbors.size
+          and repeats_agree(neighbors, given)
+          and (every value in given { chain.has_value(value) }) {
+        gives(chain.rule, key_of(seed, steps_ago), site, given) is some(value)
+          and chain.has_value(value)
+      }
     }
   }
 }

@@ -88,7 +88,13 @@ pub fn listed_path<State: Owned + Copy + Key>(
   prove every start: State {
     if is_complete(chain, seed) and chain.is_start(start) { is_covered(chain, seed, start) }
   } by {
-    listed_start_is_covered(chain, seed, start)
+    prove every further: Int, depth: Int, steps_left: Int, state: State {
+      if 0 <= steps_left <= depth <= further and chain.settles_on(seed, depth, steps_left, state) {
+        replayed(chain, seed, start, further, steps_left) == state
+      }
+    } by {
+      listed_sample_is_exact(chain, seed, depth, steps_left, state, start, further)
+    }
   }
 
   path = chain.draw_path(seed, length) catch _ { return none }

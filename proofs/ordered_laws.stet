@@ -89,7 +89,13 @@ pub fn ordered_path<State: Owned + Copy + Equal>(
   prove every start: State {
     if is_monotone(chain, seed) and chain.is_within(start) { is_covered(chain, seed, start) }
   } by {
-    ordered_start_is_covered(chain, seed, start)
+    prove every further: Int, depth: Int, steps_left: Int, state: State {
+      if 0 <= steps_left <= depth <= further and chain.settles_on(seed, depth, steps_left, state) {
+        replayed(chain, seed, start, further, steps_left) == state
+      }
+    } by {
+      ordered_sample_is_exact(chain, seed, depth, steps_left, state, start, further)
+    }
   }
 
   path = chain.draw_path(seed, length) catch _ { return none }

@@ -91,7 +91,13 @@ pub fn site_path<Value: Owned + Copy + Key>(
   prove every start: List<Value> {
     if keeps_to_values(chain, seed) and chain.is_start(start) { is_covered(chain, seed, start) }
   } by {
-    site_start_is_covered(chain, seed, start)
+    prove every further: Int, depth: Int, steps_left: Int, state: List<Value> {
+      if 0 <= steps_left <= depth <= further and chain.settles_on(seed, depth, steps_left, state) {
+        replayed(chain, seed, start, further, steps_left) == state
+      }
+    } by {
+      site_sample_is_exact(chain, seed, depth, steps_left, state, start, further)
+    }
   }
 
   path = chain.draw_path(seed, length) catch _ { return none }

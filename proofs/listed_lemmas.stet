@@ -1,4 +1,6 @@
-// Lemmas that tie a listed chain's positions to where its starts really are.
+// Every lemma about listed chains. The first ones are for listed.stet's own claims, and tie the
+// tracked positions to where the starts really are. Those that require `is_complete` are for
+// listed_laws.stet.
 
 part of listed
 
@@ -81,4 +83,36 @@ proof fn passes_end_alike<State: Owned + Copy + Key>(
 
   breach_stays_seen(chain, seed, further, depth, 0)
   passes_through(chain, seed, chain.any_start(), further, depth, 0)
+}
+
+internal proof fn complete_list_keeps_promise<State: Owned + Copy + Key>(
+  chain: ListedChain<State>,
+  seed: i128,
+  depth: Int,
+  steps_left: Int,
+) {
+  require is_complete(chain, seed)
+  claim chain.keeps_promise(seed, depth, steps_left)
+
+  prove every start: State {
+    if chain.is_start(start) {
+      chain.is_start(replayed(chain, seed, start, depth, steps_left))
+    }
+  } by {
+    stays_listed(chain, seed, start, depth, steps_left)
+  }
+}
+
+internal proof fn stays_listed<State: Owned + Copy + Key>(
+  chain: ListedChain<State>,
+  seed: i128,
+  start: State,
+  depth: Int,
+  steps_left: Int,
+) {
+  require is_complete(chain, seed), chain.is_start(start)
+  decreases depth - steps_left
+  claim chain.is_start(replayed(chain, seed, start, depth, steps_left))
+
+  if steps_left < depth { stays_listed(chain, seed, start, depth, steps_left + 1) }
 }
