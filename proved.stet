@@ -24,8 +24,8 @@ import ./ordered {
   OrderedChain, is_monotone, monotone_update_keeps_promise, stays_in_order, stays_within,
 }
 import ./past {
-  all_are_in, ends_in_breach, ends_in_sample, follows, is_covered, is_outcome, leads_to_sample,
-  outcome_is_unique, passes_through, path_is_exact, replayed,
+  all_are_in, can_only_end_in, ends_in_breach, ends_in_sample, follows, is_covered, is_outcome,
+  leads_to_sample, outcome_is_unique, passes_through, path_is_exact, replayed,
 }
 import ./perfectsample { each_at_most }
 import ./resumable { Resumable }

@@ -120,17 +120,5 @@ pub fn listed_pauses_agree<State: Owned + Copy + Key>(
   // With no start, a pass would settle on every state.
   prove chain.is_start(chain.any_start())
   proof outcome_is_unique(chain, seed, drawn)
-  var attempt = chain.start(seed)
-  for action in actions {
-    invariant attempt.is_drawing(chain, seed)
-
-    match action {
-      :run(max_steps) => if not run_agrees(edit attempt, max_steps, drawn) { return false }
-      :save_and_resume => if attempt.depth() <= 1 << 60 {
-        attempt = chain.resume(attempt.checkpoint())
-      }
-    }
-  }
-
-  finish_agrees(edit attempt, drawn)
+  pauses_agree(chain, seed, chain.start(seed), actions, drawn, (own, saved) => own.resume(saved))
 }

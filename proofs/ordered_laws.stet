@@ -115,19 +115,7 @@ pub fn ordered_pauses_agree<State: Owned + Copy + Equal>(
   drawn = ordered_draw(chain, seed)
   prove chain.is_start(chain.top)
   proof outcome_is_unique(chain, seed, drawn)
-  var attempt = chain.start(seed)
-  for action in actions {
-    invariant attempt.is_drawing(chain, seed)
-
-    match action {
-      :run(max_steps) => if not run_agrees(edit attempt, max_steps, drawn) { return false }
-      :save_and_resume => if attempt.depth() <= 1 << 60 {
-        attempt = chain.resume(attempt.checkpoint())
-      }
-    }
-  }
-
-  finish_agrees(edit attempt, drawn)
+  pauses_agree(chain, seed, chain.start(seed), actions, drawn, (own, saved) => own.resume(saved))
 }
 
 // `each_at_most` is a partial order, so a lattice that's squeezed between two equal ones is that

@@ -22,6 +22,34 @@ pub proof fn site_checkpoint_reads_back<Value: Owned + Copy + Equal + Json + Byt
 // What a user may do with an attempt before finishing it.
 pub type Action = run(max_steps: Size) | save_and_resume
 
+// Whether an attempt gives what was `drawn`, during these actions and when it's then finished. Each
+// kind of chain passes in its public `resume`, so that the law is about the call that users make.
+fn pauses_agree<Chain: Resumable>(
+  chain: Chain,
+  seed: i128,
+  take started: Attempt<Chain>,
+  actions: [Action],
+  drawn: Chain.State?,
+  resume: fn(Chain, Chain.Saved) -> Attempt<Chain> fails BadCheckpoint,
+) -> Bool fails BadCheckpoint {
+  proved require started.is_drawing(chain, seed), can_only_end_in(chain, seed, drawn)
+  claim succeeds and result
+
+  var attempt = started
+  for action in actions {
+    invariant attempt.is_drawing(chain, seed)
+
+    match action {
+      :run(max_steps) => if not run_agrees(edit attempt, max_steps, drawn) { return false }
+      :save_and_resume => if attempt.depth() <= 1 << 60 {
+        attempt = resume(chain, attempt.checkpoint())
+      }
+    }
+  }
+
+  finish_agrees(edit attempt, drawn)
+}
+
 fn run_agrees<Chain: Resumable>(
   edit attempt: Attempt<Chain>,
   max_steps: Size,

@@ -122,17 +122,5 @@ pub fn site_pauses_agree<Value: Owned + Copy + Key>(
   }
 
   proof outcome_is_unique(chain, seed, drawn)
-  var attempt = chain.start(seed)
-  for action in actions {
-    invariant attempt.is_drawing(chain, seed)
-
-    match action {
-      :run(max_steps) => if not run_agrees(edit attempt, max_steps, drawn) { return false }
-      :save_and_resume => if attempt.depth() <= 1 << 60 {
-        attempt = chain.resume(attempt.checkpoint())
-      }
-    }
-  }
-
-  finish_agrees(edit attempt, drawn)
+  pauses_agree(chain, seed, chain.start(seed), actions, drawn, (own, saved) => own.resume(saved))
 }
