@@ -107,8 +107,8 @@ internal spec fn is_covered<Chain: Coupling>(chain: Chain, seed: i128, start: Ch
   }
 }
 
-// One covered start is enough to link a path's states to each other, and to the sample, which may
-// come from another pass.
+// Every covered start follows the path, and one is enough to show that each of its states leads to
+// the next. That the last is the sample is part of `ends_in_path`.
 internal proof fn path_is_exact<Chain: Coupling>(
   chain: Chain,
   seed: i128,
@@ -132,26 +132,4 @@ internal proof fn path_is_exact<Chain: Coupling>(
       follows(chain, seed, start, further, path)
     }
   }
-
-  prove every depth: Int, sample: Chain.State, further: Int {
-    if ends_in_sample(chain, seed, depth, sample)
-        and settles_on_path(chain, seed, further, path)
-        and further >= depth {
-      leads_to_sample(chain, seed, path)
-    }
-  } by {
-    followed_path_leads_to_sample(chain, seed, covered, further, path)
-  }
-}
-
-proof fn followed_path_leads_to_sample<Chain: Coupling>(
-  chain: Chain,
-  seed: i128,
-  start: Chain.State,
-  depth: Int,
-  path: [Chain.State],
-) {
-  require follows(chain, seed, start, depth, path), path.size <= depth
-  require is_outcome(chain, seed, some(replayed(chain, seed, start, depth, 0)))
-  claim leads_to_sample(chain, seed, path)
 }
