@@ -3,10 +3,11 @@
 import ./checkpoint { BadCheckpoint }
 import ./coupling { HasSites }
 import ./past { can_only_end_in }
-import ./resumable { Resumable, is_genuine, is_plausible }
+import ./resumable { Resumable, is_genuine, is_plausible, is_reachable_depth }
 import ./search { Search }
 
-// An attempt keeps its chain, so that it can't be resumed with another.
+// An attempt keeps its chain, so every `run` uses the same update. Its checkpoint can't hold an
+// update, so keeping to that after `resume` is up to the user.
 pub type Attempt<Chain: Resumable> { chain: Chain, search: Search<Chain> }
 
 internal fn Attempt.new(take chain: Chain, seed: i128) -> Attempt<Chain> {
@@ -18,7 +19,7 @@ internal fn Attempt.new(take chain: Chain, seed: i128) -> Attempt<Chain> {
 
 internal fn Attempt.restore(take chain: Chain, saved: Chain.Saved) -> Attempt<Chain>
     fails BadCheckpoint {
-  claim if is_genuine(old chain, saved) and saved.progress().depth <= 1 << 60 {
+  claim if is_genuine(old chain, saved) and is_reachable_depth(saved.progress().depth) {
     succeeds and result.is_drawing(old chain, saved.progress().seed)
   }
 

@@ -12,7 +12,7 @@ import ./past {
 }
 import ./path { find_path }
 import ./printable { Printable }
-import ./resumable { Resumable, is_genuine, is_plausible }
+import ./resumable { Resumable, is_genuine, is_plausible, is_reachable_depth }
 import ./search { Search }
 import ./steps { Move, Step, Update }
 
@@ -102,7 +102,7 @@ pub fn ListedChain.start(self, seed: i128) -> Attempt<ListedChain<State>> {
 // checkpoint is only refused if it's plain that no attempt made it.
 pub fn ListedChain.resume(self, saved: Checkpoint<State>) -> Attempt<ListedChain<State>>
     fails BadCheckpoint {
-  claim if is_genuine(self, saved) and saved.depth <= 1 << 60 {
+  claim if is_genuine(self, saved) and is_reachable_depth(saved.depth) {
     succeeds and result.is_drawing(self, saved.seed)
   }
 

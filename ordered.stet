@@ -16,7 +16,7 @@ import ./past {
 }
 import ./path { find_path }
 import ./printable { Printable }
-import ./resumable { Resumable, is_genuine, is_plausible }
+import ./resumable { Resumable, is_genuine, is_plausible, is_reachable_depth }
 import ./search { Search }
 import ./steps { Move, Step, Update }
 
@@ -96,7 +96,7 @@ pub fn OrderedChain.start(self, seed: i128) -> Attempt<OrderedChain<State>> {
 // checkpoint is only refused if it's plain that no attempt made it.
 pub fn OrderedChain.resume(self, saved: Checkpoint<State>) -> Attempt<OrderedChain<State>>
     fails BadCheckpoint {
-  claim if is_genuine(self, saved) and saved.depth <= 1 << 60 {
+  claim if is_genuine(self, saved) and is_reachable_depth(saved.depth) {
     succeeds and result.is_drawing(self, saved.seed)
   }
 

@@ -42,10 +42,15 @@ pub trait Resumable: Coupling {
     }
 }
 
+// These spell out their numbers, and don't use `current_version` or `max_saved_depth`, so that a
+// slip in either constant fails a proof. A change that's meant has to be made in both places.
+pub spec fn is_current(version: Int) -> Bool { version == 2 }
+pub spec fn is_reachable_depth(depth: Int) -> Bool { depth <= 1 << 60 }
+
 // Whether a draw from this chain really gets to the checkpoint's point, tracking what it holds.
 pub spec fn is_genuine<Chain: Resumable>(chain: Chain, saved: Chain.Saved) -> Bool {
   Progress { version, seed, depth, steps_left } = saved.progress()
-  version == 2
+  is_current(version)
     and gets_to(chain, seed, depth, steps_left)
     and chain.is_described_by(saved)
     and chain.holds_tracked(saved)
@@ -54,9 +59,9 @@ pub spec fn is_genuine<Chain: Resumable>(chain: Chain, saved: Chain.Saved) -> Bo
 // Whether it could be genuine, as far as it shows without taking its steps again.
 pub spec fn is_plausible<Chain: Resumable>(chain: Chain, saved: Chain.Saved) -> Bool {
   Progress { version, depth, steps_left, .. } = saved.progress()
-  version == 2
+  is_current(version)
     and depth.is_power_of_two()
-    and depth <= 1 << 60
+    and is_reachable_depth(depth)
     and 0 <= steps_left <= depth
     and chain.is_described_by(saved)
     and if steps_left == depth { chain.holds_starts(saved) } else { chain.could_track(saved) }

@@ -3,7 +3,7 @@
 import ./checkpoint { BadCheckpoint, Progress, current_version }
 import ./coupling { Coupling }
 import ./past { depths_double, ends_in_breach, ends_in_sample, gets_to, needs_pass }
-import ./resumable { Resumable, is_genuine, is_plausible }
+import ./resumable { Resumable, is_genuine, is_plausible, is_reachable_depth }
 import ./steps { Step }
 
 // It would take decades to get this far back, even at a nanosecond a step. A checkpoint from deeper
@@ -106,7 +106,7 @@ internal fn Search.checkpoint<Chain: Resumable>(self, chain: Chain) -> Chain.Sav
 
 internal fn Search.restore<Chain: Resumable>(chain: Chain, saved: Chain.Saved) -> Search<Chain>
     fails BadCheckpoint {
-  claim if is_genuine(chain, saved) and saved.progress().depth <= 1 << 60 {
+  claim if is_genuine(chain, saved) and is_reachable_depth(saved.progress().depth) {
     succeeds and result.is_on_track(chain)
   }
 

@@ -32,6 +32,8 @@ internal spec fn gives<Value: Owned + Copy + Key>(
 ) -> Value? {
   opaque
 
+  // A spec's numbers and lists have no limit, but `updated` is ordinary code. So it can only be
+  // given a site that fits in an Int, and a list of at most 2^48 items, which is Stet's own limit.
   if not (0 <= site <= Int.max_value() and given.size <= 1 << 48) { return none }
   if not (updated(rule, key, site, given) returns _) { return none }
   some(updated(rule, key, site, given))
@@ -50,6 +52,9 @@ fn updated<Value: Owned + Copy + Key>(
 }
 
 // The values of a site's neighbors, in the order that they're listed.
+//
+// A spec needs a value for every rule, so a neighbor that isn't a site counts as the site itself.
+// That never happens with a chain's rule, since `SiteChain.new` refuses such a neighbor.
 internal spec fn around<Value: Owned + Copy + Key>(
   rule: SiteRule<Value>,
   state: [Value],

@@ -10,7 +10,8 @@ internal data SiteRule<Value: Owned + Copy + Key> {
   update: fn(Int, List<Value>, edit Rng) -> Value,
 }
 
-// Returns a site's new value. Every call of a user's update goes through here.
+// Returns a site's new value, for these values of its neighbors. Each call makes its own generator,
+// so every combination gets the same numbers.
 internal fn SiteRule.apply(self, key: u64, site: Int, given: List<Value>) -> Value {
   var numbers = site_numbers(key, site)
   @update(site, given, edit numbers)

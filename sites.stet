@@ -13,7 +13,7 @@ import ./past {
 }
 import ./path { find_path }
 import ./printable { Printable }
-import ./resumable { Resumable, is_genuine, is_plausible }
+import ./resumable { Resumable, is_genuine, is_plausible, is_reachable_depth }
 import ./search { Search }
 import ./site_past { around, gives, is_possible, is_tried, key_of, left_for, repeats_agree, swept }
 import ./site_rule { SiteRule, sweep }
@@ -85,7 +85,7 @@ pub fn SiteChain.new(
       :no_sites => lists.is_empty()
       :unknown_neighbor(site, neighbor) =>
         lists[site].has(neighbor) and not (0 <= neighbor < lists.size)
-      :too_many_combinations(site) => value_count.power(Set.of(lists[site]).size) > 1 << 20
+      :too_many_combinations(site) => is_too_many(value_count.power(Set.of(lists[site]).size))
     }
   }
 
@@ -168,7 +168,7 @@ pub fn SiteChain.start(self, seed: i128) -> Attempt<SiteChain<Value>> {
 // that no attempt made it.
 pub fn SiteChain.resume(self, saved: SiteCheckpoint<Value>) -> Attempt<SiteChain<Value>>
     fails BadCheckpoint {
-  claim if is_genuine(self, saved) and saved.depth <= 1 << 60 {
+  claim if is_genuine(self, saved) and is_reachable_depth(saved.depth) {
     succeeds and result.is_drawing(self, saved.seed)
   }
 
@@ -345,7 +345,7 @@ fn SiteChain.has_values(self, values: [Value]) -> Bool { Set.of(values) == @valu
 
 fn has_too_many_combinations(value_count: Size, neighbor_count: Size) -> Bool {
   proved require value_count >= 1
-  claim result == (value_count.power(neighbor_count) > 1 << 20)
+  claim result == is_too_many(value_count.power(neighbor_count))
 
   var combinations = 1
   for counted in 0..neighbor_count {
@@ -357,11 +357,15 @@ fn has_too_many_combinations(value_count: Size, neighbor_count: Size) -> Bool {
   false
 }
 
+// This spells out the limit, and doesn't use `max_combinations`, so that a slip in that constant
+// fails a proof.
+spec fn is_too_many(combinations: Int) -> Bool { combinations > 1 << 20 }
+
 // Whether the first `count` sites have only sites for neighbors, and few enough of them.
 spec fn are_valid_below(count: Int, neighbors: [List<Int>], value_count: Int) -> Bool {
   every site, listed in neighbors {
     if site < count {
-      value_count.power(Set.of(listed).size) <= 1 << 20
+      not is_too_many(value_count.power(Set.of(listed).size))
         and every neighbor in listed { 0 <= neighbor < neighbors.size }
     }
   }

@@ -44,10 +44,12 @@ fn scrambled(number: i128) -> u64 {
   numbers.next()
 }
 
-// A user's update. Like any stored function, it can't reach the clock or another source of chance.
+// A listed or ordered chain's update. Like any stored function, it can't reach the clock or another
+// source of chance.
 internal data Update<State: Owned + Copy> { function: fn(State, edit Rng) -> State }
 
-// Takes a step from one state. Every call of a user's update goes through here.
+// Takes a step from one state. Each call makes its own generator, so the numbers that one start
+// uses don't shift those of another.
 internal fn Update.apply(self, state: State, step: Step) -> State {
   claim identical(result, moved(self, step.seed, state, step.steps_ago))
 

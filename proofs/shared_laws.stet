@@ -41,6 +41,7 @@ fn pauses_agree<Chain: Resumable>(
 
     match action {
       :run(max_steps) => if not run_agrees(edit attempt, max_steps, drawn) { return false }
+      // This is `is_reachable_depth`, which ordinary code can't call.
       :save_and_resume => if attempt.depth() <= 1 << 60 {
         attempt = resume(chain, attempt.checkpoint())
       }
