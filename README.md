@@ -18,7 +18,7 @@ Add it to a Stet program with `stet add PATH_TO_THIS_FOLDER local/perfectsample`
 
 Write an update that takes a state and some random numbers, and returns the next state.
 
-```stet
+```stet example=weather
 import local/perfectsample { ListedChain }
 import random { Rng }
 
@@ -42,7 +42,7 @@ A seed always gives the same sample, so use a new one for each draw. If the upda
 
 If the states have a bottom and a top, and the update keeps any two states in order when they get the same numbers, then only those two are tracked. This example also works a piece at a time, and saves its progress so that it can be stopped and run again. It needs `may edit queue.json` among the limits in your package.stet.
 
-```stet
+```stet example=saving
 import io
 import json
 import local/perfectsample { Checkpoint, OrderedChain, at_most }
@@ -100,7 +100,7 @@ If Stet warns that it can't show a report, make your type of state `Shown`, with
 
 Give the values that a site can take, each site's list of neighbors, and one site's update. That takes the site's number, from 0, its neighbors' values in the order that you listed them, and some random numbers, and returns the site's new value.
 
-```stet
+```stet example=gas
 import local/perfectsample { SiteChain }
 import random { Rng }
 
@@ -135,7 +135,7 @@ Its checkpoints have their own type, such as `SiteCheckpoint<Int>`, which holds 
 
 `chain.draw_path(seed, length)` returns a list of any kind of chain's last `length` states, oldest first. The last is the seed's sample, and the one before it is where the chain was just before the step that's 1 step ago. The whole path is drawn exactly, so it shows how the chain moves in the long run.
 
-```stet
+```stet example=path
 import local/perfectsample { OrderedChain, at_most }
 import random { Rng }
 

@@ -20,9 +20,9 @@ cat > src/main.stet <<'END'
 import local/perfectsample { OrderedChain, each_at_most }
 import random { Rng }
 
-fn scatter(sites: List<u8>, edit _numbers: Rng) -> List<u8> { [sites[0], 1 - sites[1]] }
+fn invert_second(sites: List<u8>, edit _numbers: Rng) -> List<u8> { [sites[0], 1 - sites[1]] }
 
-fn main() { _ = OrderedChain<List<u8>>([0, 0], [1, 1], each_at_most, scatter).draw(1) }
+fn main() { _ = OrderedChain<List<u8>>([0, 0], [1, 1], each_at_most, invert_second).draw(1) }
 END
 stet build
 if tmp/main 2> log; then wrong "a broken order gave a sample"; fi
@@ -38,10 +38,10 @@ import random { Rng }
 type Sites = Frozen<List<u8>>
 
 fn is_at_most(lower: Sites, upper: Sites) -> Bool { each_at_most(lower.value, upper.value) }
-fn flip(sites: Sites, edit _numbers: Rng) -> Sites { Frozen.of(sites.map(site => 1 - site)) }
+fn invert(sites: Sites, edit _numbers: Rng) -> Sites { Frozen.of(sites.map(site => 1 - site)) }
 
 fn main() {
-  _ = OrderedChain<Sites>(Frozen.of([0, 0]), Frozen.of([1, 1]), is_at_most, flip).draw(1)
+  _ = OrderedChain<Sites>(Frozen.of([0, 0]), Frozen.of([1, 1]), is_at_most, invert).draw(1)
 }
 END
 stet build > built 2>&1 || wrong "frozen states didn't build: $(cat built)"
@@ -56,33 +56,40 @@ sed 's|^import perfectsample|import local/perfectsample|' "$package/tests/printi
   > src/printing.tests
 stet test
 
-# Builds one of README.md's examples, with another seed, and perhaps another capacity.
+# Prints the block of README.md whose opening fence is followed by these words.
+readme_block() {
+  awk -v wanted="$1" '/^```/ { is_wanted = substr($0, 4) == wanted; next }
+    is_wanted { print; was_found = 1 }
+    END { exit !was_found }' "$package/README.md" || wrong "README.md has no block '$1'" >&2
+}
+
+# Builds the example with this name, perhaps with another seed and another capacity.
 build_example() {
-  awk -v wanted="$1" '/^```/ { is_wanted = $0 == "```stet" && ++seen == wanted; next } is_wanted' \
-    "$package/README.md" | sed "s/2027/$2/g; s/2000/${3:-2000}/g" > src/main.stet
+  readme_block "stet example=$1" > example
+  sed "s/2027/${2:-2027}/g; s/2000/${3:-2000}/g" example > src/main.stet
   stet build
 }
 
-build_example 1 2027
-[ "$(tmp/main | grep -cxE 'sun|rain')" = 5 ] || wrong "the first example didn't draw five days"
+build_example weather
+[ "$(tmp/main | grep -cxE 'sun|rain')" = 5 ] || wrong "the weather example didn't draw five days"
 
-build_example 3 2027
+build_example gas
 gas=$(tmp/main | tail -n 1)
-echo "$gas" | grep -qxE '\[([01], ){29}[01]\]' || wrong "the third example gave '$gas'"
+echo "$gas" | grep -qxE '\[([01], ){29}[01]\]' || wrong "the gas example gave '$gas'"
 if echo "$gas" | grep -qE '1, 1|^\[1.*1\]$'; then wrong "two neighbors are both 1 in $gas"; fi
 
-build_example 4 2027
+build_example path
 path=$(tmp/main)
 echo "$path" | grep -qxE '\[([0-9]+, ){4}([0-9]+)\] led up to \2' || wrong "the path was '$path'"
 
 # The example that saves its progress gives a seed's own sample, whatever was drawn before it.
 sed 's/^  may run nothing$/  may edit queue.json/' package.stet > limits && mv limits package.stet
-build_example 2 2028
+build_example saving 2028
 alone=$(tmp/main)
 rm -f queue.json
-build_example 2 2027
+build_example saving 2027
 tmp/main
-build_example 2 2028
+build_example saving 2028
 after_another=$(tmp/main)
 [ "$after_another" = "$alone" ] || wrong "seed 2028 gave '$after_another', and not '$alone'"
 
@@ -109,14 +116,14 @@ for saved in 0 2029 -2028 $((2028 + (1 << 32))) 17014118346046923173168730371588
 done
 
 # If it's killed and then given another seed, the first attempt can still be finished.
-build_example 2 2027 12000
+build_example saving 2027 12000
 cp tmp/main first_seed
 ./first_seed &
 drawing=$!
 while [ ! -e queue.json ] && kill -0 "$drawing"; do sleep 0.01; done
 kill -KILL "$drawing"
 wait "$drawing" || true
-build_example 2 2028 12000
+build_example saving 2028 12000
 expect_refusal 2028 2027
 ./first_seed | grep '^1465 waiting' || wrong "seed 2027's attempt didn't end in 1465"
 tmp/main | grep '^7487 waiting' || wrong "seed 2028 didn't draw 7487"
