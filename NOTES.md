@@ -28,22 +28,26 @@ Users' samples and saved checkpoints depend on both of these formulas.
 ### Draws and reports
 - A draw takes at least one step, even if there's only one start, so that the update is checked.
 - An attempt that has failed fails in the same way if it's given another step, and one that has finished keeps its sample.
+- If one step both leaves the bounds and crosses or ties, leaving the bounds is what's reported.
 - Every combination of a site's neighbors' possible values is tried, even once they've given every value.
 - If several combinations give an unlisted value, which one is reported can depend on the order of the values. A failed attempt repeats the same one, even if it's resumed with them in another order.
 - A step that fails changes no site, so a failed attempt's undecided sites are those from just before that step.
 - The whole step passes on an unlisted value without a report. It panics unless it's given one value for each site.
 - A state that's printed in pieces is halved, between characters, until each piece has at most 1,000 bytes. So a piece can end inside a word or a number. A list's items are each printed in that way.
+- A state in a `Frozen` or a `Box` prints as it would outside one.
 
 ### Checkpoints
 - A checkpoint is refused for the first of these reasons that applies:
-  1. `:other_version`, if its version isn't 2.
+  1. `:other_version`, if its version isn't 2. That prints as "the checkpoint is from another version of perfectsample, so start its seed again".
   2. `:other_starts`, if it's another chain's. For any kind of chain, that prints as "the checkpoint is from a chain with other states, bounds, values or neighbors".
-  3. `:impossible_time`, if no attempt could have its depth and steps left.
-  4. `:impossible_states`, if no pass could be tracking its states or possible values.
-- A bottom that's also the top is tracked twice until its first step.
+  3. `:impossible_time`, unless its depth is 1, 2, 4, … or 2^60, and it has from none to that many steps left.
+  4. `:impossible_states`, if no pass could be tracking what it holds.
+- Until its pass has taken a step, a checkpoint has to be tracking the starts, or every value at every site. A bottom that's also the top is then tracked twice. After that, it has to be tracking distinct states that are listed, or that are within the bounds, in order and not tied. Each site has to have some listed values and no others.
 - Repeats among a site's possible values count once, and aren't refused. Neighbors that are listed in another order are other neighbors.
+- If one type of checkpoint is read as the other, `json.decode` fails with a `json.Error`, and `bytes.try_decode` returns none.
 
 ### Paths
+- A step that changes nothing still counts, so a path can have repeats. Like a budget, a length is a `Size`, so it can be 0 but not negative.
 - A path makes its seed's ordinary draw first. If that ends at depth d, a path of length n > 1 then makes passes from n - 1 + d steps ago, n - 1 + 2d, n - 1 + 4d, and so on. A pass whose starts don't agree on the oldest state stops there.
 - If an ordered path wouldn't end in its sample, the bottom of its pass is followed between the two tracked states of the draw's last pass. The report is of the oldest step at which it crosses or ties with either, and of the lower one if that's both. Its first move is from a state that's at most the second's, though the two can tie if one is the bottom or the top.
-- If no such step exists, the path panics. That takes an order that tells `==` states apart.
+- If no such step exists, the path panics with "the chain's order tells equal states apart".

@@ -7,13 +7,23 @@ package=$PWD
 folder=$(mktemp -d)
 trap 'rm -rf "$folder"' EXIT
 cd "$folder"
-stet new . tool empty
-stet add "$package" local/perfectsample
 
 wrong() {
   echo "WRONG: $1"
   exit 1
 }
+
+# Prints the block of README.md whose opening fence is followed by these words.
+readme_block() {
+  awk -v wanted="$1" '/^```/ { is_wanted = substr($0, 4) == wanted; next }
+    is_wanted { print; was_found = 1 }
+    END { exit !was_found }' "$package/README.md" || wrong "README.md has no block '$1'" >&2
+}
+
+# The program is made just as README.md says.
+ln -s "$package" perfectsample
+readme_block "sh commands=setup" > setup
+. ./setup
 
 # A report that ends the program is logged with its states.
 cat > src/main.stet <<'END'
@@ -56,13 +66,6 @@ sed 's|^import perfectsample|import local/perfectsample|' "$package/tests/printi
   > src/printing.tests
 stet test
 
-# Prints the block of README.md whose opening fence is followed by these words.
-readme_block() {
-  awk -v wanted="$1" '/^```/ { is_wanted = substr($0, 4) == wanted; next }
-    is_wanted { print; was_found = 1 }
-    END { exit !was_found }' "$package/README.md" || wrong "README.md has no block '$1'" >&2
-}
-
 # Builds the example with this name, perhaps with another seed and another capacity.
 build_example() {
   readme_block "stet example=$1" > example
@@ -70,15 +73,23 @@ build_example() {
   stet build
 }
 
-build_example weather
+# Builds an example, and checks that it prints what README.md shows.
+run_example() {
+  build_example "$1"
+  readme_block "text output=$1" > shown
+  stet run > printed
+  cmp -s printed shown || wrong "the $1 example printed '$(cat printed)'"
+}
+
+run_example weather
 [ "$(tmp/main | grep -cxE 'sun|rain')" = 5 ] || wrong "the weather example didn't draw five days"
 
-build_example gas
+run_example gas
 gas=$(tmp/main | tail -n 1)
 echo "$gas" | grep -qxE '\[([01], ){29}[01]\]' || wrong "the gas example gave '$gas'"
 if echo "$gas" | grep -qE '1, 1|^\[1.*1\]$'; then wrong "two neighbors are both 1 in $gas"; fi
 
-build_example path
+run_example queue
 path=$(tmp/main)
 echo "$path" | grep -qxE '\[([0-9]+, ){4}([0-9]+)\] led up to \2' || wrong "the path was '$path'"
 
@@ -87,8 +98,7 @@ sed 's/^  may run nothing$/  may edit queue.json/' package.stet > limits && mv l
 build_example saving 2028
 alone=$(tmp/main)
 rm -f queue.json
-build_example saving 2027
-tmp/main
+run_example saving
 build_example saving 2028
 after_another=$(tmp/main)
 [ "$after_another" = "$alone" ] || wrong "seed 2028 gave '$after_another', and not '$alone'"
