@@ -229,7 +229,8 @@ These hold for all three kinds of chain, and proved.stet says where to find each
 - **Reports.** A draw fails at the first step, and site, where what it tracks breaks the promise, and nowhere else. The report has that step, what the update really did there, and a breach that's true of it.
 - **Budgets.** `run` takes at most the steps that it's given, and returns none only if all of them didn't find the sample.
 - **Pauses.** A chain accepts its own attempts' checkpoints, up to 2^60 steps back, and carries on from the same step. However often an attempt is paused, saved and resumed, it gives the sample that `draw` does, or a report if `draw` does. A checkpoint reads back unchanged from JSON and from bytes.
-- **Refusals.** `resume` only accepts a checkpoint that has version 2, this chain's states, bounds, or values and neighbors, and a time and tracked states that pass the checks in NOTES.md. Making a chain fails just when its list is empty, its bounds show that its order is wrong, or its sites have one of [four faults](#sites-and-their-neighbors), and then a real one is named.
+- **Refusals.** `resume` only accepts a checkpoint that has version 2, this chain's states, bounds, or values and neighbors, and a time and tracked states that pass the checks in NOTES.md.
+- **Making a chain** fails just when its list is empty, its bounds show that its order is wrong, or its sites have one of [four faults](#sites-and-their-neighbors). For sites, the fault and the site that are named are real ones.
 - **Paths.** A path has the length that you asked for, and one pass's starts agreed on all of its states. If the chain keeps its promise, it's never reported, each state leads to the next by the update, and every start follows that path from far enough back.
 - **A path's end.** Unless it's empty, a path ends in its seed's sample. That's checked on every call. It's proved that the check can only fail on an ordered chain, and that a real crossing or tie is then reported.
 - **A path's other reports.** Unless it's empty, a path fails if its draw does, at the same step. Otherwise only a path of 2 or more can fail, at the first broken promise in one of its passes.

@@ -73,6 +73,7 @@ internal proof fn outcome_is_unique<Chain: Coupling>(
   prove every depth: Int, steps_left: Int {
     if ends_in_breach(chain, seed, depth, steps_left) { not has_no_breach(chain, seed, depth, 0) }
   } by {
+    // So a pass that ends in a breach can't also give a sample, or lead to a later pass.
     breach_stays_seen(chain, seed, depth, steps_left - 1, 0)
   }
 }
