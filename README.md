@@ -202,7 +202,7 @@ The package can't see every mistake, so these are up to you.
 - **Use a different seed for each draw.** Count up, take them from a generator, or space them by any fixed amount, and their samples are unrelated. All of a seed's low 64 bits count and no others do, so seeds that differ by a multiple of 2^64 are the same seed.
 - **Resume a slow attempt, and don't swap it for a new seed.** Some states take longer to find than others, so giving up biases your samples. If a checkpoint is refused, start its seed again.
 - **The order has to hold for all states.** Each step only compares the current pass's two tracked states, with each other and with the bounds. Two passes are only compared if a path would contradict its sample. Any other breach goes unseen, and biases your samples. So try a small version of your chain as a `ListedChain` too, which should give the same sample for each seed.
-- **Different states can't tie.** If two do, as when lists are ordered by their sums, your samples can be biased. A tie between the bottom and the top is refused when you make the chain. Any other is only seen where a breach of the order would be.
+- **Different states can't tie.** If two do, as when lists are ordered by their sums, your samples can be biased. A tie between the bottom and the top is refused when you make the chain, and one between a pass's two tracked states is reported. Any other goes unseen, unless it makes a path contradict its sample.
 - **Treat equal states alike.** States agree when they're `==`, so an update or an order shouldn't tell 0.0 from -0.0, or depend on the order of a Set. An order that does can also make a path panic.
 - **Check a checkpoint's `seed` before you resume it.** `resume` carries on with the seed that was saved, and gives that seed's sample.
 - **Resume with the same update, and an intact checkpoint.** Other states, bounds, values or neighbors are refused, and so is a checkpoint that plainly no attempt made. But a checkpoint has no checksum, and `resume` doesn't take the saved steps again. So a changed update can give a wrong sample, and so can an edit or damage that leaves a plausible seed, time or state.
@@ -224,10 +224,10 @@ It's only tested that a draw finishes, that different seeds give unrelated sampl
 
 These hold for all three kinds of chain, and proved.stet says where to find each law.
 
-- **Samples.** A sample comes from the first pass in which all the tracked starts reach one state at the present, or which leaves one value at every site. The numbers depend only on the seed, the step and any site.
+- **Samples.** A sample comes from the first pass in which all the tracked starts reach one state at the present, or which leaves one value at every site. A step's numbers depend only on the seed and how long ago it is, and a site's on those and the site.
 - **Exactness.** A chain that keeps its promise is never reported. Starting in any of its states, at that pass's depth or further back, ends in the sample.
 - **Reports.** A draw fails at the first step, and site, where what it tracks breaks the promise, and nowhere else. The report has that step, what the update really did there, and a breach that's true of it.
-- **Budgets.** `run` takes at most the steps that it's given, and returns none only if all of them didn't find the sample.
+- **Budgets.** `run` takes at most the steps that it's given. If it returns none, it took them all, and they didn't find the sample.
 - **Pauses.** A chain accepts its own attempts' checkpoints, up to 2^60 steps back, and carries on from the same step. However often an attempt is paused, saved and resumed, it gives the sample that `draw` does, or a report if `draw` does. A checkpoint reads back unchanged from JSON and from bytes.
 - **Refusals.** `resume` only accepts a checkpoint that has version 2, this chain's states, bounds, or values and neighbors, and a time and tracked states that pass the checks in NOTES.md.
 - **Making a chain** fails just when its list is empty, its bounds show that its order is wrong, or its sites have one of [four faults](#sites-and-their-neighbors). For sites, the fault and the site that are named are real ones.
@@ -241,7 +241,7 @@ These hold for all three kinds of chain, and proved.stet says where to find each
 - Stet proves generic code for one type at a time. The laws are checked for states, and sites' values, that are Int, Text, `List<u8>`, `List<Int>`, one type of named states and one record, and `each_at_most` for those two kinds of list. Another such type takes a line in proofs/states.stet. Floats, Sets and Maps aren't covered, since two of those can be `==` and still differ.
 - They're about calls that return or fail. They don't show that a draw ends, or that nothing panics. A few indexes and sums are checked at run time.
 - They say nothing of the sample from a checkpoint that was edited or damaged, or that's resumed with another update.
-- They don't show that `random`'s numbers are random.
+- They don't show that `random`'s numbers are random, or that different seeds give independent samples.
 
 ### What's only tested
 
